@@ -1,0 +1,37 @@
+// Works out what to push to a device, by comparing the saved State with what it has been sent. So
+// there's no outbox to overflow, and a device that was away catches up the way a live one keeps up.
+import ./family { Member }
+import ./state { State }
+import ./terms { MessageId }
+
+const max_batch_size = 50
+
+// What one connection has been sent: the messages through `position`, and the lines in `status`.
+pub data Feed { member: Member, position: Size, status: List<Text> = [] }
+
+// The lines to push, and the Feed as it is once they've been sent.
+pub data Update { lines: List<Text>, feed: Feed }
+
+pub fn Feed.last_position(self, state: State) -> Size { state.messages.size() }
+
+pub fn Feed.has_news(self, state: State) -> Bool {
+  @position < @last_position(state) or @status != current_status()
+}
+
+pub fn Feed.next_update(self, state: State) -> Update {
+  last = @last_position(state)
+  end = min(last, @position + max_batch_size)
+  var lines = List<Text>()
+  for position in @position + 1..=end {
+    id = MessageId(position)
+    message = state.messages.get(id) else panic("messages are numbered without gaps")
+    lines.push(message.line(id))
+  }
+
+  // The status waits for the messages, so that `ready` means that the device has them all.
+  status = if end == last { current_status() } else { @status }
+  lines.append(status.filter(line => not @status.has(line)))
+  Update { lines, feed: Feed { ..self, position: end, status } }
+}
+
+fn current_status() -> List<Text> { ["ready"] }

@@ -1,0 +1,44 @@
+// family-chat --listen HOST:PORT --family FILE [--data DIR]
+//
+// A family chat broker that holds a place for a child who composes slowly with picture symbols.
+// README.md describes the protocol.
+import cli
+import net
+import system
+import tasks
+import server/listener
+import server/saved_state
+import server/saved_state_disk
+import ./family { Family }
+import ./state { database }
+import ./talk
+
+data Options is cli.Cli {
+  listen: net.Address,  // where devices connect
+  family: cli.File,     // a line for each member: a name, 0 (relative) or 1 (child), and a token
+  data: cli.File?,      // the folder that holds the chat (data by default)
+}
+
+fn run_listener(address: net.Address, members: Family) {
+  has_listened = listener.serve(
+    address.host,
+    address.port,
+    talk.options,
+    port => Console.line("listening on {address.line_with_port(port)}"),
+    connection => talk.handle_connection(edit connection, members),
+    talk.send_goodbye,
+  )
+  if not has_listened { tasks.quit(1) }
+}
+
+// The exit code is 2 for a bad setting, 3 if the data is in use, 4 if it's damaged, and 1 for any
+// other failure.
+fn main() {
+  system.private_file_modes()  // so that this machine's other users can't read what it saves
+  options = cli.read<Options>("family-chat")
+  members = family.load(options.family.path())
+  data: Path = options.data?.path() else "data"
+  with saved_state.Store = saved_state_disk.open_in(database, data) {
+    database.upkeep().run(() => run_listener(options.listen, members))
+  }
+}

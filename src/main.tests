@@ -1,0 +1,94 @@
+// Signing in, chatting and catching up.
+import server/scenarios { checkpoint, close, power_loss, send_sigterm, start, wait, write_bytes }
+import ./devices { hello, join, receive, run, send, with_broker }
+
+with scenarios
+
+test "a message reaches every device, including its author's" {
+  with_broker(() => {
+    expect hello("mum") == ["ok mum relative", "ready"]
+    expect hello("gran") == ["ok gran relative", "ready"]
+    expect send("mum", "say Pizza  or pasta? 🍕")
+      == ["ok", "message 1 mum text Pizza  or pasta? 🍕"]
+    expect receive("gran") == ["message 1 mum text Pizza  or pasta? 🍕"]
+  })
+}
+
+test "a message says when it was sent" {
+  with_broker(() => {
+    join(["mum"])
+    wait(1h)
+    expect write_bytes("mum", "say Hi\n", 1s).bytes().contains(" 2027-03-01T10:00:")
+  })
+}
+
+test "a device catches up from its position, even after a power failure" {
+  with_broker(() => {
+    join(["mum"])
+    for number in 1..=120 { run("mum", "say {number}") }
+    power_loss()
+    start([])
+
+    missed = List.filled_by(117, i => "message {i + 4} mum text {i + 4}")
+    expect hello("gran", 3) == ["ok gran relative"] + missed + ["ready"]
+    expect hello("gran/tablet", 121) == ["error unknown_position"]
+  })
+}
+
+test "a stranger is sent an error, and nothing that they send is run" {
+  with_broker(() => {
+    (first_line, expected) = each(
+      ("hello token-of-nobody 0", "error bad_token\n"),
+      ("hello token-of-mum-0123456789 -1", "error bad_argument\n"),
+      ("say Hi", "error unknown_command\n"),
+    )
+    reply = write_bytes("stranger", "{first_line}\nsay Hi\n", 1s)
+    expect reply.bytes() == expected and reply.is_closed()
+    expect hello("mum") == ["ok mum relative", "ready"]
+  })
+}
+
+test "a bad argument is refused, and a line that isn't a command closes the connection" {
+  with_broker(() => {
+    join(["mum"])
+    expect send("mum", "say a\rmessage 9 gran text b") == ["error bad_argument"]
+    expect send("mum", "say {"a".repeat(4_001)}") == ["error bad_argument"]
+
+    (line, expected) = each(("shout", "unknown_command"), ("a".repeat(20_000), "too_long"))
+    reply = write_bytes("mum", "{line}\nsay Hi\n", 1s)
+    expect reply.bytes() == "error {expected}\n" and reply.is_closed()
+    expect hello("gran") == ["ok gran relative", "ready"]
+  })
+}
+
+test "a member may stay silent for hours, and a shutdown doesn't wait for them" {
+  with_broker(() => {
+    join(["mum"])
+    wait(5h)
+    expect send("mum", "ping") == ["ok"]
+
+    since = checkpoint()
+    send_sigterm()
+    expect since.exit_codes() == [0]
+    expect checkpoint().at - since.at < 1000
+  })
+}
+
+test "the broker doesn't start if a member's role is unclear" {
+  file = each(
+    "mia 2 token-0123456789abcdef\n",
+    "mia 0 token-0123456789abcdef\nmia 1 another-0123456789\n",
+  )
+  scenarios.run(
+    main,
+    autostart: false,
+    settings: devices.arguments,
+    files: [("family.txt", file)],
+    () => {
+      since = checkpoint()
+      start([])
+      expect since.exit_codes() == [2]
+      expect since.was_logged("needs one role")
+    },
+  )
+}

@@ -1,0 +1,6 @@
+// Why a request was refused. The device gets "error" and the case's name.
+pub type Refusal =
+  | unknown_command
+  | bad_argument  // An argument is missing, malformed or too long.
+  | bad_token
+  | unknown_position  // The device says that it has more messages than there are.

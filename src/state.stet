@@ -1,0 +1,25 @@
+// The saved data, and the rules that every change to it has to follow.
+import server/saved_state
+import server/store
+import ./messages { Message }
+import ./terms { MessageId }
+
+pub type State {
+  pub readonly messages: store.Table<MessageId, Message, store.OnDisk> = store.Table(),
+}
+
+pub State is store.Tables
+
+pub const database = saved_state.Database<State>.new()
+
+pub State is saved_state.Stored {
+  // This runs after every change, and nothing is saved if a rule is broken.
+  fn rules(before: State, after: State, edit tx: saved_state.Tx) {
+    messages_are_fixed = after.messages.all_old_rows(before.messages, _ => false)
+    tx.guard_rule("a message is never changed or removed", messages_are_fixed)
+  }
+}
+
+pub fn State.post(edit self, take message: Message) {
+  @messages.insert(MessageId(@messages.size() + 1), message)
+}
