@@ -17,9 +17,9 @@ pub fn with_broker(scene: fn()) {
 }
 
 // A device is named after its owner, as in "mia" or "mia/phone". Returns what it's sent.
-pub fn hello(device: Str, position: Int = 0) -> List<Text> {
+pub fn hello(device: Str, position: Int = 0, view: Str = "words") -> List<Text> {
   (owner, _) = device.cut('/')
-  send(device, "hello token-of-{owner}-0123456789 {position}")
+  send(device, "hello token-of-{owner}-0123456789 {view} {position}")
 }
 
 pub fn join(devices: [Str]) {

@@ -1,13 +1,14 @@
 // Works out what to push to a device, by comparing the saved State with what it has been sent. So
 // there's no outbox to overflow, and a device that was away catches up the way a live one keeps up.
 import ./family { Member }
+import ./messages { View }
 import ./state { State }
 import ./terms { MessageId }
 
 const max_batch_size = 50
 
 // What one connection has been sent: the messages through `position`, and the lines in `status`.
-pub data Feed { member: Member, position: Size, status: List<Text> = [] }
+pub data Feed { member: Member, view: View, position: Size, status: List<Text> = [] }
 
 // The lines to push, and the Feed as it is once they've been sent.
 pub data Update { lines: List<Text>, feed: Feed }
@@ -25,7 +26,7 @@ pub fn Feed.next_update(self, state: State) -> Update {
   for position in @position + 1..=end {
     id = MessageId(position)
     message = state.messages.get(id) else panic("messages are numbered without gaps")
-    lines.push(message.line(id))
+    lines.push(message.line(id, @view))
   }
 
   // The status waits for the messages, so that `ready` means that the device has them all.

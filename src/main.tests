@@ -38,8 +38,9 @@ test "a device catches up from its position, even after a power failure" {
 test "a stranger is sent an error, and nothing that they send is run" {
   with_broker(() => {
     (first_line, expected) = each(
-      ("hello token-of-nobody 0", "error bad_token\n"),
-      ("hello token-of-mum-0123456789 -1", "error bad_argument\n"),
+      ("hello token-of-nobody words 0", "error bad_token\n"),
+      ("hello token-of-mum-0123456789 words -1", "error bad_argument\n"),
+      ("hello token-of-mum-0123456789 pictures 0", "error bad_argument\n"),
       ("say Hi", "error unknown_command\n"),
     )
     reply = write_bytes("stranger", "{first_line}\nsay Hi\n", 1s)

@@ -1,9 +1,32 @@
 // A message, as it's saved and as a device reads it.
 import time
-import ./terms { MessageId, Name, Prose }
+import ./terms { MessageId, Name, Prose, Symbol, Word }
 
-pub data Message { author: Name, sent_at: Moment, text: Prose }
+// A symbol, and the child's word for it when it was sent. The word is saved with the message, so
+// that a later change to the vocabulary can't change what the child said.
+pub data Sign { symbol: Symbol, word: Word? }
 
-pub fn Message.line(self, id: MessageId) -> Text {
-  "message {Int(id)} {time.format(@sent_at)} {@author} text {@text}"
+pub type Body = text(Prose) | signs(List<Sign>)
+
+pub data Message { author: Name, sent_at: Moment, body: Body }
+
+// How a device wants to be sent a child's messages.
+pub type View = symbols | words
+
+pub fn Message.line(self, id: MessageId, view: View) -> Text {
+  content = match @body {
+    :text(text) => "text {text}"
+    :signs(signs) => "{view.name} {render(signs, view).join(" ")}"
+  }
+
+  "message {Int(id)} {time.format(@sent_at)} {@author} {content}"
+}
+
+// A symbol that has no word is shown in brackets, and never guessed at.
+fn render(signs: [Sign], view: View) -> List<Text> {
+  signs.map(sign => match (view, sign.word) {
+    (:symbols, _) => "{sign.symbol}"
+    (:words, some(word)) => "{word}"
+    (:words, none) => "[{sign.symbol}]"
+  })
 }

@@ -1,19 +1,28 @@
 // Parses the lines that a device sends. README.md lists the commands.
+import ./messages { View }
 import ./refusal { Refusal }
-import ./terms { Prose }
+import ./terms { Prose, Sentence, Symbol, Word }
 
 // A connection's first line. `position` is how many messages the device already has.
-pub data Hello { token: Text, position: Size }
+pub data Hello { token: Text, view: View, position: Size }
 
 pub type Request = ping | command(Command)
 
 // The requests that change what's saved.
-pub type Command = say(Prose)
+pub type Command = relative(RelativeCommand) | child(ChildCommand)
+
+pub type RelativeCommand = say(Prose)
+
+pub type ChildCommand = define(Symbol, Word) | forget(Symbol) | send(Sentence)
 
 pub fn parse_hello(line: [u8]) -> Hello {
   text = line.utf8() else fail Refusal.unknown_command
   match text.words().list()[..] {
-    ["hello", token, position] => Hello { token, position: parse_number(position) }
+    ["hello", token, view, position] => Hello {
+      token,
+      view: View.from_name(view) else fail Refusal.bad_argument,
+      position: parse_number(position),
+    }
     ["hello", ..] => fail Refusal.bad_argument
     else => fail Refusal.unknown_command
   }
@@ -21,9 +30,19 @@ pub fn parse_hello(line: [u8]) -> Hello {
 
 pub fn parse(line: [u8]) -> Request {
   text = line.utf8() else fail Refusal.unknown_command
-  match text.cut(' ') {
-    ("ping", none) => :ping
-    ("say", rest) => :command(:say(parse_prose(rest else "")))
+  (verb, rest) = text.cut(' ')
+  if verb == "ping" { :ping } else { :command(parse_command(verb, rest else "")) }
+}
+
+fn parse_command(verb: Str, rest: Str) -> Command {
+  match verb {
+    "say" => :relative(:say(parse_prose(rest)))
+    "word" => {
+      (symbol, word) = rest.cut(' ')
+      :child(:define(parse_symbol(symbol), parse_word(word else "")))
+    }
+    "forget" => :child(:forget(parse_symbol(rest)))
+    "send" => :child(:send(parse_sentence(rest)))
     else => fail Refusal.unknown_command
   }
 }
@@ -33,3 +52,13 @@ fn parse_number(text: Str) -> Size {
 }
 
 fn parse_prose(text: Str) -> Prose { Prose.of(text) else fail Refusal.bad_argument }
+
+fn parse_word(text: Str) -> Word { Word.of(text) else fail Refusal.bad_argument }
+
+fn parse_symbol(text: Str) -> Symbol { Symbol.of(text) else fail Refusal.bad_argument }
+
+fn parse_sentence(text: Str) -> Sentence {
+  var symbols = List<Symbol>()
+  for word in text.words() { symbols.push(parse_symbol(word)) }
+  Sentence.of(symbols) else fail Refusal.bad_argument
+}

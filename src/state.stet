@@ -3,9 +3,11 @@ import server/saved_state
 import server/store
 import ./messages { Message }
 import ./terms { MessageId }
+import ./vocabulary { Vocabulary }
 
 pub type State {
   pub readonly messages: store.Table<MessageId, Message, store.OnDisk> = store.Table(),
+  pub vocabulary: Vocabulary = Vocabulary(),
 }
 
 pub State is store.Tables

@@ -55,7 +55,7 @@ fn sign_in(edit connection: listener.Connection, family: Family) -> Feed {
   connection.mark_idle()
   hello = protocol.parse_hello(connection.read_line(max_line_size))
   member = family.identify(connection.socket, hello.token) else fail Refusal.bad_token
-  feed = Feed { member, position: hello.position }
+  feed = Feed { member, view: hello.view, position: hello.position }
   last = store.read_state(database.state(), state => feed.last_position(state))
   if feed.position > last { fail Refusal.unknown_position }
 

@@ -1,13 +1,22 @@
 // The small values that the chat is made of. Each one's limits are part of its type, so they're
 // checked once, where it's read from a device or from the disk.
 
-pub const max_text_size = 4_000
+const max_text_size = 4_000
+const max_word_size = 100
+const max_symbols = 200
 
 // Messages are numbered from 1, in the order that they were saved.
 pub type MessageId = distinct Int
 
 pub type Name = Text where 1 <= it.size <= 64 and is_one_word(it)
 pub type Prose = Text where it.size <= max_text_size and not it.is_blank() and is_one_line(it)
+
+// A picture's id, which only has to mean something to the family's devices.
+pub type Symbol = Text where 1 <= it.size <= 64 and is_one_word(it)
+pub type Sentence = List<Symbol> where 1 <= it.size <= max_symbols
+
+// What a symbol stands for, which may be a phrase such as "all done".
+pub type Word = Text where it.size <= max_word_size and not it.is_blank() and is_one_line(it)
 
 // A line break could make the rest of a message pass for a line from the broker.
 fn is_one_line(text: Str) -> Bool {
