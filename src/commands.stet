@@ -4,6 +4,7 @@ import ./family { Member }
 import ./messages { Message }
 import ./protocol { ChildCommand, Command, RelativeCommand }
 import ./refusal { Refusal }
+import ./screens { Turn }
 import ./state { State }
 import ./terms { Name }
 
@@ -25,9 +26,16 @@ fn run_for_child(edit state: State, child: Name, command: ChildCommand, now: Mom
   match command {
     :define(symbol, word) => state.vocabulary.define(child, symbol, word)
     :forget(symbol) => state.vocabulary.forget(child, symbol)
+    :claim_turn(answers) => {
+      if answers is some(id) and not state.messages.has(id) { fail Refusal.unknown_message }
+      state.screens.claim_turn(child, Turn { answers })
+    }
+    :pass => state.screens.end_turn(child)
     :send(sentence) => {
+      answers = state.screens.turns.get(child)?.answers
       signs = state.vocabulary.signs(child, sentence)
-      state.post(Message { author: child, sent_at: now, body: :signs(signs) })
+      state.post(Message { author: child, sent_at: now, answers, body: :signs(signs) })
+      state.screens.end_turn(child)
     }
   }
 }

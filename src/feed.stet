@@ -3,7 +3,7 @@
 import ./family { Member }
 import ./messages { View }
 import ./state { State }
-import ./terms { MessageId }
+import ./terms { MessageId, Name }
 
 const max_batch_size = 50
 
@@ -15,11 +15,11 @@ pub data Update { lines: List<Text>, feed: Feed }
 
 pub fn Feed.last_position(self, state: State) -> Size { state.messages.size() }
 
-pub fn Feed.has_news(self, state: State) -> Bool {
-  @position < @last_position(state) or @status != current_status()
+pub fn Feed.has_news(self, state: State, children: Set<Name>) -> Bool {
+  @position < @last_position(state) or @status != current_status(state, children)
 }
 
-pub fn Feed.next_update(self, state: State) -> Update {
+pub fn Feed.next_update(self, state: State, children: Set<Name>) -> Update {
   last = @last_position(state)
   end = min(last, @position + max_batch_size)
   var lines = List<Text>()
@@ -30,9 +30,19 @@ pub fn Feed.next_update(self, state: State) -> Update {
   }
 
   // The status waits for the messages, so that `ready` means that the device has them all.
-  status = if end == last { current_status() } else { @status }
+  status = if end == last { current_status(state, children) } else { @status }
   lines.append(status.filter(line => not @status.has(line)))
   Update { lines, feed: Feed { ..self, position: end, status } }
 }
 
-fn current_status() -> List<Text> { ["ready"] }
+// Each line says how one thing stands now, and is sent again whenever it changes.
+fn current_status(state: State, children: Set<Name>) -> List<Text> {
+  var lines = List<Text>()
+  for child in children { lines.push(turn_line(state, child)) }
+  lines + ["ready"]
+}
+
+fn turn_line(state: State, child: Name) -> Text {
+  turn = state.screens.turns.get(child) else return "turn {child} none"
+  if turn.answers is some(id) { "turn {child} {Int(id)}" } else { "turn {child} new" }
+}

@@ -4,13 +4,15 @@ import ./devices { hello, join, receive, run, send, with_broker }
 
 with scenarios
 
+const nobody_waiting: List<Text> = ["turn leo none", "turn mia none", "ready"]
+
 test "a message reaches every device, including its author's" {
   with_broker(() => {
-    expect hello("mum") == ["ok mum relative", "ready"]
-    expect hello("gran") == ["ok gran relative", "ready"]
+    expect hello("mum") == ["ok mum relative"] + nobody_waiting
+    expect hello("gran") == ["ok gran relative"] + nobody_waiting
     expect send("mum", "say Pizza  or pasta? 🍕")
-      == ["ok", "message 1 mum text Pizza  or pasta? 🍕"]
-    expect receive("gran") == ["message 1 mum text Pizza  or pasta? 🍕"]
+      == ["ok", "message 1 mum - text Pizza  or pasta? 🍕"]
+    expect receive("gran") == ["message 1 mum - text Pizza  or pasta? 🍕"]
   })
 }
 
@@ -29,8 +31,8 @@ test "a device catches up from its position, even after a power failure" {
     power_loss()
     start([])
 
-    missed = List.filled_by(117, i => "message {i + 4} mum text {i + 4}")
-    expect hello("gran", 3) == ["ok gran relative"] + missed + ["ready"]
+    missed = List.filled_by(117, i => "message {i + 4} mum - text {i + 4}")
+    expect hello("gran", 3) == ["ok gran relative"] + missed + nobody_waiting
     expect hello("gran/tablet", 121) == ["error unknown_position"]
   })
 }
@@ -45,7 +47,7 @@ test "a stranger is sent an error, and nothing that they send is run" {
     )
     reply = write_bytes("stranger", "{first_line}\nsay Hi\n", 1s)
     expect reply.bytes() == expected and reply.is_closed()
-    expect hello("mum") == ["ok mum relative", "ready"]
+    expect hello("mum") == ["ok mum relative"] + nobody_waiting
   })
 }
 
@@ -58,7 +60,7 @@ test "a bad argument is refused, and a line that isn't a command closes the conn
     (line, expected) = each(("shout", "unknown_command"), ("a".repeat(20_000), "too_long"))
     reply = write_bytes("mum", "{line}\nsay Hi\n", 1s)
     expect reply.bytes() == "error {expected}\n" and reply.is_closed()
-    expect hello("gran") == ["ok gran relative", "ready"]
+    expect hello("gran") == ["ok gran relative"] + nobody_waiting
   })
 }
 

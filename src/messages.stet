@@ -8,7 +8,7 @@ pub data Sign { symbol: Symbol, word: Word? }
 
 pub type Body = text(Prose) | signs(List<Sign>)
 
-pub data Message { author: Name, sent_at: Moment, body: Body }
+pub data Message { author: Name, sent_at: Moment, answers: MessageId? = none, body: Body }
 
 // How a device wants to be sent a child's messages.
 pub type View = symbols | words
@@ -19,7 +19,8 @@ pub fn Message.line(self, id: MessageId, view: View) -> Text {
     :signs(signs) => "{view.name} {render(signs, view).join(" ")}"
   }
 
-  "message {Int(id)} {time.format(@sent_at)} {@author} {content}"
+  answers = if @answers is some(earlier) { "{Int(earlier)}" } else { "-" }
+  "message {Int(id)} {time.format(@sent_at)} {@author} {answers} {content}"
 }
 
 // A symbol that has no word is shown in brackets, and never guessed at.

@@ -1,7 +1,7 @@
 // Parses the lines that a device sends. README.md lists the commands.
 import ./messages { View }
 import ./refusal { Refusal }
-import ./terms { Prose, Sentence, Symbol, Word }
+import ./terms { MessageId, Prose, Sentence, Symbol, Word }
 
 // A connection's first line. `position` is how many messages the device already has.
 pub data Hello { token: Text, view: View, position: Size }
@@ -13,7 +13,12 @@ pub type Command = relative(RelativeCommand) | child(ChildCommand)
 
 pub type RelativeCommand = say(Prose)
 
-pub type ChildCommand = define(Symbol, Word) | forget(Symbol) | send(Sentence)
+pub type ChildCommand =
+  | define(Symbol, Word)
+  | forget(Symbol)
+  | claim_turn(answers: MessageId?)
+  | pass
+  | send(Sentence)
 
 pub fn parse_hello(line: [u8]) -> Hello {
   text = line.utf8() else fail Refusal.unknown_command
@@ -42,6 +47,9 @@ fn parse_command(verb: Str, rest: Str) -> Command {
       :child(:define(parse_symbol(symbol), parse_word(word else "")))
     }
     "forget" => :child(:forget(parse_symbol(rest)))
+    "claim" if rest == "" => :child(:claim_turn(none))
+    "claim" => :child(:claim_turn(MessageId(parse_number(rest))))
+    "pass" => if rest == "" { :child(:pass) } else { fail Refusal.bad_argument }
     "send" => :child(:send(parse_sentence(rest)))
     else => fail Refusal.unknown_command
   }

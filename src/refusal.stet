@@ -3,5 +3,6 @@ pub type Refusal =
   | unknown_command
   | bad_argument  // An argument is missing, malformed or too long.
   | bad_token
-  | wrong_role        // A relative sent a child's command, or the other way around.
+  | wrong_role  // A relative sent a child's command, or the other way around.
+  | unknown_message
   | unknown_position  // The device says that it has more messages than there are.

@@ -2,11 +2,13 @@
 import server/saved_state
 import server/store
 import ./messages { Message }
+import ./screens { Screens }
 import ./terms { MessageId }
 import ./vocabulary { Vocabulary }
 
 pub type State {
   pub readonly messages: store.Table<MessageId, Message, store.OnDisk> = store.Table(),
+  pub screens: Screens = Screens(),
   pub vocabulary: Vocabulary = Vocabulary(),
 }
 

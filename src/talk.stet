@@ -40,11 +40,11 @@ fn serve_device(edit connection: listener.Connection, family: Family) {
   // A child may take any time. TCP keepalive drops a dead device.
   connection.idle_timeout = forever
   loop {
-    update = store.read_state(database.state(), state => feed.next_update(state))
+    update = store.read_state(database.state(), state => feed.next_update(state, family.children))
     for line in update.lines { connection.send("{line}\n") }
     feed = update.feed
 
-    news = database.watch(state => feed.has_news(state))
+    news = database.watch(state => feed.has_news(state, family.children))
     connection.mark_idle()
     line = connection.read_line_or(max_line_size, news.key, () => news.is_due()) else continue
     connection.send("{respond(line, feed.member)}\n")
