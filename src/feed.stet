@@ -13,10 +13,18 @@ pub data Feed { member: Member, view: View, position: Size, status: List<Text> =
 // The lines to push, and the Feed as it is once they've been sent.
 pub data Update { lines: List<Text>, feed: Feed }
 
-pub fn Feed.last_position(self, state: State) -> Size { state.messages.size() }
+// A relative is sent every message in order, and a child is sent what's on their screen.
+pub fn Feed.last_position(self, state: State) -> Int {
+  if @member.is_child { state.screens.last_position(@member.name) } else { state.messages.size() }
+}
+
+fn Feed.message_at(self, state: State, position: Int) -> MessageId {
+  if not @member.is_child { return MessageId(position) }
+  state.screens.shown.get((@member.name, position)) else panic("a screen has no gaps")
+}
 
 pub fn Feed.has_news(self, state: State, children: Set<Name>) -> Bool {
-  @position < @last_position(state) or @status != current_status(state, children)
+  @position < @last_position(state) or @status != current_status(state, @member.name, children)
 }
 
 pub fn Feed.next_update(self, state: State, children: Set<Name>) -> Update {
@@ -24,21 +32,28 @@ pub fn Feed.next_update(self, state: State, children: Set<Name>) -> Update {
   end = min(last, @position + max_batch_size)
   var lines = List<Text>()
   for position in @position + 1..=end {
-    id = MessageId(position)
+    id = @message_at(state, position)
     message = state.messages.get(id) else panic("messages are numbered without gaps")
-    lines.push(message.line(id, @view))
+    lines.push(message.line(position, id, @view))
   }
 
   // The status waits for the messages, so that `ready` means that the device has them all.
-  status = if end == last { current_status(state, children) } else { @status }
+  status = if end == last { current_status(state, @member.name, children) } else { @status }
   lines.append(status.filter(line => not @status.has(line)))
   Update { lines, feed: Feed { ..self, position: end, status } }
 }
 
 // Each line says how one thing stands now, and is sent again whenever it changes.
-fn current_status(state: State, children: Set<Name>) -> List<Text> {
+fn current_status(state: State, reader: Name, children: Set<Name>) -> List<Text> {
+  // A child who has the turn isn't distracted by a growing count, or by anyone else's turn.
+  if state.screens.turns.has(reader) { return [turn_line(state, reader), "ready"] }
+
   var lines = List<Text>()
-  for child in children { lines.push(turn_line(state, child)) }
+  for child in children {
+    lines.push(turn_line(state, child))
+    lines.push("held {child} {state.screens.held_count(child)}")
+  }
+
   lines + ["ready"]
 }
 

@@ -4,15 +4,17 @@ import ./devices { hello, join, receive, run, send, with_broker }
 
 with scenarios
 
-const nobody_waiting: List<Text> = ["turn leo none", "turn mia none", "ready"]
+const nobody_waiting: List<Text> = [
+  "turn leo none", "held leo 0", "turn mia none", "held mia 0", "ready",
+]
 
 test "a message reaches every device, including its author's" {
   with_broker(() => {
     expect hello("mum") == ["ok mum relative"] + nobody_waiting
     expect hello("gran") == ["ok gran relative"] + nobody_waiting
     expect send("mum", "say Pizza  or pasta? 🍕")
-      == ["ok", "message 1 mum - text Pizza  or pasta? 🍕"]
-    expect receive("gran") == ["message 1 mum - text Pizza  or pasta? 🍕"]
+      == ["ok", "message 1 1 mum - text Pizza  or pasta? 🍕"]
+    expect receive("gran") == ["message 1 1 mum - text Pizza  or pasta? 🍕"]
   })
 }
 
@@ -31,7 +33,7 @@ test "a device catches up from its position, even after a power failure" {
     power_loss()
     start([])
 
-    missed = List.filled_by(117, i => "message {i + 4} mum - text {i + 4}")
+    missed = List.filled_by(117, i => "message {i + 4} {i + 4} mum - text {i + 4}")
     expect hello("gran", 3) == ["ok gran relative"] + missed + nobody_waiting
     expect hello("gran/tablet", 121) == ["error unknown_position"]
   })

@@ -13,14 +13,14 @@ pub data Message { author: Name, sent_at: Moment, answers: MessageId? = none, bo
 // How a device wants to be sent a child's messages.
 pub type View = symbols | words
 
-pub fn Message.line(self, id: MessageId, view: View) -> Text {
+pub fn Message.line(self, position: Int, id: MessageId, view: View) -> Text {
   content = match @body {
     :text(text) => "text {text}"
     :signs(signs) => "{view.name} {render(signs, view).join(" ")}"
   }
 
   answers = if @answers is some(earlier) { "{Int(earlier)}" } else { "-" }
-  "message {Int(id)} {time.format(@sent_at)} {@author} {answers} {content}"
+  "message {position} {Int(id)} {time.format(@sent_at)} {@author} {answers} {content}"
 }
 
 // A symbol that has no word is shown in brackets, and never guessed at.

@@ -18,6 +18,7 @@ pub type ChildCommand =
   | forget(Symbol)
   | claim_turn(answers: MessageId?)
   | pass
+  | next
   | send(Sentence)
 
 pub fn parse_hello(line: [u8]) -> Hello {
@@ -49,7 +50,9 @@ fn parse_command(verb: Str, rest: Str) -> Command {
     "forget" => :child(:forget(parse_symbol(rest)))
     "claim" if rest == "" => :child(:claim_turn(none))
     "claim" => :child(:claim_turn(MessageId(parse_number(rest))))
-    "pass" => if rest == "" { :child(:pass) } else { fail Refusal.bad_argument }
+    "pass" | "next" if rest != "" => fail Refusal.bad_argument
+    "pass" => :child(:pass)
+    "next" => :child(:next)
     "send" => :child(:send(parse_sentence(rest)))
     else => fail Refusal.unknown_command
   }

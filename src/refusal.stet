@@ -4,5 +4,6 @@ pub type Refusal =
   | bad_argument  // An argument is missing, malformed or too long.
   | bad_token
   | wrong_role  // A relative sent a child's command, or the other way around.
-  | unknown_message
+  | nothing_held
+  | unknown_message   // There's no such message, or it's still held.
   | unknown_position  // The device says that it has more messages than there are.

@@ -1,16 +1,60 @@
-// Each child's place in the conversation.
+// Each child's place in the conversation: their turn, what's on their screen, and what's held back
+// from it. Only this module can move a message onto a screen.
+import server/saved_state
 import server/store
+import ./messages { Message }
 import ./terms { MessageId, Name }
 
 // A turn lasts until the child ends it. `answers` is none if they're starting a new topic.
 pub data Turn { answers: MessageId? }
 
-pub type Screens { pub readonly turns: store.Table<Name, Turn> = store.Table() }
+pub data Held {}
+
+pub type Screens {
+  pub readonly turns: store.Table<Name, Turn> = store.Table(),
+
+  // The keys sort a child's held messages in the order that they were sent.
+  pub readonly held: store.Table<(Name, MessageId), Held> = store.Table(),
+
+  // The message at each position of a child's screen, counting from 1.
+  pub readonly shown: store.Table<(Name, Int), MessageId, store.OnDisk> = store.Table(),
+}
 
 pub Screens is store.Tables
 
 pub fn Screens.new() -> Screens { Screens {} }
 
+pub fn Screens.check_rules(self, before: Screens, edit tx: saved_state.Tx) {
+  shown_is_fixed = @shown.all_old_rows(before.shown, _ => false)
+  tx.guard_rule("what's on a screen is never changed or removed", shown_is_fixed)
+}
+
 pub fn Screens.claim_turn(edit self, child: Name, turn: Turn) { @turns.put(child, turn) }
 
+// What was held stays held, for the child to take at their own pace.
 pub fn Screens.end_turn(edit self, child: Name) { @turns.remove(child) }
+
+pub fn Screens.held_count(self, child: Name) -> Int { @held.count_under(child) }
+
+pub fn Screens.last_position(self, child: Name) -> Int { @shown.count_under(child) }
+
+// New chatter also waits after the turn has ended, for as long as older chatter does.
+fn Screens.must_hold(self, child: Name, message: Message) -> Bool {
+  message.author != child and (@turns.has(child) or @held_count(child) > 0)
+}
+
+pub fn Screens.deliver(edit self, child: Name, id: MessageId, message: Message) {
+  if @must_hold(child, message) { @held.insert((child, id), Held {}) } else { @show(child, id) }
+}
+
+// Moves the oldest held message to the screen and returns its id, or none if nothing is held.
+pub fn Screens.release(edit self, child: Name) -> MessageId? {
+  (_, id) = try @held.all().under(child).limit(1).keys().first()
+  @held.remove((child, id))
+  @show(child, id)
+  id
+}
+
+fn Screens.show(edit self, child: Name, id: MessageId) {
+  @shown.insert((child, @last_position(child) + 1), id)
+}

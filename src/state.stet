@@ -3,7 +3,7 @@ import server/saved_state
 import server/store
 import ./messages { Message }
 import ./screens { Screens }
-import ./terms { MessageId }
+import ./terms { MessageId, Name }
 import ./vocabulary { Vocabulary }
 
 pub type State {
@@ -21,9 +21,13 @@ pub State is saved_state.Stored {
   fn rules(before: State, after: State, edit tx: saved_state.Tx) {
     messages_are_fixed = after.messages.all_old_rows(before.messages, _ => false)
     tx.guard_rule("a message is never changed or removed", messages_are_fixed)
+    after.screens.check_rules(before.screens, edit tx)
   }
 }
 
-pub fn State.post(edit self, take message: Message) {
-  @messages.insert(MessageId(@messages.size() + 1), message)
+// Adds a message to the conversation, and puts it on each child's screen or holds it for them.
+pub fn State.post(edit self, children: Set<Name>, take message: Message) {
+  id = MessageId(@messages.size() + 1)
+  for child in children { @screens.deliver(child, id, message) }
+  @messages.insert(id, message)
 }

@@ -11,8 +11,8 @@ test "each device gets the child's symbols, or the child's own words, in the chi
     for line in ["word p12 pizza", "word p7 me wants", "word 🛑 ALL done"] { run("mia", line) }
 
     run("mia", "send p12 p12 p7 🛑")
-    expect receive("gran") == ["message 1 mia - words pizza pizza me wants ALL done"]
-    expect receive("mum") == ["message 1 mia - symbols p12 p12 p7 🛑"]
+    expect receive("gran") == ["message 1 1 mia - words pizza pizza me wants ALL done"]
+    expect receive("mum") == ["message 1 1 mia - symbols p12 p12 p7 🛑"]
   })
 }
 
@@ -22,7 +22,7 @@ test "a symbol with no word is passed on, and another child's word isn't borrowe
     run("leo", "word p3 dog")
     run("mia", "word p4 go")
     run("mia", "send p3 p4")
-    expect receive("gran") == ["message 1 mia - words [p3] go"]
+    expect receive("gran") == ["message 1 1 mia - words [p3] go"]
   })
 }
 
@@ -34,8 +34,11 @@ test "changing the vocabulary doesn't change what was said" {
       run("mia", "send p1")
     }
 
-    expect hello("gran").filter(line => line.starts_with("message"))
-      == ["message 1 mia - words nana", "message 2 mia - words gran", "message 3 mia - words [p1]"]
+    expect hello("gran").filter(line => line.starts_with("message")) == [
+      "message 1 1 mia - words nana",
+      "message 2 2 mia - words gran",
+      "message 3 3 mia - words [p1]",
+    ]
   })
 }
 

@@ -47,7 +47,7 @@ fn serve_device(edit connection: listener.Connection, family: Family) {
     news = database.watch(state => feed.has_news(state, family.children))
     connection.mark_idle()
     line = connection.read_line_or(max_line_size, news.key, () => news.is_due()) else continue
-    connection.send("{respond(line, feed.member)}\n")
+    connection.send("{respond(line, family, feed.member)}\n")
   }
 }
 
@@ -65,11 +65,11 @@ fn sign_in(edit connection: listener.Connection, family: Family) -> Feed {
 
 // Fails if the line isn't a command, which closes the connection. It may be the rest of a message
 // that had a line break in it, and then the lines after it mustn't be run.
-fn respond(line: [u8], member: Member) -> Text {
+fn respond(line: [u8], family: Family, member: Member) -> Text {
   {
     match protocol.parse(line) {
       :ping => {}
-      :command(command) => save(member, command)
+      :command(command) => save(family, member, command)
     }
 
     "ok"
@@ -85,9 +85,10 @@ fn respond(line: [u8], member: Member) -> Text {
   }
 }
 
-fn save(member: Member, command: Command) {
+fn save(family: Family, member: Member, command: Command) {
   database.change(rules.no_caller(), (state, tx) => {
-    commands.run(edit state, member, command, tx.now)
+    context = commands.Context { sender: member, now: tx.now, children: family.children }
+    commands.run(edit state, context, command)
   })
 }
 

@@ -13,7 +13,7 @@ test "the others see that a reply is coming, and it arrives tied to the message 
 
     run("mum", "say Did anyone feed the cat?")
     run("mia", "send pizza")
-    expect receive("mum") == ["message 3 mia 1 words [pizza]", "turn mia none"]
+    expect receive("mum") == ["message 3 3 mia 1 words [pizza]", "turn mia none"]
   })
 }
 
@@ -27,7 +27,7 @@ test "a turn can be for a new topic, moved to another message, or given up" {
     }
 
     run("mia", "send hi")
-    expect receive("mum") == ["message 2 mia - words [hi]"]
+    expect receive("mum") == ["message 2 2 mia - words [hi]"]
   })
 }
 
@@ -45,7 +45,7 @@ test "a turn outlasts a lost connection, a power failure and a month" {
     expect hello("gran").has("turn mia 1")
     expect hello("mia/again").has("turn mia 1")
     run("mia/again", "send pasta")
-    expect receive("gran") == ["message 2 mia 1 words [pasta]", "turn mia none"]
+    expect receive("gran") == ["message 2 2 mia 1 words [pasta]", "turn mia none"]
   })
 }
 
