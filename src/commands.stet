@@ -1,12 +1,12 @@
 // Carries out a member's commands. Each one edits a copy of the State, which is discarded if the
 // command is refused.
 import ./family { Member }
-import ./messages { Body, Message }
+import ./messages { Body, Kind, Message }
 import ./protocol { ChildCommand, Command, RelativeCommand }
 import ./refusal { Refusal }
 import ./screens { Turn }
 import ./state { State }
-import ./terms { MessageId, Name }
+import ./terms { MessageId, Name, Sentence }
 
 // Who sent a command and when, and the children that any message has to reach.
 pub data Context { sender: Member, now: Moment, children: Set<Name> }
@@ -21,7 +21,8 @@ pub fn run(edit state: State, context: Context, command: Command) {
 
 fn run_for_relative(edit state: State, context: Context, command: RelativeCommand) {
   match command {
-    :say(text) => post(edit state, context, :text(text))
+    :say(text) => post(edit state, context, :message, none, :text(text))
+    :urgent(text) => post(edit state, context, :urgent, none, :text(text))
   }
 }
 
@@ -37,9 +38,10 @@ fn run_for_child(edit state: State, context: Context, command: ChildCommand) {
     :pass => state.screens.end_turn(child)
     :next => if state.screens.release(child) is none { fail Refusal.nothing_held }
     :send(sentence) => {
-      post(edit state, context, :signs(state.vocabulary.signs(child, sentence)))
+      post_sentence(edit state, context, :message, sentence)
       state.screens.end_turn(child)
     }
+    :urgent(sentence) => post_sentence(edit state, context, :urgent, sentence)
   }
 }
 
@@ -47,8 +49,14 @@ fn can_answer(state: State, child: Name, id: MessageId) -> Bool {
   state.messages.has(id) and not state.screens.held.has((child, id))
 }
 
-fn post(edit state: State, context: Context, body: Body) {
-  author = context.sender.name
-  answers = state.screens.turns.get(author)?.answers
-  state.post(context.children, Message { author, sent_at: context.now, answers, body })
+// An urgent message interrupts the child's turn, so it isn't the answer that the turn is for.
+fn post_sentence(edit state: State, context: Context, kind: Kind, sentence: Sentence) {
+  child = context.sender.name
+  answers = if kind is :urgent { none } else { state.screens.turns.get(child)?.answers }
+  post(edit state, context, kind, answers, :signs(state.vocabulary.signs(child, sentence)))
+}
+
+fn post(edit state: State, context: Context, kind: Kind, answers: MessageId?, body: Body) {
+  message = Message { kind, author: context.sender.name, sent_at: context.now, answers, body }
+  state.post(context.children, message)
 }

@@ -39,6 +39,5 @@ fn exchange(device: Str, text: Str) -> List<Text> {
 }
 
 fn without_time(line: Str) -> Text {
-  if not line.starts_with("message ") { return line }
   line.split(' ').filter(word => not word.starts_with("2027-")).join(" ")
 }

@@ -8,7 +8,10 @@ pub data Sign { symbol: Symbol, word: Word? }
 
 pub type Body = text(Prose) | signs(List<Sign>)
 
-pub data Message { author: Name, sent_at: Moment, answers: MessageId? = none, body: Body }
+// The case's name is the first word of a message's line.
+pub type Kind = message | urgent
+
+pub data Message { kind: Kind, author: Name, sent_at: Moment, answers: MessageId?, body: Body }
 
 // How a device wants to be sent a child's messages.
 pub type View = symbols | words
@@ -20,7 +23,7 @@ pub fn Message.line(self, position: Int, id: MessageId, view: View) -> Text {
   }
 
   answers = if @answers is some(earlier) { "{Int(earlier)}" } else { "-" }
-  "message {position} {Int(id)} {time.format(@sent_at)} {@author} {answers} {content}"
+  "{@kind.name} {position} {Int(id)} {time.format(@sent_at)} {@author} {answers} {content}"
 }
 
 // A symbol that has no word is shown in brackets, and never guessed at.

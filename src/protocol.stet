@@ -11,7 +11,7 @@ pub type Request = ping | command(Command)
 // The requests that change what's saved.
 pub type Command = relative(RelativeCommand) | child(ChildCommand)
 
-pub type RelativeCommand = say(Prose)
+pub type RelativeCommand = say(Prose) | urgent(Prose)
 
 pub type ChildCommand =
   | define(Symbol, Word)
@@ -20,6 +20,12 @@ pub type ChildCommand =
   | pass
   | next
   | send(Sentence)
+  | urgent(Sentence)
+
+// Whether the command may use the store's reserve when the disk is full or memory is short.
+pub fn Command.is_essential(self) -> Bool {
+  self is :relative(:urgent(_)) | :child(:urgent(_) | :pass | :next)
+}
 
 pub fn parse_hello(line: [u8]) -> Hello {
   text = line.utf8() else fail Refusal.unknown_command
@@ -34,15 +40,17 @@ pub fn parse_hello(line: [u8]) -> Hello {
   }
 }
 
-pub fn parse(line: [u8]) -> Request {
+pub fn parse(line: [u8], is_child: Bool) -> Request {
   text = line.utf8() else fail Refusal.unknown_command
   (verb, rest) = text.cut(' ')
-  if verb == "ping" { :ping } else { :command(parse_command(verb, rest else "")) }
+  if verb == "ping" { :ping } else { :command(parse_command(verb, rest else "", is_child)) }
 }
 
-fn parse_command(verb: Str, rest: Str) -> Command {
+fn parse_command(verb: Str, rest: Str, is_child: Bool) -> Command {
   match verb {
     "say" => :relative(:say(parse_prose(rest)))
+    "urgent" if is_child => :child(:urgent(parse_sentence(rest)))
+    "urgent" => :relative(:urgent(parse_prose(rest)))
     "word" => {
       (symbol, word) = rest.cut(' ')
       :child(:define(parse_symbol(symbol), parse_word(word else "")))

@@ -40,7 +40,8 @@ pub fn Screens.last_position(self, child: Name) -> Int { @shown.count_under(chil
 
 // New chatter also waits after the turn has ended, for as long as older chatter does.
 fn Screens.must_hold(self, child: Name, message: Message) -> Bool {
-  message.author != child and (@turns.has(child) or @held_count(child) > 0)
+  if message.kind is :urgent or message.author == child { return false }
+  @turns.has(child) or @held_count(child) > 0
 }
 
 pub fn Screens.deliver(edit self, child: Name, id: MessageId, message: Message) {

@@ -67,7 +67,7 @@ fn sign_in(edit connection: listener.Connection, family: Family) -> Feed {
 // that had a line break in it, and then the lines after it mustn't be run.
 fn respond(line: [u8], family: Family, member: Member) -> Text {
   {
-    match protocol.parse(line) {
+    match protocol.parse(line, member.is_child) {
       :ping => {}
       :command(command) => save(family, member, command)
     }
@@ -87,6 +87,7 @@ fn respond(line: [u8], family: Family, member: Member) -> Text {
 
 fn save(family: Family, member: Member, command: Command) {
   database.change(rules.no_caller(), (state, tx) => {
+    if command.is_essential() { tx.allow_when_full() }
     context = commands.Context { sender: member, now: tx.now, children: family.children }
     commands.run(edit state, context, command)
   })
