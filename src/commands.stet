@@ -37,8 +37,12 @@ fn run_for_child(edit state: State, context: Context, command: ChildCommand) {
     }
     :pass => state.screens.end_turn(child)
     :next => if state.screens.release(child) is none { fail Refusal.nothing_held }
+    :save_draft(sentence) => state.drafts.save(child, sentence)
+    :erase_draft => state.drafts.erase(child)
+    :share(sentence) => post_sentence(edit state, context, :unfinished, sentence)
     :send(sentence) => {
       post_sentence(edit state, context, :message, sentence)
+      state.drafts.erase(child)
       state.screens.end_turn(child)
     }
     :urgent(sentence) => post_sentence(edit state, context, :urgent, sentence)

@@ -24,7 +24,7 @@ fn Feed.message_at(self, state: State, position: Int) -> MessageId {
 }
 
 pub fn Feed.has_news(self, state: State, children: Set<Name>) -> Bool {
-  @position < @last_position(state) or @status != current_status(state, @member.name, children)
+  @position < @last_position(state) or @status != current_status(state, @member, children)
 }
 
 pub fn Feed.next_update(self, state: State, children: Set<Name>) -> Update {
@@ -38,23 +38,34 @@ pub fn Feed.next_update(self, state: State, children: Set<Name>) -> Update {
   }
 
   // The status waits for the messages, so that `ready` means that the device has them all.
-  status = if end == last { current_status(state, @member.name, children) } else { @status }
+  status = if end == last { current_status(state, @member, children) } else { @status }
   lines.append(status.filter(line => not @status.has(line)))
   Update { lines, feed: Feed { ..self, position: end, status } }
 }
 
 // Each line says how one thing stands now, and is sent again whenever it changes.
-fn current_status(state: State, reader: Name, children: Set<Name>) -> List<Text> {
-  // A child who has the turn isn't distracted by a growing count, or by anyone else's turn.
-  if state.screens.turns.has(reader) { return [turn_line(state, reader), "ready"] }
+fn current_status(state: State, reader: Member, children: Set<Name>) -> List<Text> {
+  if not reader.is_child { return family_status(state, children) + ["ready"] }
 
+  // A child who has the turn isn't distracted by a growing count, or by anyone else's turn.
+  is_composing = state.screens.turns.has(reader.name)
+  turns = if is_composing {
+    [turn_line(state, reader.name)]
+  } else {
+    family_status(state, children)
+  }
+
+  turns + [state.drafts.line_for(reader.name), "ready"]
+}
+
+fn family_status(state: State, children: Set<Name>) -> List<Text> {
   var lines = List<Text>()
   for child in children {
     lines.push(turn_line(state, child))
     lines.push("held {child} {state.screens.held_count(child)}")
   }
 
-  lines + ["ready"]
+  lines
 }
 
 fn turn_line(state: State, child: Name) -> Text {

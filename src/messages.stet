@@ -9,7 +9,7 @@ pub data Sign { symbol: Symbol, word: Word? }
 pub type Body = text(Prose) | signs(List<Sign>)
 
 // The case's name is the first word of a message's line.
-pub type Kind = message | urgent
+pub type Kind = message | urgent | unfinished
 
 pub data Message { kind: Kind, author: Name, sent_at: Moment, answers: MessageId?, body: Body }
 

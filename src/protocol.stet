@@ -19,6 +19,9 @@ pub type ChildCommand =
   | claim_turn(answers: MessageId?)
   | pass
   | next
+  | save_draft(Sentence)
+  | erase_draft
+  | share(Sentence)
   | send(Sentence)
   | urgent(Sentence)
 
@@ -61,6 +64,9 @@ fn parse_command(verb: Str, rest: Str, is_child: Bool) -> Command {
     "pass" | "next" if rest != "" => fail Refusal.bad_argument
     "pass" => :child(:pass)
     "next" => :child(:next)
+    "draft" if rest == "" => :child(:erase_draft)
+    "draft" => :child(:save_draft(parse_sentence(rest)))
+    "share" => :child(:share(parse_sentence(rest)))
     "send" => :child(:send(parse_sentence(rest)))
     else => fail Refusal.unknown_command
   }

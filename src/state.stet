@@ -1,6 +1,7 @@
 // The saved data, and the rules that every change to it has to follow.
 import server/saved_state
 import server/store
+import ./drafts { Drafts }
 import ./messages { Message }
 import ./screens { Screens }
 import ./terms { MessageId, Name }
@@ -9,6 +10,7 @@ import ./vocabulary { Vocabulary }
 pub type State {
   pub readonly messages: store.Table<MessageId, Message, store.OnDisk> = store.Table(),
   pub screens: Screens = Screens(),
+  pub drafts: Drafts = Drafts(),
   pub vocabulary: Vocabulary = Vocabulary(),
 }
 

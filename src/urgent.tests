@@ -39,7 +39,7 @@ test "a device that was away gets the urgent message, and none of what's held" {
     run("mia", "claim")
     for line in ["say One", "urgent Two", "say Three"] { run("mum", line) }
     expect hello("mia/tablet")
-      == ["ok mia child", "urgent 1 2 mum - text Two", "turn mia new", "ready"]
+      == ["ok mia child", "urgent 1 2 mum - text Two", "turn mia new", "draft", "ready"]
   })
 }
 

@@ -1,0 +1,62 @@
+// A child's unfinished message.
+import server/scenarios { checkpoint, close, power_loss, set_disk_fault, start, wait }
+import ./devices { hello, join, receive, run, send, with_broker }
+
+with scenarios
+
+test "a draft goes only to the child's own devices, whatever happens to the turn" {
+  with_broker(() => {
+    join(["mia", "mia/tablet", "leo", "mum"])
+    since = checkpoint()
+    run("mia", "draft secret")
+    expect receive("mia/tablet") == ["draft secret"]
+    expect receive("mum") == [] and receive("leo") == []
+
+    for line in ["claim", "draft secret plan", "urgent help", "pass", "claim"] { run("mia", line) }
+    set_disk_fault(:full)
+    expect send("mia", "draft secret plan two") == ["error not_saved"]
+    set_disk_fault(:ok)
+    close("mia")
+    wait(24h)
+
+    seen = receive("mum") + receive("leo") + hello("gran") + hello("leo/tablet", view: "symbols")
+    expect seen.has("turn mia new") and not seen.any(line => line.contains("secret"))
+    expect since.places_reached("secret") == []
+  })
+}
+
+test "a draft outlasts a pass and a power failure, until it's erased or the message is sent" {
+  with_broker(() => {
+    join(["mia"])
+    for line in ["claim", "draft me want", "pass"] { run("mia", line) }
+    power_loss()
+    start([])
+
+    expect hello("mia/again").has("draft me want")
+    expect send("mia/again", each("draft", "send me want pizza")).has("draft")
+  })
+}
+
+test "a child can share part of a draft, which is marked as unfinished, and keep their turn" {
+  with_broker(() => {
+    join(["mia", "mum"])
+    run("mum", "say How was school?")
+    for line in ["claim 1", "draft me sad because"] { run("mia", line) }
+    expect receive("mum") == ["turn mia 1"]
+
+    run("mia", "share me sad")
+    expect receive("mum") == ["unfinished 2 2 mia 1 words [me] [sad]"]
+    run("mia", "draft me sad because loud")
+    expect receive("mum") == []
+    expect hello("mia/tablet", 2)
+      == ["ok mia child", "turn mia 1", "draft me sad because loud", "ready"]
+  })
+}
+
+test "sending a message doesn't send an older draft with it" {
+  with_broker(() => {
+    join(["mia", "mum"])
+    for line in ["draft no", "send yes"] { run("mia", line) }
+    expect receive("mum") == ["message 1 1 mia - words [yes]"]
+  })
+}
