@@ -37,6 +37,7 @@ fn run_for_child(edit state: State, context: Context, command: ChildCommand) {
     }
     :pass => state.screens.end_turn(child)
     :next => if state.screens.release(child) is none { fail Refusal.nothing_held }
+    :set_pace(pace) => state.screens.set_pace(child, pace)
     :save_draft(sentence) => state.drafts.save(child, sentence)
     :erase_draft => state.drafts.erase(child)
     :share(sentence) => post_sentence(edit state, context, :unfinished, sentence)

@@ -49,7 +49,7 @@ test "a child can share part of a draft, which is marked as unfinished, and keep
     run("mia", "draft me sad because loud")
     expect receive("mum") == []
     expect hello("mia/tablet", 2)
-      == ["ok mia child", "turn mia 1", "draft me sad because loud", "ready"]
+      == ["ok mia child", "turn mia 1", "pace tap", "draft me sad because loud", "ready"]
   })
 }
 

@@ -55,7 +55,8 @@ fn current_status(state: State, reader: Member, children: Set<Name>) -> List<Tex
     family_status(state, children)
   }
 
-  turns + [state.drafts.line_for(reader.name), "ready"]
+  pace = if state.screens.paces.get(reader.name) is some(seconds) { "{seconds}" } else { "tap" }
+  turns + ["pace {pace}", state.drafts.line_for(reader.name), "ready"]
 }
 
 fn family_status(state: State, children: Set<Name>) -> List<Text> {

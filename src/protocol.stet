@@ -1,12 +1,12 @@
 // Parses the lines that a device sends. README.md lists the commands.
 import ./messages { View }
 import ./refusal { Refusal }
-import ./terms { MessageId, Prose, Sentence, Symbol, Word }
+import ./terms { MessageId, Pace, Prose, Sentence, Symbol, Word }
 
 // A connection's first line. `position` is how many messages the device already has.
 pub data Hello { token: Text, view: View, position: Size }
 
-pub type Request = ping | command(Command)
+pub type Request = ping | seen(position: Size) | command(Command)
 
 // The requests that change what's saved.
 pub type Command = relative(RelativeCommand) | child(ChildCommand)
@@ -19,6 +19,7 @@ pub type ChildCommand =
   | claim_turn(answers: MessageId?)
   | pass
   | next
+  | set_pace(Pace?)
   | save_draft(Sentence)
   | erase_draft
   | share(Sentence)
@@ -46,7 +47,11 @@ pub fn parse_hello(line: [u8]) -> Hello {
 pub fn parse(line: [u8], is_child: Bool) -> Request {
   text = line.utf8() else fail Refusal.unknown_command
   (verb, rest) = text.cut(' ')
-  if verb == "ping" { :ping } else { :command(parse_command(verb, rest else "", is_child)) }
+  match verb {
+    "ping" => :ping
+    "seen" => :seen(parse_number(rest else ""))
+    else => :command(parse_command(verb, rest else "", is_child))
+  }
 }
 
 fn parse_command(verb: Str, rest: Str, is_child: Bool) -> Command {
@@ -64,6 +69,8 @@ fn parse_command(verb: Str, rest: Str, is_child: Bool) -> Command {
     "pass" | "next" if rest != "" => fail Refusal.bad_argument
     "pass" => :child(:pass)
     "next" => :child(:next)
+    "pace" if rest == "tap" => :child(:set_pace(none))
+    "pace" => :child(:set_pace(parse_pace(rest)))
     "draft" if rest == "" => :child(:erase_draft)
     "draft" => :child(:save_draft(parse_sentence(rest)))
     "share" => :child(:share(parse_sentence(rest)))
@@ -75,6 +82,8 @@ fn parse_command(verb: Str, rest: Str, is_child: Bool) -> Command {
 fn parse_number(text: Str) -> Size {
   Size.of(text.parse_digits(10) else fail Refusal.bad_argument) else fail Refusal.bad_argument
 }
+
+fn parse_pace(text: Str) -> Pace { Pace.of(parse_number(text)) else fail Refusal.bad_argument }
 
 fn parse_prose(text: Str) -> Prose { Prose.of(text) else fail Refusal.bad_argument }
 

@@ -3,7 +3,7 @@
 import server/saved_state
 import server/store
 import ./messages { Message }
-import ./terms { MessageId, Name }
+import ./terms { MessageId, Name, Pace }
 
 // A turn lasts until the child ends it. `answers` is none if they're starting a new topic.
 pub data Turn { answers: MessageId? }
@@ -12,6 +12,9 @@ pub data Held {}
 
 pub type Screens {
   pub readonly turns: store.Table<Name, Turn> = store.Table(),
+
+  // A child who has no pace takes each held message with a tap.
+  pub readonly paces: store.Table<Name, Pace> = store.Table(),
 
   // The keys sort a child's held messages in the order that they were sent.
   pub readonly held: store.Table<(Name, MessageId), Held> = store.Table(),
@@ -34,6 +37,10 @@ pub fn Screens.claim_turn(edit self, child: Name, turn: Turn) { @turns.put(child
 // What was held stays held, for the child to take at their own pace.
 pub fn Screens.end_turn(edit self, child: Name) { @turns.remove(child) }
 
+pub fn Screens.set_pace(edit self, child: Name, pace: Pace?) {
+  if pace is some(seconds) { @paces.put(child, seconds) } else { @paces.remove(child) }
+}
+
 pub fn Screens.held_count(self, child: Name) -> Int { @held.count_under(child) }
 
 pub fn Screens.last_position(self, child: Name) -> Int { @shown.count_under(child) }
@@ -54,6 +61,19 @@ pub fn Screens.release(edit self, child: Name) -> MessageId? {
   @held.remove((child, id))
   @show(child, id)
   id
+}
+
+// How long after the child saw position `seen` the next message is due, or none if none is coming.
+// Counting from what was seen keeps messages from piling up on a device that's asleep or cut off.
+pub fn Screens.release_delay(self, child: Name, seen: Int) -> Duration? {
+  if @turns.has(child) or @held_count(child) == 0 or seen != @last_position(child) { return none }
+  Duration.from_seconds(try @paces.get(child))
+}
+
+// Checks the delay again, since the child may have claimed a turn just as their timer ran out, or
+// another of their devices may have got there first.
+pub fn Screens.release_if_due(edit self, child: Name, seen: Int, waited: Duration) {
+  if @release_delay(child, seen) is some(delay) and waited >= delay { _ = @release(child) }
 }
 
 fn Screens.show(edit self, child: Name, id: MessageId) {

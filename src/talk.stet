@@ -21,6 +21,9 @@ pub const options: listener.Options = listener.Options {
   memory_per_connection: 1 << 20,  // A batch of the longest messages takes about this much.
 }
 
+// A device that has signed in. It has shown the messages through `seen` since `seen_at`.
+type Device { feed: Feed, seen: Size, seen_at: MonotonicTime }
+
 pub fn handle_connection(edit connection: listener.Connection, family: Family) {
   serve_device(edit connection, family) catch e {
     match e {
@@ -35,19 +38,25 @@ pub fn handle_connection(edit connection: listener.Connection, family: Family) {
 }
 
 fn serve_device(edit connection: listener.Connection, family: Family) {
-  var feed = sign_in(edit connection, family)
+  feed = sign_in(edit connection, family)
+  var device = Device { feed, seen: feed.position, seen_at: Clock.monotonic() }
 
   // A child may take any time. TCP keepalive drops a dead device.
   connection.idle_timeout = forever
   loop {
-    update = store.read_state(database.state(), state => feed.next_update(state, family.children))
-    for line in update.lines { connection.send("{line}\n") }
-    feed = update.feed
+    device.push_news(edit connection, family)
+    time_left = device.time_until_release()
+    if time_left <= 0s {
+      device.release_next()
+      continue
+    }
 
-    news = database.watch(state => feed.has_news(state, family.children))
+    news = database.watch(state => device.feed.has_news(state, family.children))
     connection.mark_idle()
+    woken_by = connection.wait_for_input_or(news.key, time_left, () => news.is_due())
+    if woken_by is not :input { continue }
     line = connection.read_line_or(max_line_size, news.key, () => news.is_due()) else continue
-    connection.send("{respond(line, family, feed.member)}\n")
+    connection.send("{device.respond(line, family)}\n")
   }
 }
 
@@ -63,13 +72,49 @@ fn sign_in(edit connection: listener.Connection, family: Family) -> Feed {
   feed
 }
 
+fn Device.push_news(edit self, edit connection: listener.Connection, family: Family) {
+  update = store.read_state(database.state(), state => @feed.next_update(state, family.children))
+  for line in update.lines { connection.send("{line}\n") }
+  @feed = update.feed
+
+  // Otherwise an urgent message could sit in the buffer while a run of commands is saved.
+  connection.flush()
+}
+
+fn Device.time_until_release(self) -> Duration {
+  if not @feed.member.is_child { return forever }
+  delay = store.read_state(
+    database.state(),
+    state => state.screens.release_delay(@feed.member.name, @seen),
+  ) else return forever
+  delay - (Clock.monotonic() - @seen_at)
+}
+
+fn Device.release_next(edit self) {
+  waited = Clock.monotonic() - @seen_at
+  database.change(rules.no_caller(), (state, tx) => {
+    tx.allow_when_full()
+    state.screens.release_if_due(@feed.member.name, @seen, waited)
+  }) catch failure {
+    Log.line("can't save a release: {failure}")
+    @seen_at = Clock.monotonic()  // The message is still held, so try again after another pace.
+  }
+}
+
+fn Device.mark_seen(edit self, position: Size) {
+  if position > @feed.position { fail Refusal.unknown_position }
+  @seen = position
+  @seen_at = Clock.monotonic()
+}
+
 // Fails if the line isn't a command, which closes the connection. It may be the rest of a message
 // that had a line break in it, and then the lines after it mustn't be run.
-fn respond(line: [u8], family: Family, member: Member) -> Text {
+fn Device.respond(edit self, line: [u8], family: Family) -> Text {
   {
-    match protocol.parse(line, member.is_child) {
+    match protocol.parse(line, @feed.member.is_child) {
       :ping => {}
-      :command(command) => save(family, member, command)
+      :seen(position) => @mark_seen(position)
+      :command(command) => save(family, @feed.member, command)
     }
 
     "ok"

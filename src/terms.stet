@@ -18,6 +18,9 @@ pub type Sentence = List<Symbol> where 1 <= it.size <= max_symbols
 // What a symbol stands for, which may be a phrase such as "all done".
 pub type Word = Text where it.size <= max_word_size and not it.is_blank() and is_one_line(it)
 
+// How many seconds a child has with each message before the next is released.
+pub type Pace = Int where 1 <= it <= 86_400
+
 // A line break could make the rest of a message pass for a line from the broker.
 fn is_one_line(text: Str) -> Bool {
   text.char_list().all(c => Int(c) is not 0..=0x1f | 0x7f..=0x9f | 0x2028 | 0x2029)

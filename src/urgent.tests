@@ -1,5 +1,5 @@
 // Urgent messages, which are never held.
-import server/scenarios { set_disk_fault }
+import server/scenarios { set_disk_fault, wait, write_bytes }
 import ./devices { hello, join, receive, run, send, with_broker }
 
 with scenarios
@@ -39,7 +39,7 @@ test "a device that was away gets the urgent message, and none of what's held" {
     run("mia", "claim")
     for line in ["say One", "urgent Two", "say Three"] { run("mum", line) }
     expect hello("mia/tablet")
-      == ["ok mia child", "urgent 1 2 mum - text Two", "turn mia new", "draft", "ready"]
+      == ["ok mia child", "urgent 1 2 mum - text Two", "turn mia new", "pace tap", "draft", "ready"]
   })
 }
 
@@ -53,5 +53,16 @@ test "the sender is told if an urgent message couldn't be saved" {
     set_disk_fault(:ok)
     run("mum", "urgent Two")
     expect receive("mia") == ["urgent 1 1 mum - text Two"]
+  })
+}
+
+test "an urgent message doesn't wait for a long run of the child's own commands" {
+  with_broker(() => {
+    join(["mia", "mum"])
+    set_disk_fault(:slow(1s))
+    _ = write_bytes("mia", "word p1 hello\n".repeat(30), 100ms)
+    _ = send("mum", "urgent Come here")
+    wait(5s)
+    expect receive("mia").has("urgent 1 1 mum - text Come here")
   })
 }

@@ -1,0 +1,85 @@
+// Releasing held messages on a timer.
+import server/scenarios { close, set_disk_fault, wait }
+import ./devices { hello, join, receive, run, send, with_broker }
+
+with scenarios
+
+// Mia reads a message every 30 seconds. She has the turn, and three messages are held.
+fn with_three_held(scene: fn()) {
+  with_broker(() => {
+    join(["mia", "mum"])
+    expect send("mia", "pace 30") == ["ok", "pace 30"]
+    run("mia", "claim")
+    for line in ["say One", "say Two", "say Three"] { run("mum", line) }
+    scene()
+  })
+}
+
+fn messages_after(device: Str, time: Duration) -> List<Text> {
+  wait(time)
+  receive(device).filter(line => line.starts_with("message") or line.starts_with("urgent"))
+}
+
+test "each message comes a full pace after the child saw the one before" {
+  with_three_held(() => {
+    expect messages_after("mia", 10m) == []
+    run("mia", "send hi")
+    expect messages_after("mia", 10m) == []
+
+    for index, text in ["One", "Two", "Three"] {
+      run("mia", "seen {index + 1}")
+      expect messages_after("mia", 29s) == []
+      expect messages_after("mia", 1s) == ["message {index + 2} {index + 1} mum - text {text}"]
+      expect messages_after("mia", 10m) == []
+    }
+  })
+}
+
+test "a new turn, an urgent message or a return to tapping stops the timer" {
+  with_three_held(() => {
+    for line in ["send hi", "seen 1"] { run("mia", line) }
+    wait(20s)
+    run("mia", each("claim", "urgent help", "pace tap"))
+    expect messages_after("mia", 10m) == []
+  })
+}
+
+test "nothing is released while the child is away, and the timer starts again when they're back" {
+  with_three_held(() => {
+    for line in ["send hi", "seen 1"] { run("mia", line) }
+    close("mia")
+    wait(1h)
+
+    expect hello("mia/again", 1).has("held mia 3")
+    expect messages_after("mia/again", 29s) == []
+    expect messages_after("mia/again", 1s) == ["message 2 1 mum - text One"]
+  })
+}
+
+test "two devices don't double the pace" {
+  with_three_held(() => {
+    run("mia", "send hi")
+    join(["mia/tablet"])
+    set_disk_fault(:slow(2s))  // So both timers run out before either release is saved.
+    for device in ["mia", "mia/tablet"] { run(device, "seen 1") }
+    expect messages_after("mia/tablet", 10m) == ["message 2 1 mum - text One"]
+  })
+}
+
+test "a release that can't be saved is tried again" {
+  with_three_held(() => {
+    for line in ["send hi", "seen 1"] { run("mia", line) }
+    set_disk_fault(:full)
+    expect messages_after("mia", 45s) == []
+    set_disk_fault(:ok)
+    expect messages_after("mia", 30s) == ["message 2 1 mum - text One"]
+  })
+}
+
+test "only the child sets the pace, and a device can't have seen what it wasn't sent" {
+  with_three_held(() => {
+    expect send("mum", "pace 1") == ["error wrong_role"]
+    expect send("mia", each("pace 0", "pace 86401", "pace", "seen")) == ["error bad_argument"]
+    expect send("mia", "seen 1") == ["error unknown_position"]
+  })
+}
