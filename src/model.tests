@@ -1,0 +1,187 @@
+// Runs generated conversations on both the broker and a plain model of the spec, and compares every
+// message that each device gets. The model calls none of the broker's code.
+import server/scenarios { close, power_loss, start, wait }
+import ./devices { hello, receive, send, with_broker }
+
+with scenarios
+
+type Child = mia | leo
+type Picture = cat | dog
+type Pictures = List<Picture> where 1 <= it.size <= 3
+
+type Action =
+  | say
+  | say_urgently
+  | claim_latest(Child)
+  | pass(Child)
+  | next(Child)
+  | read_for_a_while(Child)
+  | name(Child, Picture)
+  | draft(Child, Pictures)
+  | share(Child, Pictures)
+  | send(Child, Pictures)
+  | send_urgently(Child, Pictures)
+  | lose_power
+
+type Actions = List<Action> where it.size <= 30
+
+// `rest` is the end of the message's line, from its author on.
+data Said { id: Int, kind: Text, rest: Text }
+
+data Seat {
+  turn: Text? = none,  // The id of the message being answered, or "-".
+  screen: List<Said> = [],
+  held: List<Said> = [],
+  words: Map<Text, Text> = Map(),
+}
+
+data Model { said: List<Said> = [], seats: List<Seat> = [Seat {}, Seat {}] }
+
+fn Model.post(edit self, kind: Str, author: Str, content: Str) {
+  said = Said { id: @said.size + 1, kind, rest: "{author} {content}" }
+  @said.push(said)
+  for child in Child.all {
+    edit seat = @seats[Int(child)]
+    is_free = seat.turn is none and seat.held.is_empty()
+    if is_free or kind == "urgent" or author == child.name {
+      seat.screen.push(said)
+    } else {
+      seat.held.push(said)
+    }
+  }
+}
+
+fn Model.post_pictures(edit self, kind: Str, child: Child, pictures: Pictures) {
+  seat = copy @seats[Int(child)]
+  words = pictures.map(picture => seat.words.get(picture.name) else "[{picture.name}]")
+  answers = if kind == "urgent" { "-" } else { seat.turn else "-" }
+  @post(kind, child.name, "{answers} words {words.join(" ")}")
+}
+
+fn Seat.release(edit self) {
+  if not @held.is_empty() { @screen.push(@held.remove(0)) }
+}
+
+fn spell(pictures: Pictures) -> Text { pictures.map(picture => picture.name).join(" ") }
+
+// Takes the action in the model, and returns who sends what to do the same on the broker.
+fn Model.act(edit self, action: Action, step: Int) -> (Text, Text) {
+  match action {
+    :say => {
+      @post("message", "mum", "- text hello {step}")
+      ("mum", "say hello {step}")
+    }
+    :say_urgently => {
+      @post("urgent", "mum", "- text help {step}")
+      ("mum", "urgent help {step}")
+    }
+    :claim_latest(child) => {
+      edit seat = @seats[Int(child)]
+      id = if seat.screen.last() is some(said) { "{said.id}" } else { "" }
+      seat.turn = if id == "" { "-" } else { id }
+      (child.name, "claim {id}")
+    }
+    :pass(child) => {
+      @seats[Int(child)].turn = none
+      (child.name, "pass")
+    }
+    :next(child) => {
+      @seats[Int(child)].release()
+      (child.name, "next")
+    }
+    :read_for_a_while(child) => {
+      edit seat = @seats[Int(child)]
+      position = seat.screen.size
+      if seat.turn is none { seat.release() }
+      (child.name, "seen {position}\npace 1")
+    }
+    :name(child, picture) => {
+      @seats[Int(child)].words[picture.name] = "word {step}"
+      (child.name, "word {picture.name} word {step}")
+    }
+    :draft(child, pictures) => (child.name, "draft secret {spell(pictures)}")
+    :share(child, pictures) => {
+      @post_pictures("unfinished", child, pictures)
+      (child.name, "share {spell(pictures)}")
+    }
+    :send(child, pictures) => {
+      @post_pictures("message", child, pictures)
+      @seats[Int(child)].turn = none
+      (child.name, "send {spell(pictures)}")
+    }
+    :send_urgently(child, pictures) => {
+      @post_pictures("urgent", child, pictures)
+      (child.name, "urgent {spell(pictures)}")
+    }
+    :lose_power => ("mum", "ping")
+  }
+}
+
+fn lines_of(screen: [Said]) -> List<Text> {
+  List.filled_by(screen.size, i => "{screen[i].kind} {i + 1} {screen[i].id} {screen[i].rest}")
+}
+
+// Every line that each device has been sent.
+data Transcripts { lines: Map<Text, List<Text>> = Map() }
+
+fn Transcripts.add(edit self, device: Str, lines: List<Text>) {
+  @lines.get_or_insert(device, []).append(lines)
+}
+
+fn Transcripts.starting(self, device: Str, starts: [Str]) -> List<Text> {
+  lines = @lines.get(device) else return []
+  lines.filter(line => starts.any(prefix => line.starts_with(prefix)))
+}
+
+fn Transcripts.messages(self, device: Str) -> List<Text> {
+  @starting(device, ["message ", "urgent ", "unfinished "])
+}
+
+const everyone: [Str] = ["mum", "mia", "leo"]
+
+fn Transcripts.connect_everyone(edit self) {
+  for device in everyone {
+    position = @messages(device).size
+    @add(device, hello(device, position))
+  }
+}
+
+fn expect_agreement(model: Model, transcripts: Transcripts) {
+  expect transcripts.messages("mum") == lines_of(model.said)
+  expect transcripts.starting("mum", ["draft"]) == []
+  for child in Child.all {
+    seat = model.seats[Int(child)]
+    expect transcripts.messages(child.name) == lines_of(seat.screen)
+
+    turn = if seat.turn == "-" { "new" } else { seat.turn else "none" }
+    expect transcripts.starting("mum", ["turn {child.name}"]).last() == "turn {child.name} {turn}"
+    expect transcripts.starting("mum", ["held {child.name}"]).last()
+      == "held {child.name} {seat.held.size}"
+  }
+}
+
+test "the broker agrees with a plain model of the spec" (actions: Actions) {
+  set_time_limit(120s)
+  with_broker(() => {
+    var model = Model {}, transcripts = Transcripts {}
+    transcripts.connect_everyone()
+    for step, action in actions {
+      if action is :lose_power {
+        power_loss()
+        for device in everyone { close(device) }
+        start([])
+        transcripts.connect_everyone()
+      }
+
+      (sender, line) = model.act(action, step)
+      transcripts.add(sender, send(sender, line))
+      if action is :read_for_a_while(_) {
+        wait(5s)
+        transcripts.add(sender, send(sender, "pace tap"))
+      }
+
+      for device in everyone { transcripts.add(device, receive(device)) }
+      expect_agreement(model, transcripts)
+    }
+  })
+}
