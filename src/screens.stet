@@ -30,6 +30,13 @@ pub fn Screens.new() -> Screens { Screens {} }
 pub fn Screens.check_rules(self, before: Screens, edit tx: saved_state.Tx) {
   shown_is_fixed = @shown.all_old_rows(before.shown, _ => false)
   tx.guard_rule("what's on a screen is never changed or removed", shown_is_fixed)
+
+  none_is_lost = @held.all_changes(before.held, ((child, id), _, row) => {
+    if row is not none { return true }
+    @shown.all().under(child).after((child, before.last_position(child))).values().has(id)
+  })
+
+  tx.guard_rule("a held message only leaves for the child's screen", none_is_lost)
 }
 
 pub fn Screens.claim_turn(edit self, child: Name, turn: Turn) { @turns.put(child, turn) }

@@ -1,0 +1,102 @@
+// Members who act at the same moment, and machines that fail. `simulate` runs each test many times,
+// with another order of the broker's tasks or another fault.
+import tasks
+import server/scenarios { set_disk_fault, wait }
+import ./devices { hello, join, receive, run, send, with_broker }
+
+with scenarios
+
+fn ids(lines: [Text], kind: Str) -> List<Text> {
+  lines.filter(line => line.starts_with(kind)).filter_map(line => copy line.split(' ').get(2))
+}
+
+// Takes everything that's held, and returns Mia's whole screen.
+fn read_everything() -> List<Text> {
+  join(["mia/reader"])
+  while not send("mia/reader", "next").has("error nothing_held") {}
+  hello("mia/screen")
+}
+
+test "when everyone acts at once, the child gets each message once and in order" {
+  with_broker(() => {
+    join(["mia", "mia/tablet", "leo", "mum", "gran"])
+    run("mia", "claim")
+    run("mum", "say First")
+
+    requests: List<(Text, Text)> = [
+      ("mia", "pass\nnext"),
+      ("mia/tablet", "next\nclaim"),
+      ("leo", "send hi"),
+      ("mum", "say One\nurgent Two"),
+      ("gran", "say Three\nsay Four"),
+    ]
+    simulate(only: [], () => {
+      _ = tasks.map(requests, ((device, lines)) => send(device, lines))
+    })
+
+    conversation = hello("gran/all")
+    expect ids(conversation, "message").size == 5 and ids(conversation, "urgent").size == 1
+    expect ids(hello("mia/early"), "urgent") == ids(conversation, "urgent")
+    expect ids(read_everything(), "message") == ids(conversation, "message")
+  })
+}
+
+test "a turn that's being saved as the timer runs out still stops the release" {
+  with_broker(() => {
+    join(["mia", "mia/tablet", "mum"])
+    for line in ["pace 5", "claim"] { run("mia", line) }
+    run("mum", "say One")
+    for line in ["send hi", "seen 1"] { run("mia", line) }
+
+    set_disk_fault(:slow(8s))
+    simulate(only: [], () => {
+      _ = send("mia/tablet", "claim")
+      wait(1m)
+    })
+
+    expect receive("mia") == ["turn mia new"]
+  })
+}
+
+test "whatever fails, a held message is neither lost nor repeated" {
+  with_broker(() => {
+    join(["mia", "mum"])
+    run("mia", "claim")
+    run("mum", "say One")
+    reply = simulate(() => {
+      _ = send("mia", "next")
+      send("mum", "say Two")
+    })
+
+    sent = ids(hello("gran"), "message")
+    expect sent == ["1", "2"] or (sent == ["1"] and not reply.has("ok"))
+    expect ids(read_everything(), "message") == sent
+  })
+}
+
+test "whatever fails, a reply is either sent whole, or still private with its turn and draft" {
+  with_broker(() => {
+    join(["mia", "mum"])
+    run("mum", "say Pizza?")
+    for line in ["claim 1", "draft yes please"] { run("mia", line) }
+    reply = simulate(() => send("mia", "send yes please"))
+
+    (grans, mias) = (hello("gran", 1), hello("mia/again", 1))
+    if grans.any(line => line.contains("yes")) {
+      expect grans.has("message 2 2 mia 1 words [yes] [please]") and grans.has("turn mia none")
+      expect mias.has("draft")
+    } else {
+      expect not reply.has("ok") and grans.has("turn mia 1") and mias.has("draft yes please")
+    }
+  })
+}
+
+test "a device that stops reading holds up nobody, and misses nothing" {
+  with_broker(() => {
+    join(["gran", "mum", "mia"])
+    for _ in 0..30 { run("mum", "say {"a".repeat(4_000)}") }
+    run("mum", "urgent Come here")
+    expect receive("mia").last() == "urgent 31 31 mum - text Come here"
+    expect receive("gran").size == 31
+  })
+}
