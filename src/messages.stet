@@ -28,6 +28,18 @@ pub fn Message.line(self, position: Int, id: MessageId, view: View) -> Text {
 
 // A symbol that has no word is shown in brackets, and never guessed at.
 fn render(signs: [Sign], view: View) -> List<Text> {
+  // The reader gets one item for each symbol, in the same place, and nothing but the child's word.
+  claim result.size == signs.size
+  claim every i, sign in signs {
+    if view is :symbols {
+      result[i] == sign.symbol
+    } else if sign.word is some(word) {
+      result[i] == word
+    } else {
+      result[i] == "[{sign.symbol}]"
+    }
+  }
+
   signs.map(sign => match (view, sign.word) {
     (:symbols, _) => "{sign.symbol}"
     (:words, some(word)) => "{word}"

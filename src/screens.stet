@@ -39,6 +39,24 @@ pub fn Screens.check_rules(self, before: Screens, edit tx: saved_state.Tx) {
   tx.guard_rule("a held message only leaves for the child's screen", none_is_lost)
 }
 
+// ## Terms for claims
+
+pub spec fn Screens.has_turn(self, child: Name) -> Bool { @turns.row(child) is not none }
+
+pub spec fn Screens.is_held(self, child: Name, id: MessageId) -> Bool {
+  @held.row((child, id)) is not none
+}
+
+pub spec fn Screens.screen_size(self, child: Name) -> Int { @shown.count_in(:under(child)) }
+
+// The child's screen is one longer than it was, and ends with this message.
+pub spec fn Screens.has_added(self, was: Screens, child: Name, id: MessageId) -> Bool {
+  @screen_size(child) == was.screen_size(child) + 1
+    and @shown.row((child, @screen_size(child))) == some(id)
+}
+
+// ## Turns and paces
+
 pub fn Screens.claim_turn(edit self, child: Name, turn: Turn) { @turns.put(child, turn) }
 
 // What was held stays held, for the child to take at their own pace.
@@ -47,6 +65,8 @@ pub fn Screens.end_turn(edit self, child: Name) { @turns.remove(child) }
 pub fn Screens.set_pace(edit self, child: Name, pace: Pace?) {
   if pace is some(seconds) { @paces.put(child, seconds) } else { @paces.remove(child) }
 }
+
+// ## Holding and releasing
 
 pub fn Screens.held_count(self, child: Name) -> Int { @held.count_under(child) }
 
@@ -59,11 +79,36 @@ fn Screens.must_hold(self, child: Name, message: Message) -> Bool {
 }
 
 pub fn Screens.deliver(edit self, child: Name, id: MessageId, message: Message) {
+  spec is_chatter = message.kind is not :urgent and message.author != child
+
+  claim if message.kind is :urgent { @has_added(old self, child, id) }
+  claim if is_chatter and (old self).has_turn(child) { identical(@shown, old @shown) }
+
+  // Chatter never overtakes a message that's held, and no message is dropped.
+  claim every earlier: MessageId {
+    if is_chatter and (old self).is_held(child, earlier) { identical(@shown, old @shown) }
+  }
+
+  claim @is_held(child, id) or @has_added(old self, child, id)
+
   if @must_hold(child, message) { @held.insert((child, id), Held {}) } else { @show(child, id) }
 }
 
 // Moves the oldest held message to the screen and returns its id, or none if nothing is held.
 pub fn Screens.release(edit self, child: Name) -> MessageId? {
+  claim if result is some(id) {
+    (old self).is_held(child, id) and not @is_held(child, id) and @has_added(old self, child, id)
+  }
+
+  claim if result is none { identical(self, old self) }
+
+  // Whatever else was held is newer, and is still held.
+  claim every other: MessageId {
+    if (old self).is_held(child, other) {
+      result is some(id) and (id == other or (Int(id) < Int(other) and @is_held(child, other)))
+    }
+  }
+
   (_, id) = try @held.all().under(child).limit(1).keys().first()
   @held.remove((child, id))
   @show(child, id)
@@ -80,6 +125,14 @@ pub fn Screens.release_delay(self, child: Name, seen: Int) -> Duration? {
 // Checks the delay again, since the child may have claimed a turn just as their timer ran out, or
 // another of their devices may have got there first.
 pub fn Screens.release_if_due(edit self, child: Name, seen: Int, waited: Duration) {
+  // The timer never interrupts a turn, or hurries a child past a message.
+  claim if not identical(self, old self) {
+    not (old self).has_turn(child)
+      and seen == (old self).screen_size(child)
+      and (old @paces).row(child) is some(pace)
+      and waited >= Duration.from_seconds(pace)
+  }
+
   if @release_delay(child, seen) is some(delay) and waited >= delay { _ = @release(child) }
 }
 
