@@ -7,16 +7,70 @@ import ./refusal { Refusal }
 import ./screens { Turn }
 import ./state { State }
 import ./terms { MessageId, Name, Sentence }
+import ./vocabulary { Vocabulary }
 
 // Who sent a command and when, and the children that any message has to reach.
 pub data Context { sender: Member, now: Moment, children: Set<Name> }
 
 pub fn run(edit state: State, context: Context, command: Command) {
+  // Saving a draft changes nothing that anyone else can be sent.
+  claim if command is :child(:save_draft(_)) {
+    identical(state.messages, old state.messages) and identical(state.screens, old state.screens)
+  }
+
+  // A child's message comes only from a command that sends one, and has that command's symbols.
+  claim if succeeds and context.sender.is_child {
+    if command is :child(:send(sentence) | :share(sentence) | :urgent(sentence)) {
+      state.has_posted_one(old state)
+        and state.messages.row(state.newest_id()) is some(message)
+        and is_sentence(message, context.sender.name, sentence, (old state).vocabulary)
+    } else {
+      identical(state.messages, old state.messages)
+    }
+  }
+
+  // An urgent message goes straight to every child's screen.
+  claim if succeeds and command is :relative(:urgent(_)) | :child(:urgent(_)) {
+    every child in context.children {
+      state.screens.has_added(old state.screens, child, state.newest_id())
+    }
+  }
+
+  // Nobody else can end or move a child's turn, or add anything but an urgent message to their
+  // screen during it.
+  claim every child: Name {
+    if child != context.sender.name and (old state).screens.has_turn(child) {
+      state.screens.turns.row(child) == (old state).screens.turns.row(child)
+        and (command is :relative(:urgent(_)) | :child(:urgent(_))
+          or state.screens.has_stayed_still(old state.screens, child))
+    }
+  }
+
+  // A reply is tied to the message that the turn was claimed for.
+  claim if succeeds and command is :child(:send(_) | :share(_)) {
+    state.messages.row(state.newest_id()) is some(message)
+      and message.answers == (old state).screens.turns.row(context.sender.name)?.answers
+  }
+
   match (context.sender.is_child, command) {
     (true, :child(action)) => run_for_child(edit state, context, action)
     (false, :relative(action)) => run_for_relative(edit state, context, action)
     (true, :relative(_)) | (false, :child(_)) => fail Refusal.wrong_role
   }
+}
+
+spec fn is_sentence(
+  message: Message,
+  child: Name,
+  sentence: Sentence,
+  vocabulary: Vocabulary,
+) -> Bool {
+  message.author == child
+    and message.body is :signs(signs)
+    and signs.size == sentence.size
+    and every i, symbol in sentence {
+      signs[i].symbol == symbol and signs[i].word == vocabulary.words.row((child, symbol))
+    }
 }
 
 fn run_for_relative(edit state: State, context: Context, command: RelativeCommand) {

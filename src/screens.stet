@@ -49,10 +49,18 @@ pub spec fn Screens.is_held(self, child: Name, id: MessageId) -> Bool {
 
 pub spec fn Screens.screen_size(self, child: Name) -> Int { @shown.count_in(:under(child)) }
 
+pub spec fn Screens.last_shown(self, child: Name) -> MessageId? {
+  position = @screen_size(child)
+  if position <= Int.max_value() { @shown.row((child, position)) } else { none }
+}
+
 // The child's screen is one longer than it was, and ends with this message.
 pub spec fn Screens.has_added(self, was: Screens, child: Name, id: MessageId) -> Bool {
-  @screen_size(child) == was.screen_size(child) + 1
-    and @shown.row((child, @screen_size(child))) == some(id)
+  @screen_size(child) == was.screen_size(child) + 1 and @last_shown(child) == some(id)
+}
+
+pub spec fn Screens.has_stayed_still(self, was: Screens, child: Name) -> Bool {
+  @screen_size(child) == was.screen_size(child) and @last_shown(child) == was.last_shown(child)
 }
 
 // ## Turns and paces
@@ -91,6 +99,13 @@ pub fn Screens.deliver(edit self, child: Name, id: MessageId, message: Message) 
 
   claim @is_held(child, id) or @has_added(old self, child, id)
 
+  claim identical(@turns, old @turns)
+  claim every other: Name {
+    other == child
+      or (@has_stayed_still(old self, other)
+        and @is_held(other, id) == (old self).is_held(other, id))
+  }
+
   if @must_hold(child, message) { @held.insert((child, id), Held {}) } else { @show(child, id) }
 }
 
@@ -101,6 +116,8 @@ pub fn Screens.release(edit self, child: Name) -> MessageId? {
   }
 
   claim if result is none { identical(self, old self) }
+  claim identical(@turns, old @turns)
+  claim every other: Name { other == child or @has_stayed_still(old self, other) }
 
   // Whatever else was held is newer, and is still held.
   claim every other: MessageId {

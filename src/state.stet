@@ -7,8 +7,10 @@ import ./screens { Screens }
 import ./terms { MessageId, Name }
 import ./vocabulary { Vocabulary }
 
+pub type Messages = store.Table<MessageId, Message, store.OnDisk>
+
 pub type State {
-  pub readonly messages: store.Table<MessageId, Message, store.OnDisk> = store.Table(),
+  pub readonly messages: Messages = store.Table(),
   pub screens: Screens = Screens(),
   pub drafts: Drafts = Drafts(),
   pub vocabulary: Vocabulary = Vocabulary(),
@@ -27,9 +29,53 @@ pub State is saved_state.Stored {
   }
 }
 
+pub spec fn State.newest_id(self) -> MessageId {
+  MessageId(min(@messages.count_in(:all), Int.max_value()))
+}
+
+// The conversation has gained one message, and is otherwise as it was.
+pub spec fn State.has_posted_one(self, was: State) -> Bool {
+  @messages.count_in(:all) == was.messages.count_in(:all) + 1
+    and @messages.differs_only_at(was.messages, @newest_id())
+}
+
 // Adds a message to the conversation, and puts it on each child's screen or holds it for them.
 pub fn State.post(edit self, children: Set<Name>, take message: Message) {
+  claim @has_posted_one(old self) and @messages.row(@newest_id()) == some(message)
+  claim identical(@screens.turns, old @screens.turns)
+  claim every child in children {
+    @screens.has_added(old @screens, child, @newest_id())
+      or (message.kind is not :urgent and @screens.is_held(child, @newest_id()))
+  }
+
+  claim every child: Name {
+    if message.kind is not :urgent and message.author != child and (old @screens).has_turn(child) {
+      @screens.has_stayed_still(old @screens, child)
+    }
+  }
+
   id = MessageId(@messages.size() + 1)
-  for child in children { @screens.deliver(child, id, message) }
+  for child in children {
+    invariant identical(@screens.turns, old @screens.turns)
+    invariant every other: Name {
+      if children.has(other) and not _rest.has(other) {
+        @screens.has_added(old @screens, other, id)
+          or (message.kind is not :urgent and @screens.is_held(other, id))
+      } else {
+        @screens.has_stayed_still(old @screens, other)
+      }
+    }
+
+    invariant every other: Name {
+      if message.kind is not :urgent
+          and message.author != other
+          and (old @screens).has_turn(other) {
+        @screens.has_stayed_still(old @screens, other)
+      }
+    }
+
+    @screens.deliver(child, id, message)
+  }
+
   @messages.insert(id, message)
 }

@@ -3,7 +3,7 @@ import server/store
 import ./messages { Sign }
 import ./terms { Name, Sentence, Symbol, Word }
 
-pub type Vocabulary { words: store.Table<(Name, Symbol), Word> = store.Table() }
+pub type Vocabulary { pub readonly words: store.Table<(Name, Symbol), Word> = store.Table() }
 
 pub Vocabulary is store.Tables
 
