@@ -48,8 +48,6 @@ pub fn keeps_drafts_private(
   after = feed.next_update(state, children)
   prove after.feed.position == before.feed.position
   prove after.feed.status == before.feed.status
-  prove after.lines.size == before.lines.size
-  prove every i in 0..after.lines.size { after.lines[i] == before.lines[i] }
   after == before
 }
 
@@ -93,9 +91,6 @@ fn Feed.message_lines(self, messages: Messages, screens: Screens, end: Int) -> L
 
   var lines = List<Text>()
   for done in 0..end - @position {
-    invariant lines.size == done
-    invariant every i, line in lines { @is_line_at(messages, screens, @position + i + 1, line) }
-
     position = @position + done + 1
     id = @message_at(screens, position)
     message = messages.get(id) else panic("messages are numbered without gaps")

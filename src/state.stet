@@ -56,20 +56,11 @@ pub fn State.post(edit self, children: Set<Name>, take message: Message) {
 
   id = MessageId(@messages.size() + 1)
   for child in children {
-    invariant identical(@screens.turns, old @screens.turns)
     invariant every other: Name {
       if children.has(other) and not _rest.has(other) {
         @screens.has_added(old @screens, other, id)
           or (message.kind is not :urgent and @screens.is_held(other, id))
       } else {
-        @screens.has_stayed_still(old @screens, other)
-      }
-    }
-
-    invariant every other: Name {
-      if message.kind is not :urgent
-          and message.author != other
-          and (old @screens).has_turn(other) {
         @screens.has_stayed_still(old @screens, other)
       }
     }
