@@ -1,0 +1,109 @@
+#!/usr/bin/env python3
+"""Checks the built broker for what a simulation can't show: real sockets, signals and sizes.
+
+The test runner starts this in an empty folder, with PROGRAM and PORT set.
+"""
+import contextlib
+import os
+import socket
+import subprocess
+import threading
+
+PROGRAM = os.environ["PROGRAM"]
+PORT = int(os.environ["PORT"])
+BACKLOG = int(os.environ.get("BACKLOG", 1000))
+LONGEST_TEXT = "t" * 4000
+
+
+def token(name):
+    return f"token-of-{name}-0123456789"
+
+
+@contextlib.contextmanager
+def broker(*flags):
+    command = [PROGRAM, "--listen", f"127.0.0.1:{PORT}", "--family", "family.txt", *flags]
+    process = subprocess.Popen(command, stdout=subprocess.PIPE, text=True)
+    try:
+        assert process.stdout.readline().startswith("listening on")
+        yield process
+    finally:
+        process.kill()
+        process.wait()
+
+
+def connect():
+    return socket.create_connection(("127.0.0.1", PORT), timeout=60)
+
+
+class Device:
+    def __init__(self, name, view="words", position=0):
+        self.socket = connect()
+        self.reader = self.socket.makefile(encoding="utf-8")
+        self.messages = []  # Each is (kind, id, content).
+        self.socket.sendall(f"hello {token(name)} {view} {position}\n".encode())
+        self.read_until("ready")
+
+    def read_until(self, first_word):
+        while True:
+            words = self.reader.readline().rstrip("\n").split(" ", 7)
+            assert words[0] not in ("", "error"), words
+            if words[0] in ("message", "urgent", "unfinished"):
+                self.messages.append((words[0], int(words[2]), words[7]))
+            if words[0] == first_word:
+                return
+
+    def run(self, *commands):
+        # Writes from a thread, since the broker stops reading from a device that doesn't read.
+        lines = "".join(f"{command}\n" for command in (*commands, "ping")).encode()
+        writer = threading.Thread(target=self.socket.sendall, args=(lines,), daemon=True)
+        writer.start()
+        for _ in range(len(commands) + 1):
+            self.read_until("ok")
+        writer.join()
+
+
+def a_long_backlog_survives_a_kill():
+    with broker("--data", "backlog"):
+        mia, mum = Device("mia"), Device("mum")
+        mia.run("claim", "draft me want")
+        mum.run(*[f"say {LONGEST_TEXT}"] * BACKLOG, "urgent Come here")
+        mia.read_until("urgent")
+        assert mia.messages == [("urgent", BACKLOG + 1, "Come here")]
+
+    with broker("--data", "backlog") as process:
+        mia = Device("mia", position=1)
+        assert mia.messages == []
+        mia.run("pass", *["next"] * (BACKLOG - 1), "pace 1")
+        mia.run(f"seen {BACKLOG}")
+        mia.read_until("message")
+        assert mia.messages == [("message", id, LONGEST_TEXT) for id in range(1, BACKLOG + 1)]
+        assert len(Device("mum").messages) == BACKLOG + 1
+
+        process.terminate()
+        assert process.wait(10) == 0
+
+
+def the_longest_sentences_reach_many_devices():
+    symbols = [f"{number:s>64}" for number in range(200)]
+    words = [f"{number:w>100}" for number in range(200)]
+    with broker("--data", "sentences"):
+        mia = Device("mia", "symbols")
+        mia.run(*[f"word {symbol} {word}" for symbol, word in zip(symbols, words)])
+        sentence = " ".join(symbols)
+        listeners = [Device("mum") for _ in range(100)]
+        mia.run(f"draft {sentence}", f"urgent {sentence}")
+        for device in listeners:
+            device.read_until("urgent")
+            assert device.messages == [("urgent", 1, " ".join(words))]
+            device.socket.shutdown(socket.SHUT_RDWR)
+
+        mia.run(*[f"share {sentence}", f"send {sentence}"] * 60)
+        assert [content for _, _, content in mia.messages] == [sentence] * 121
+        assert [content for _, _, content in Device("mum").messages] == [" ".join(words)] * 121
+
+
+with open("family.txt", "w") as file:
+    file.write(f"mia 1 {token('mia')}\nmum 0 {token('mum')}\n")
+
+a_long_backlog_survives_a_kill()
+the_longest_sentences_reach_many_devices()
