@@ -1,4 +1,4 @@
-// family-chat --listen HOST:PORT --family FILE [--data DIR]
+// family-chat --listen HOST:PORT --family FILE [--data DIR] [--certificate FILE --key FILE]
 //
 // A family chat broker that holds a place for a child who composes slowly with picture symbols.
 // README.md describes the protocol.
@@ -6,6 +6,8 @@ import cli
 import net
 import system
 import tasks
+import tls
+import server/config
 import server/listener
 import server/saved_state
 import server/saved_state_disk
@@ -14,18 +16,34 @@ import ./state { database }
 import ./talk
 
 data Options is cli.Cli {
-  listen: net.Address,  // where devices connect
-  family: cli.File,     // a line for each member: a name, 0 (relative) or 1 (child), and a token
-  data: cli.File?,      // the folder that holds the chat (data by default)
+  listen: net.Address,     // where devices connect
+  family: cli.File,        // a line for each member: a name, 0 (relative) or 1 (child), and a token
+  data: cli.File?,         // the folder that holds the chat (data by default)
+  certificate: cli.File?,  // a certificate chain in PEM, if devices have to connect with TLS
+  key: cli.File?,          // that certificate's private key
 }
 
-fn run_listener(address: net.Address, members: Family) {
+fn load_identity(options: Options) -> tls.Identity? {
+  match (options.certificate, options.key) {
+    (some(certificate), some(key)) => config.load_identity(certificate.path(), key.path())
+    (none, none) => none
+    else => fail cli.invalid("family-chat", "--certificate and --key go together")
+  }
+}
+
+fn run_listener(address: net.Address, members: Family, identity: tls.Identity?) {
   has_listened = listener.serve(
     address.host,
     address.port,
     talk.options,
     port => Console.line("listening on {address.line_with_port(port)}"),
-    connection => talk.handle_connection(edit connection, members),
+    connection => {
+      if identity is some(ours) {
+        connection.start_tls(socket => Tls.accept(socket, ours, [], none) is :secured)
+      }
+
+      talk.handle_connection(edit connection, members)
+    },
     talk.send_goodbye,
   )
   if not has_listened { tasks.quit(1) }
@@ -37,8 +55,9 @@ fn main() {
   system.private_file_modes()  // so that this machine's other users can't read what it saves
   options = cli.read<Options>("family-chat")
   members = family.load(options.family.path())
+  identity = load_identity(options)
   data: Path = options.data?.path() else "data"
   with saved_state.Store = saved_state_disk.open_in(database, data) {
-    database.upkeep().run(() => run_listener(options.listen, members))
+    database.upkeep().run(() => run_listener(options.listen, members, identity))
   }
 }

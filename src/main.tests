@@ -97,3 +97,18 @@ test "the broker doesn't start if a member's role is unclear" {
     },
   )
 }
+
+test "a certificate without its key doesn't fall back to plain TCP" {
+  scenarios.run(
+    main,
+    autostart: false,
+    settings: devices.arguments + ["--certificate", "chain.pem"],
+    files: [("family.txt", "mia 1 token-0123456789abcdef\n")],
+    () => {
+      since = checkpoint()
+      start([])
+      expect since.exit_codes() == [2]
+      expect since.was_logged("go together")
+    },
+  )
+}

@@ -6,6 +6,7 @@ The test runner starts this in an empty folder, with PROGRAM and PORT set.
 import contextlib
 import os
 import socket
+import ssl
 import subprocess
 import threading
 
@@ -36,8 +37,8 @@ def connect():
 
 
 class Device:
-    def __init__(self, name, view="words", position=0):
-        self.socket = connect()
+    def __init__(self, name, view="words", position=0, tls=None):
+        self.socket = tls.wrap_socket(connect(), server_hostname="localhost") if tls else connect()
         self.reader = self.socket.makefile(encoding="utf-8")
         self.messages = []  # Each is (kind, id, content).
         self.socket.sendall(f"hello {token(name)} {view} {position}\n".encode())
@@ -102,8 +103,29 @@ def the_longest_sentences_reach_many_devices():
         assert [content for _, _, content in Device("mum").messages] == [" ".join(words)] * 121
 
 
+def with_a_certificate_devices_need_tls():
+    subprocess.run(
+        "openssl req -x509 -newkey rsa:2048 -nodes -subj /CN=localhost -keyout key.pem "
+        "-addext subjectAltName=DNS:localhost -out chain.pem".split(),
+        check=True,
+        capture_output=True,
+    )
+    with broker("--data", "secured", "--certificate", "chain.pem", "--key", "key.pem"):
+        tls = ssl.create_default_context(cafile="chain.pem")
+        mia, mum = Device("mia", tls=tls), Device("mum", tls=tls)
+        mum.socket.sendall(b"say Hello\n")
+        mia.read_until("message")
+        assert mia.messages == [("message", 1, "Hello")]
+
+        plain = connect()
+        plain.sendall(f"hello {token('mum')} words 0\n".encode())
+        with contextlib.suppress(ConnectionResetError):
+            assert b"ok" not in plain.makefile("rb").read()
+
+
 with open("family.txt", "w") as file:
     file.write(f"mia 1 {token('mia')}\nmum 0 {token('mum')}\n")
 
 a_long_backlog_survives_a_kill()
 the_longest_sentences_reach_many_devices()
+with_a_certificate_devices_need_tls()
