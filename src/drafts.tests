@@ -1,5 +1,5 @@
 // A child's unfinished message.
-import server/scenarios { checkpoint, close, power_loss, set_disk_fault, start, wait }
+import server/scenarios { checkpoint, close, power_loss, set_disk_fault, start, wait, write_bytes }
 import ./devices { hello, join, receive, run, send, with_broker }
 
 with scenarios
@@ -58,5 +58,18 @@ test "sending a message doesn't send an older draft with it" {
     join(["mia", "mum"])
     for line in ["draft no", "send yes"] { run("mia", line) }
     expect receive("mum") == ["message 1 1 mia - words [yes]"]
+  })
+}
+
+test "a message that's cut off by a lost connection isn't sent" {
+  with_broker(() => {
+    join(["mia", "mum"])
+    _ = write_bytes("mia", "send me want", 1s)
+    run("mum", "urgent Come here")
+    expect receive("mia") == ["urgent 1 1 mum - text Come here"]
+
+    if each(true, false) { close("mia") }
+    wait(5m)
+    expect receive("mum") == []
   })
 }

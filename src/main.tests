@@ -112,3 +112,24 @@ test "a certificate without its key doesn't fall back to plain TCP" {
     },
   )
 }
+
+test "a change to the family takes effect at the next start" {
+  files: List<(Str, [u8])> = [
+    ("before.txt", "mia 1 token-of-mia-0123456789\nmum 0 token-of-mum-0123456789\n"),
+    ("after.txt", "mia 0 token-of-mia-0123456789\nleo 1 token-of-leo-0123456789\n"),
+  ]
+  scenarios.run(main, autostart: false, files: files, () => {
+    start(["--listen", "127.0.0.1:8090", "--family", "before.txt"])
+    join(["mia", "mum"])
+    run("mia", "claim")
+    run("mum", "say One")
+    send_sigterm()
+
+    start(["--listen", "127.0.0.1:8090", "--family", "after.txt"])
+    expect hello("mum/again") == ["error bad_token"]
+    expect hello("mia/grown")
+      == ["ok mia relative", "message 1 1 mum - text One", "turn leo none", "held leo 0", "ready"]
+    run("mia/grown", "say Two")
+    expect hello("leo")[..2] == ["ok leo child", "message 1 2 mia - text Two"]
+  })
+}
