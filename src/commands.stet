@@ -29,6 +29,13 @@ pub fn run(edit state: State, context: Context, command: Command) {
     }
   }
 
+  // A child's sentence is never refused, whatever is in the vocabulary, and nor is an urgent text.
+  claim match command {
+    :child(:send(_) | :share(_) | :urgent(_)) => succeeds == context.sender.is_child
+    :relative(:urgent(_)) => succeeds == not context.sender.is_child
+    else => true
+  }
+
   // An urgent message goes straight to every child's screen.
   claim if succeeds and command is :relative(:urgent(_)) | :child(:urgent(_)) {
     every child in context.children {
@@ -46,10 +53,11 @@ pub fn run(edit state: State, context: Context, command: Command) {
     }
   }
 
-  // A reply is tied to the message that the turn was claimed for.
+  // A reply is tied to the message that the turn was claimed for, and says if it's unfinished.
   claim if succeeds and command is :child(:send(_) | :share(_)) {
     state.messages.row(state.newest_id()) is some(message)
       and message.answers == (old state).screens.turns.row(context.sender.name)?.answers
+      and (message.kind is :unfinished) == (command is :child(:share(_)))
   }
 
   match (context.sender.is_child, command) {

@@ -99,6 +99,7 @@ pub fn Screens.deliver(edit self, child: Name, id: MessageId, message: Message) 
 
   claim @is_held(child, id) or @has_added(old self, child, id)
 
+  // Nobody's turn changes, and nor does anyone else's screen.
   claim identical(@turns, old @turns)
   claim every other: Name {
     other == child

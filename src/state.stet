@@ -56,6 +56,7 @@ pub fn State.post(edit self, children: Set<Name>, take message: Message) {
 
   id = MessageId(@messages.size() + 1)
   for child in children {
+    // The children that are done have the message, and the others' screens are as they were.
     invariant every other: Name {
       if children.has(other) and not _rest.has(other) {
         @screens.has_added(old @screens, other, id)
