@@ -7,6 +7,8 @@ The spec is silent on these. Each has the answer that the program gives today.
 - **Who decides what's urgent?** Whoever sends it, with no limit on how often.
 - **Should a relative's text be turned into symbols for the child?** It isn't, since that would be
   guessing. It arrives as text, for the child's device to show or speak.
+- **Should chatter be held when the child hasn't claimed a turn?** It isn't, so a child who was
+  offline gets all that they missed at once.
 - **Who may change a child's vocabulary?** Only that child's own devices.
 
 ## Rules that must always hold
@@ -17,3 +19,23 @@ The spec is silent on these. Each has the answer that the program gives today.
 5. An urgent message is never held.
 6. My turn waits for me, and my answer stays tied to the message that I was answering.
 7. Only the family can read or write the chat, and nobody can speak as someone else.
+
+## Other rules
+- Chatter is held while the child has the turn, and after that for as long as anything is still held.
+- A child's own messages go straight to their own screen. Another child's are held like any chatter.
+- A child may ask for the next held message during their turn.
+- During their turn, a child isn't sent held counts or other children's turns. Those follow afterward.
+- Saving a draft doesn't claim a turn, so a child can compose without anyone knowing.
+- Several children can each have a turn at once, and a turn never stops anyone from sending.
+- A message keeps the words that its symbols had when it was sent.
+- The timer only runs while one of the child's devices is connected and has seen the last message on
+  the screen. `hello` counts as seeing its position, and repeating `seen` starts the timer again.
+- A member may use several devices at once, and the family file may give each its own token.
+- The family file is read at startup, so removing a token takes a restart. A new relative can read the
+  whole history, and a new child's screen starts empty.
+- Drafts, words and held messages belong to a name, so a name must never be given to someone else.
+  After a member's role changes, their devices have to start again from position 0.
+- Messages are kept forever, with no quota. An erased draft may stay in the data folder for a day.
+- When the disk is full, urgent messages, `pass` and releases may use the store's small reserve.
+- A device has 30 seconds to start signing in, and may fall silent for a minute partway through a
+  line. A line that's cut off is never run.

@@ -1,3 +1,125 @@
 # Family Chat That Waits
 A family chat broker that holds a place in the conversation for a child who composes messages slowly
-with picture symbols.
+with picture symbols. The child claims a turn, and the others see that a reply is coming. New chatter
+is held from the child's screen, and released afterward at the child's pace. Relatives read the
+child's messages as symbols, or as words from the child's own vocabulary.
+
+One broker serves one family, which may have several such children. Everything is saved on disk.
+
+## Running it
+Build it with `stet release`. Then write a family file, with a line for each member: a name, a role
+(1 for a child who uses symbols, 0 for anyone else) and a secret token.
+
+    echo "mia 1 $(openssl rand -hex 16)" > family.txt
+    echo "mum 0 $(openssl rand -hex 16)" >> family.txt
+    out/main --listen 127.0.0.1:7000 --family family.txt --data data
+
+Tokens and messages cross the network as they are, so anywhere but on a network that you trust, add
+`--certificate chain.pem --key key.pem`, which makes every device connect with TLS.
+
+## A conversation
+Devices send and receive lines of UTF-8, so any line-based TCP client will do. Here `>` is what a
+device sends and `<` is what it gets, leaving out each `ok` and some of the status lines.
+
+    mia > hello MIA_TOKEN symbols 0
+    mum > hello MUM_TOKEN words 0
+    mia > word p7 me want
+    mia > word p12 pizza
+    mum > say Pizza or pasta?
+    mia < message 1 1 2027-01-07T17:00:00.000Z mum - text Pizza or pasta?
+    mia > claim 1
+    mum < turn mia 1
+    mia > draft p7
+    mum > say Who fed the cat?
+    mum < held mia 1
+    mum > urgent Taxi is here in 5 minutes
+    mia < urgent 2 3 2027-01-07T17:02:00.000Z mum - text Taxi is here in 5 minutes
+    mia > send p7 p12
+    mum < message 4 4 2027-01-07T17:04:00.000Z mia 1 words me want pizza
+    mum < turn mia none
+    mia > next
+    mia < message 4 2 2027-01-07T17:01:00.000Z mum - text Who fed the cat?
+
+## The protocol
+A device begins with `hello TOKEN VIEW POSITION`. VIEW is `symbols` or `words`. POSITION is that of
+the last message it has, or 0. It gets `ok NAME child` or `ok NAME relative`, the messages that it
+missed, every status line, and then `ready`.
+
+| Who | Command | What it does |
+|-|-|-|
+| relative | `say TEXT` | Sends a message |
+| relative | `urgent TEXT` | Sends one that's never held |
+| child | `claim [ID]` | Takes a turn to answer that message or start a topic, or moves the open turn |
+| child | `draft [SYMBOL…]` | Saves the whole unfinished message in private, or erases it |
+| child | `share SYMBOL…` | Shows the family these symbols, marked as unfinished. The turn goes on |
+| child | `send SYMBOL…` | Sends these symbols, erases the draft and ends the turn, if there is one |
+| child | `urgent SYMBOL…` | Sends these, never to be held. The turn and the draft stay as they are |
+| child | `pass` | Ends the turn and keeps the draft |
+| child | `next` | Releases the oldest held message |
+| child | `pace SECONDS`, `pace tap` | Also releases held messages on a timer, or (at first) only by `next` |
+| child | `seen POSITION` | Starts that timer. Send it whenever a message comes into the child's view |
+| child | `word SYMBOL TEXT`, `forget SYMBOL` | Sets or removes the child's word for a symbol |
+| anyone | `ping` | Checks the connection |
+
+Each command gets `ok` or `error REASON`, in order, and `ok` means that any change is on disk. Between
+the replies, the broker pushes messages:
+
+    KIND POSITION ID TIME AUTHOR ANSWERS FORM CONTENT
+
+- KIND is `message`, `urgent` or `unfinished`.
+- POSITION counts the messages that this member has been given. ID is the same for everyone.
+- ANSWERS is the id of the message that it answers, or `-`.
+- FORM is `text`, `symbols` or `words`. In words, a symbol that has none appears as `[SYMBOL]`.
+
+It also pushes a status line whenever that status changes. A device may be sent one again.
+
+| Status | Meaning |
+|-|-|
+| `turn CHILD ID`, `turn CHILD new`, `turn CHILD none` | A reply is coming, a new topic is, or neither |
+| `held CHILD COUNT` | How many messages are held for that child |
+| `pace …`, `draft …` | As in those commands. Only the child's own devices get these |
+
+| Error | Meaning |
+|-|-|
+| `bad_argument` | An argument is missing, malformed, too long or has a control character |
+| `wrong_role` | That command is only for a child, or only for a relative |
+| `unknown_message`, `unknown_position` | There's no such message, or this member hasn't been given it yet |
+| `nothing_held` | `next` has nothing to release |
+| `not_saved`, `maybe_saved` | The disk is full or failing |
+| `bad_token`, `unknown_command`, `too_long`, `full`, `down` | The connection closes, as it does after any error in `hello` |
+
+After `maybe_saved` or a lost connection, catch up before sending a message again. It may be there
+already, since everyone is sent their own.
+
+The limits are 4,000 bytes for a text, 200 symbols for a message, 64 bytes for a symbol or a name,
+100 bytes for a word, a day for a pace and 16 KB for a line. A symbol is any id without a space.
+
+## What's proved
+These are about the functions that change the chat and choose what to push, and take the store
+library at its word.
+- What a device is pushed doesn't depend on anyone else's draft, and saving a draft posts nothing.
+- A child posts only by `send`, `share` or `urgent`, and the chat's rules never refuse those. The
+  message has exactly that command's symbols, in order, each with that child's own word. Either view
+  has one item for each symbol, in the same place.
+- An urgent message goes straight onto every child's screen.
+- Nobody else can end or move a child's turn, or add anything but an urgent message to their screen
+  during it. A reply is tied to the message that the turn is for, and a shared one is marked.
+- Every message is put on each child's screen or held for them. Chatter never overtakes what's held,
+  and a release moves the oldest held message to the end of the screen.
+- The timer releases nothing during a turn, or before the child has had their pace with the last
+  message. Measuring that time, and that the timer does fire, are only tested.
+
+Three more rules are checked on every change, and nothing is saved if one is broken. A message is
+never changed or removed, nor is anything on a screen, and a held message only leaves for the screen.
+
+The rest is only tested: signing in, TLS, parsing commands, joining the items into a line, the status
+lines, sending pushes over the connection, and surviving crashes, races and a bad disk.
+
+## The code
+| In src/ | |
+|-|-|
+| main, family, talk | Start up, sign devices in and serve each connection |
+| protocol, terms, refusal | Parse a line into a checked command |
+| commands, state | Carry it out as one change to the store |
+| screens, drafts, vocabulary | Turns, holding and pace; private drafts; each child's words |
+| feed, messages | Work out what to push to each device |
