@@ -19,7 +19,7 @@ Tokens and messages cross the network as they are, so anywhere but on a network 
 
 ## A conversation
 Devices send and receive lines of UTF-8, so any line-based TCP client will do. Here `>` is what a
-device sends and `<` is what it gets, leaving out each `ok` and some of the status lines.
+device sends, and `<` picks out some of what it gets.
 
     mia > hello MIA_TOKEN symbols 0
     mum > hello MUM_TOKEN words 0
