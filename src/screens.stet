@@ -49,18 +49,70 @@ pub spec fn Screens.is_held(self, child: Name, id: MessageId) -> Bool {
 
 pub spec fn Screens.screen_size(self, child: Name) -> Int { @shown.count_in(:under(child)) }
 
+pub spec fn Screens.held_size(self, child: Name) -> Int { @held.count_in(:under(child)) }
+
 pub spec fn Screens.last_shown(self, child: Name) -> MessageId? {
   position = @screen_size(child)
   if position <= Int.max_value() { @shown.row((child, position)) } else { none }
 }
 
-// The child's screen is one longer than it was, and ends with this message.
+// The child's screen is one longer than it was, ends with this message, and is otherwise the same.
 pub spec fn Screens.has_added(self, was: Screens, child: Name, id: MessageId) -> Bool {
-  @screen_size(child) == was.screen_size(child) + 1 and @last_shown(child) == some(id)
+  @screen_size(child) == was.screen_size(child) + 1
+    and @last_shown(child) == some(id)
+    and every position: Int {
+      position == @screen_size(child)
+        or @shown.row((child, position)) == was.shown.row((child, position))
+    }
 }
 
 pub spec fn Screens.has_stayed_still(self, was: Screens, child: Name) -> Bool {
-  @screen_size(child) == was.screen_size(child) and @last_shown(child) == was.last_shown(child)
+  @screen_size(child) == was.screen_size(child) and every position: Int {
+    @shown.row((child, position)) == was.shown.row((child, position))
+  }
+}
+
+pub spec fn Screens.holds_the_same(self, was: Screens, child: Name) -> Bool {
+  @held_size(child) == was.held_size(child)
+    and every id: MessageId { @is_held(child, id) == was.is_held(child, id) }
+}
+
+// Nothing has been shown to the child, held for them or released.
+pub spec fn Screens.has_left_alone(self, was: Screens, child: Name) -> Bool {
+  @has_stayed_still(was, child) and @holds_the_same(was, child)
+}
+
+// The message has been held if it's chatter that has to wait, and shown if it isn't. That's all
+// that has happened to the child's screen, and to what's held from it.
+pub spec fn Screens.has_delivered(
+  self,
+  was: Screens,
+  child: Name,
+  id: MessageId,
+  message: Message,
+) -> Bool {
+  if is_chatter(message, child) and (was.has_turn(child) or was.held_size(child) > 0) {
+    @has_stayed_still(was, child) and every other: MessageId {
+      @is_held(child, other) == (other == id or was.is_held(child, other))
+    }
+  } else {
+    @has_added(was, child, id) and @holds_the_same(was, child)
+  }
+}
+
+pub spec fn is_chatter(message: Message, child: Name) -> Bool {
+  message.kind is not :urgent and message.author != child
+}
+
+// The oldest message that was held for the child has moved to their screen, and no other has moved.
+pub spec fn Screens.has_released_one(self, was: Screens, child: Name) -> Bool {
+  @last_shown(child) is some(id)
+    and was.is_held(child, id)
+    and @has_added(was, child, id)
+    and every other: MessageId {
+      @is_held(child, other) == (was.is_held(child, other) and other != id)
+        and (not @is_held(child, other) or Int(id) < Int(other))
+    }
 }
 
 // ## Turns and paces
@@ -87,25 +139,24 @@ fn Screens.must_hold(self, child: Name, message: Message) -> Bool {
 }
 
 pub fn Screens.deliver(edit self, child: Name, id: MessageId, message: Message) {
-  spec is_chatter = message.kind is not :urgent and message.author != child
-
+  claim @has_delivered(old self, child, id, message)
   claim if message.kind is :urgent { @has_added(old self, child, id) }
-  claim if is_chatter and (old self).has_turn(child) { identical(@shown, old @shown) }
+  claim if is_chatter(message, child) and (old self).has_turn(child) {
+    identical(@shown, old @shown)
+  }
 
   // Chatter never overtakes a message that's held, and no message is dropped.
   claim every earlier: MessageId {
-    if is_chatter and (old self).is_held(child, earlier) { identical(@shown, old @shown) }
+    if is_chatter(message, child) and (old self).is_held(child, earlier) {
+      identical(@shown, old @shown)
+    }
   }
 
   claim @is_held(child, id) or @has_added(old self, child, id)
 
-  // Nobody's turn changes, and nor does anyone else's screen.
-  claim identical(@turns, old @turns)
-  claim every other: Name {
-    other == child
-      or (@has_stayed_still(old self, other)
-        and @is_held(other, id) == (old self).is_held(other, id))
-  }
+  // Nobody's turn or pace changes, and nor does anyone else's screen.
+  claim identical(@turns, old @turns) and identical(@paces, old @paces)
+  claim every other: Name { other == child or @has_left_alone(old self, other) }
 
   if @must_hold(child, message) { @held.insert((child, id), Held {}) } else { @show(child, id) }
 }
@@ -116,9 +167,10 @@ pub fn Screens.release(edit self, child: Name) -> MessageId? {
     (old self).is_held(child, id) and not @is_held(child, id) and @has_added(old self, child, id)
   }
 
-  claim if result is none { identical(self, old self) }
-  claim identical(@turns, old @turns)
-  claim every other: Name { other == child or @has_stayed_still(old self, other) }
+  claim (result is none) == ((old self).held_size(child) == 0)
+  claim if result is none { identical(self, old self) } else { @has_released_one(old self, child) }
+  claim identical(@turns, old @turns) and identical(@paces, old @paces)
+  claim every other: Name { other == child or @has_left_alone(old self, other) }
 
   // Whatever else was held is newer, and is still held.
   claim every other: MessageId {
@@ -143,13 +195,20 @@ pub fn Screens.release_delay(self, child: Name, seen: Int) -> Duration? {
 // Checks the delay again, since the child may have claimed a turn just as their timer ran out, or
 // another of their devices may have got there first.
 pub fn Screens.release_if_due(edit self, child: Name, seen: Int, waited: Duration) {
-  // The timer never interrupts a turn, or hurries a child past a message.
-  claim if not identical(self, old self) {
-    not (old self).has_turn(child)
+  // The timer never interrupts a turn, or hurries a child past a message. Once it's due, it
+  // releases just one.
+  claim if (old self).held_size(child) > 0
+      and not (old self).has_turn(child)
       and seen == (old self).screen_size(child)
       and (old @paces).row(child) is some(pace)
-      and waited >= Duration.from_seconds(pace)
+      and waited >= Duration.from_seconds(pace) {
+    @has_released_one(old self, child)
+  } else {
+    identical(self, old self)
   }
+
+  claim identical(@turns, old @turns) and identical(@paces, old @paces)
+  claim every other: Name { other == child or @has_left_alone(old self, other) }
 
   if @release_delay(child, seen) is some(delay) and waited >= delay { _ = @release(child) }
 }

@@ -43,6 +43,15 @@ pub spec fn State.has_posted_one(self, was: State) -> Bool {
 pub fn State.post(edit self, children: Set<Name>, take message: Message) {
   claim @has_posted_one(old self) and @messages.row(@newest_id()) == some(message)
   claim identical(@screens.turns, old @screens.turns)
+  claim identical(@screens.paces, old @screens.paces)
+  claim every child: Name {
+    if children.has(child) {
+      @screens.has_delivered(old @screens, child, @newest_id(), message)
+    } else {
+      @screens.has_left_alone(old @screens, child)
+    }
+  }
+
   claim every child in children {
     @screens.has_added(old @screens, child, @newest_id())
       or (message.kind is not :urgent and @screens.is_held(child, @newest_id()))
@@ -59,10 +68,9 @@ pub fn State.post(edit self, children: Set<Name>, take message: Message) {
     // The children that are done have the message, and the others' screens are as they were.
     invariant every other: Name {
       if children.has(other) and not _rest.has(other) {
-        @screens.has_added(old @screens, other, id)
-          or (message.kind is not :urgent and @screens.is_held(other, id))
+        @screens.has_delivered(old @screens, other, id, message)
       } else {
-        @screens.has_stayed_still(old @screens, other)
+        @screens.has_left_alone(old @screens, other)
       }
     }
 
