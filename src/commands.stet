@@ -60,11 +60,41 @@ pub fn run(edit state: State, context: Context, command: Command) {
       and (message.kind is :unfinished) == (command is :child(:share(_)))
   }
 
+  // Only a child's own `next` releases anything, and then just their oldest held message. Otherwise
+  // all that can happen to a screen is that the command's one new message is shown or held.
+  claim every child: Name {
+    if succeeds and command is :child(:next) and child == context.sender.name {
+      state.screens.has_released_one(old state.screens, child)
+    } else if succeeds and sends_message(command) and context.children.has(child) {
+      state.messages.row(state.newest_id()) is some(message)
+        and state.screens.has_delivered(old state.screens, child, state.newest_id(), message)
+    } else {
+      state.screens.has_left_alone(old state.screens, child)
+    }
+  }
+
+  // A child can always take a held message, even during their turn.
+  claim if context.sender.is_child and command is :child(:next) {
+    succeeds == ((old state).screens.held_size(context.sender.name) > 0)
+  }
+
+  // Only the child sets their pace.
+  claim every child: Name {
+    state.screens.paces.row(child) == match command {
+      :child(:set_pace(pace)) if succeeds and child == context.sender.name => pace
+      else => (old state).screens.paces.row(child)
+    }
+  }
+
   match (context.sender.is_child, command) {
     (true, :child(action)) => run_for_child(edit state, context, action)
     (false, :relative(action)) => run_for_relative(edit state, context, action)
     (true, :relative(_)) | (false, :child(_)) => fail Refusal.wrong_role
   }
+}
+
+spec fn sends_message(command: Command) -> Bool {
+  command is :relative(:say(_) | :urgent(_)) | :child(:send(_) | :share(_) | :urgent(_))
 }
 
 spec fn is_sentence(
