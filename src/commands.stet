@@ -29,11 +29,12 @@ pub fn run(edit state: State, context: Context, command: Command) {
     }
   }
 
-  // A child's sentence is never refused, whatever is in the vocabulary, and nor is an urgent text.
+  // A command is refused if it's for the other role, and only `claim` and `next` for anything else.
+  // So a child's sentence never is, whatever is in the vocabulary, and nor is an urgent text.
   claim match command {
-    :child(:send(_) | :share(_) | :urgent(_)) => succeeds == context.sender.is_child
-    :relative(:urgent(_)) => succeeds == not context.sender.is_child
-    else => true
+    :child(:claim_turn(_) | :next) => fails or context.sender.is_child
+    :child(_) => succeeds == context.sender.is_child
+    :relative(_) => succeeds == not context.sender.is_child
   }
 
   // An urgent message goes straight to every child's screen.
@@ -51,6 +52,27 @@ pub fn run(edit state: State, context: Context, command: Command) {
         and (command is :relative(:urgent(_)) | :child(:urgent(_))
           or state.screens.has_stayed_still(old state.screens, child))
     }
+  }
+
+  // A child's `claim` records the message that they asked for, and their `send` or `pass` ends the
+  // turn. Every other command leaves it as it was, and so does one that's refused.
+  claim every child: Name {
+    spec is_own = succeeds and child == context.sender.name
+    match command {
+      :child(:claim_turn(answers)) if is_own => {
+        state.screens.turns.row(child) is some(turn) and turn.answers == answers
+      }
+      :child(:send(_) | :pass) if is_own => not state.screens.has_turn(child)
+      else => state.screens.turns.row(child) == (old state).screens.turns.row(child)
+    }
+  }
+
+  // A child can always claim a turn, for a new topic or for any message that isn't held from them.
+  claim if context.sender.is_child and command is :child(:claim_turn(answers)) {
+    succeeds
+      == (answers is not some(id)
+        or ((old state).messages.row(id) is not none
+          and not (old state).screens.is_held(context.sender.name, id)))
   }
 
   // A reply is tied to the message that the turn was claimed for, and says if it's unfinished.
