@@ -6,7 +6,7 @@ import ./protocol { ChildCommand, Command, RelativeCommand }
 import ./refusal { Refusal }
 import ./screens { Turn }
 import ./state { State }
-import ./terms { MessageId, Name, Sentence }
+import ./terms { MessageId, Name, Sentence, Symbol }
 import ./vocabulary { Vocabulary }
 
 // Who sent a command and when, and the children that any message has to reach.
@@ -26,6 +26,32 @@ pub fn run(edit state: State, context: Context, command: Command) {
         and is_sentence(message, context.sender.name, sentence, (old state).vocabulary)
     } else {
       identical(state.messages, old state.messages)
+    }
+  }
+
+  // A relative's message has their name and exactly their text, and is urgent only if they said so.
+  claim if succeeds and command is :relative(:say(text) | :urgent(text)) {
+    state.has_posted_one(old state)
+      and state.messages.row(state.newest_id()) == some(Message {
+        kind: if command is :relative(:urgent(_)) { :urgent } else { :message },
+        author: context.sender.name,
+        sent_at: context.now,
+        answers: none,
+        body: :text(text),
+      })
+  }
+
+  claim if fails { identical(state.messages, old state.messages) }
+
+  // A word changes only when its own child sets or removes it.
+  claim every child: Name {
+    every symbol: Symbol {
+      spec is_own = succeeds and child == context.sender.name
+      state.vocabulary.words.row((child, symbol)) == match command {
+        :child(:define(named, word)) if is_own and named == symbol => some(word)
+        :child(:forget(named)) if is_own and named == symbol => none
+        else => (old state).vocabulary.words.row((child, symbol))
+      }
     }
   }
 
@@ -75,11 +101,19 @@ pub fn run(edit state: State, context: Context, command: Command) {
           and not (old state).screens.is_held(context.sender.name, id)))
   }
 
+  // A child's urgent message is marked as one, and isn't taken for the answer that their turn is
+  // for.
+  claim if succeeds and command is :child(:urgent(_)) {
+    state.messages.row(state.newest_id()) is some(message)
+      and message.kind is :urgent
+      and message.answers is none
+  }
+
   // A reply is tied to the message that the turn was claimed for, and says if it's unfinished.
   claim if succeeds and command is :child(:send(_) | :share(_)) {
     state.messages.row(state.newest_id()) is some(message)
       and message.answers == (old state).screens.turns.row(context.sender.name)?.answers
-      and (message.kind is :unfinished) == (command is :child(:share(_)))
+      and message.kind == if command is :child(:share(_)) { :unfinished } else { :message }
   }
 
   // Only a child's own `next` releases anything, and then just their oldest held message. Otherwise
