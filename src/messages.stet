@@ -17,6 +17,13 @@ pub data Message { kind: Kind, author: Name, sent_at: Moment, answers: MessageId
 pub type View = symbols | words
 
 pub fn Message.line(self, position: Int, id: MessageId, view: View) -> Text {
+  // After its header, the line has a relative's exact text, or the child's items in their order.
+  claim result
+    == @header(position, id) + " " + match @body {
+      :text(text) => "text ".bytes + text
+      :signs(signs) => view.name.bytes + " " + signs.map(sign => item(sign, view)).join(" ")
+    }
+
   content = match @body {
     :text(text) => "text {text}"
     :signs(signs) => "{view.name} {render(signs, view).join(" ")}"
@@ -24,6 +31,26 @@ pub fn Message.line(self, position: Int, id: MessageId, view: View) -> Text {
 
   answers = if @answers is some(earlier) { "{Int(earlier)}" } else { "-" }
   "{@kind.name} {position} {Int(id)} {time.format(@sent_at)} {@author} {answers} {content}"
+}
+
+spec fn Message.header(self, position: Int, id: MessageId) -> [u8] {
+  @fields(position, id).join(" ")
+}
+
+spec fn Message.fields(self, position: Int, id: MessageId) -> List<List<u8>> {
+  [
+    @kind.name.bytes,
+    signed_decimal(position),
+    signed_decimal(Int(id)),
+    time.format(@sent_at).bytes,
+    @author.bytes,
+    if @answers is some(earlier) { signed_decimal(Int(earlier)) } else { "-" },
+  ]
+}
+
+spec fn item(sign: Sign, view: View) -> [u8] {
+  if view is :symbols { return sign.symbol }
+  if sign.word is some(word) { word } else { "[".bytes + sign.symbol + "]" }
 }
 
 // A symbol that has no word is shown in brackets, and never guessed at.
@@ -45,4 +72,69 @@ fn render(signs: [Sign], view: View) -> List<Text> {
     (:words, some(word)) => "{word}"
     (:words, none) => "[{sign.symbol}]"
   })
+}
+
+// ## What a device reads
+
+// Nothing in a message can end its line, and so pass for a line from someone else.
+pub proof fn is_always_one_line(message: Message, position: Int, id: MessageId, view: View) {
+  claim not message.line(position, id, view).has('\n')
+
+  terms.has_no_line_feed(message.author)
+  prove not message.header(position, id).has('\n')
+  match message.body {
+    :text(text) => terms.has_no_line_feed(text)
+    :signs(signs) => {
+      prove every sign in signs { not item(sign, view).has('\n') } by {
+        terms.has_no_line_feed(sign.symbol)
+        if sign.word is some(word) { terms.has_no_line_feed(word) }
+      }
+
+      join_adds_only_spaces(signs.map(sign => item(sign, view)))
+    }
+  }
+}
+
+// A device that splits a line of symbols at its spaces gets them back, in order, after seven
+// fields.
+pub proof fn symbols_read_back(message: Message, position: Int, id: MessageId, signs: List<Sign>) {
+  require message.body == :signs(signs), signs.size > 0
+
+  spec fields = message.line(position, id, :symbols).parts(' ')
+  claim fields.size == 7 + signs.size
+  claim every i, sign in signs { fields[7 + i] == sign.symbol }
+
+  items = signs.map(sign => item(sign, :symbols))
+  header = message.header(position, id)
+  header_has_six_fields(message, position, id)
+  split_undoes_join(items)
+  parts_join("symbols", ' ', items.join(" "))
+  parts_join(header, ' ', "symbols".bytes + " " + items.join(" "))
+  prove message.line(position, id, :symbols).bytes
+    == header + [' '] + ("symbols".bytes + [' '] + items.join(" "))
+}
+
+proof fn header_has_six_fields(message: Message, position: Int, id: MessageId) {
+  claim message.header(position, id).parts(' ').size == 6
+
+  split_undoes_join(message.fields(position, id))
+}
+
+proof fn split_undoes_join(items: [[u8]]) {
+  require items.size > 0, every each in items { not each.has(' ') }
+  claim items.join(" ").parts(' ') == items
+
+  if items.size > 1 {
+    split_undoes_join(items[..items.size - 1])
+    parts_join(items[..items.size - 1].join(" "), ' ', items[items.size - 1])
+  } else {
+    parts_one(items[0], ' ')
+  }
+}
+
+proof fn join_adds_only_spaces(items: [[u8]]) {
+  require every each in items { not each.has('\n') }
+  claim not items.join(" ").has('\n')
+
+  if items.size > 1 { join_adds_only_spaces(items[..items.size - 1]) }
 }

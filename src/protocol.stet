@@ -45,6 +45,16 @@ pub fn parse_hello(line: [u8]) -> Hello {
 }
 
 pub fn parse(line: [u8], is_child: Bool) -> Request {
+  // A line only ever becomes the command that it spells.
+  claim if succeeds and result is :command(command) { spells(line, command) }
+
+  // A line that spells a command for this member's role is never refused, or taken for another.
+  claim every command: Command {
+    if is_utf8(line) and spells(line, command) and (command is :child(_)) == is_child {
+      succeeds and result == :command(command)
+    }
+  }
+
   text = line.utf8() else fail Refusal.unknown_command
   (verb, rest) = text.cut(' ')
   match verb {
@@ -92,7 +102,50 @@ fn parse_word(text: Str) -> Word { Word.of(text) else fail Refusal.bad_argument 
 fn parse_symbol(text: Str) -> Symbol { Symbol.of(text) else fail Refusal.bad_argument }
 
 fn parse_sentence(text: Str) -> Sentence {
+  claim if succeeds { lists(text, result) }
+  claim every sentence: Sentence {
+    if lists(text, sentence) { succeeds }
+  }
+
   var symbols = List<Symbol>()
   for word in text.words() { symbols.push(parse_symbol(word)) }
   Sentence.of(symbols) else fail Refusal.bad_argument
+}
+
+// ## Terms for claims
+
+spec fn argument_of(line: [u8]) -> [u8] { line.cut(' ').1 else "" }
+
+// The sentence has each word of the text, in the same place, and nothing else.
+spec fn lists(text: [u8], sentence: Sentence) -> Bool {
+  words = text.word_list()
+  sentence.size == words.size and every i, symbol in sentence { symbol == words[i] }
+}
+
+// The table of commands in README.md.
+spec fn spells(line: [u8], command: Command) -> Bool {
+  (verb, rest) = (line.cut(' ').0, argument_of(line))
+  match command {
+    :relative(:say(text)) => verb == "say" and rest == text
+    :relative(:urgent(text)) => verb == "urgent" and rest == text
+    :child(:send(sentence)) => verb == "send" and lists(rest, sentence)
+    :child(:share(sentence)) => verb == "share" and lists(rest, sentence)
+    :child(:urgent(sentence)) => verb == "urgent" and lists(rest, sentence)
+    :child(:save_draft(sentence)) => verb == "draft" and lists(rest, sentence)
+    :child(:erase_draft) => verb == "draft" and rest == ""
+    :child(:define(symbol, word)) => {
+      verb == "word" and rest.cut(' ').0 == symbol and argument_of(rest) == word
+    }
+    :child(:forget(symbol)) => verb == "forget" and rest == symbol
+    :child(:claim_turn(none)) => verb == "claim" and rest == ""
+    :child(:claim_turn(some(id))) => verb == "claim" and is_number(rest, Int(id))
+    :child(:set_pace(none)) => verb == "pace" and rest == "tap"
+    :child(:set_pace(some(seconds))) => verb == "pace" and is_number(rest, seconds)
+    :child(:pass) => verb == "pass" and rest == ""
+    :child(:next) => verb == "next" and rest == ""
+  }
+}
+
+spec fn is_number(text: [u8], number: Int) -> Bool {
+  text.parse_digits(10) == some(number) and number <= Size.largest()
 }
