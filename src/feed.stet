@@ -2,7 +2,7 @@
 // there's no outbox to overflow, and a device that was away catches up the way a live one keeps up.
 import ./family { Member }
 import ./messages { View }
-import ./screens { Screens }
+import ./screens { Screens, Turn }
 import ./state { Messages, State }
 import ./terms { MessageId, Name, Sentence }
 
@@ -15,10 +15,41 @@ pub data Feed { member: Member, view: View, position: Size, status: List<Text> =
 pub data Update { lines: List<Text>, feed: Feed }
 
 pub fn Feed.has_news(self, state: State, children: Set<Name>) -> Bool {
+  // A device that's missing a message is never left waiting.
+  claim if @position < @message_count(state) { result }
+
   @position < @last_position(state) or @status != current_status(state, @member, children)
 }
 
 pub fn Feed.next_update(self, state: State, children: Set<Name>) -> Update {
+  spec sent = result.feed.position - @position
+
+  // The position moves on by just the messages that are sent, and any other line is a status.
+  claim 0 <= sent <= result.lines.size
+  claim every i, line in result.lines {
+    if i < sent {
+      @is_line_at(state.messages, state.screens, @position + i + 1, line)
+    } else {
+      is_status_line(line)
+    }
+  }
+
+  // A device that's behind gets closer, and is told nothing else, such as `ready`, until it has
+  // caught up.
+  claim result.feed.position <= @message_count(state)
+  claim if result.feed.position < @message_count(state) { sent > 0 and result.lines.size == sent }
+
+  // One that has caught up is told whose reply is coming, unless it has the turn itself or knows.
+  claim if result.feed.position == @message_count(state)
+      and not (@member.is_child and state.screens.has_turn(@member.name)) {
+    every child in children { result.feed.status.has(turn_line(state.screens, child)) }
+  }
+
+  claim every line in result.feed.status { @status.has(line) or result.lines.has(line) }
+
+  // It goes on being sent the same member's chat, in the same view.
+  claim result.feed.member == @member and result.feed.view == @view
+
   last = @last_position(state)
   end = min(last, @position + max_batch_size)
   lines = @message_lines(state.messages, state.screens, end)
@@ -56,6 +87,14 @@ pub fn keeps_drafts_private(
 // A relative is sent every message in order, and a child is sent what's on their screen.
 pub fn Feed.last_position(self, state: State) -> Int {
   if @member.is_child { state.screens.last_position(@member.name) } else { state.messages.size() }
+}
+
+spec fn Feed.message_count(self, state: State) -> Int {
+  if @member.is_child {
+    state.screens.screen_size(@member.name)
+  } else {
+    state.messages.count_in(:all)
+  }
 }
 
 fn Feed.message_at(self, screens: Screens, position: Int) -> MessageId {
@@ -102,17 +141,36 @@ fn Feed.message_lines(self, messages: Messages, screens: Screens, end: Int) -> L
 
 // ## Status
 
+spec fn is_status_line(line: [u8]) -> Bool {
+  line.starts_with("turn ")
+    or line.starts_with("held ")
+    or line.starts_with("pace ")
+    or line.starts_with("draft")
+    or line == "ready"
+}
+
 // Each line says how one thing stands now, and is sent again whenever it changes.
 fn current_status(state: State, reader: Member, children: Set<Name>) -> List<Text> {
+  claim if not (reader.is_child and state.screens.has_turn(reader.name)) {
+    every child in children { result.has(turn_line(state.screens, child)) }
+  }
+
+  claim every line in result { is_status_line(line) }
+
   if not reader.is_child { return family_status(state.screens, children) + ["ready"] }
   child_status(state.screens, reader.name, children) + [state.drafts.line_for(reader.name), "ready"]
 }
 
 fn changed_lines(sent: [Text], status: [Text]) -> List<Text> {
+  claim every line in result { status.has(line) and not sent.has(line) }
+  claim every line in status { sent.has(line) or result.has(line) }
+
   status.filter(line => not sent.has(line))
 }
 
 fn child_status(screens: Screens, child: Name, children: Set<Name>) -> List<Text> {
+  claim every line in result { is_status_line(line) }
+
   pace = if screens.paces.get(child) is some(seconds) { "pace {seconds}" } else { "pace tap" }
 
   // A child who has the turn isn't distracted by a growing count, or by anyone else's turn.
@@ -121,6 +179,9 @@ fn child_status(screens: Screens, child: Name, children: Set<Name>) -> List<Text
 }
 
 fn family_status(screens: Screens, children: Set<Name>) -> List<Text> {
+  claim every child in children { result.has(turn_line(screens, child)) }
+  claim every line in result { is_status_line(line) }
+
   var lines = List<Text>()
   for child in children {
     lines.push(turn_line(screens, child))
@@ -131,6 +192,13 @@ fn family_status(screens: Screens, children: Set<Name>) -> List<Text> {
 }
 
 fn turn_line(screens: Screens, child: Name) -> Text {
+  claim result
+    == "turn ".bytes + child + " " + match screens.turns.row(child) {
+      none => "none".bytes
+      some(Turn { answers: none }) => "new".bytes
+      some(Turn { answers: some(id) }) => signed_decimal(Int(id))
+    }
+
   turn = screens.turns.get(child) else return "turn {child} none"
   if turn.answers is some(id) { "turn {child} {Int(id)}" } else { "turn {child} new" }
 }
