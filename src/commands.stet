@@ -13,9 +13,21 @@ import ./vocabulary { Vocabulary }
 pub data Context { sender: Member, now: Moment, children: Set<Name> }
 
 pub fn run(edit state: State, context: Context, command: Command) {
-  // Saving a draft changes nothing that anyone else can be sent.
-  claim if command is :child(:save_draft(_)) {
-    identical(state.messages, old state.messages) and identical(state.screens, old state.screens)
+  // Saving or erasing a draft changes nothing but the drafts.
+  claim if command is :child(:save_draft(_) | :erase_draft) {
+    identical(state.messages, old state.messages)
+      and identical(state.screens, old state.screens)
+      and identical(state.vocabulary, old state.vocabulary)
+  }
+
+  // A draft stays as its child saved it, until they erase it or send a message.
+  claim every child: Name {
+    spec is_own = succeeds and child == context.sender.name
+    state.drafts.of(child) == match command {
+      :child(:save_draft(sentence)) if is_own => some(sentence)
+      :child(:erase_draft | :send(_)) if is_own => none
+      else => (old state).drafts.of(child)
+    }
   }
 
   // A child's message comes only from a command that sends one, and has that command's symbols.
@@ -23,6 +35,7 @@ pub fn run(edit state: State, context: Context, command: Command) {
     if command is :child(:send(sentence) | :share(sentence) | :urgent(sentence)) {
       state.has_posted_one(old state)
         and state.messages.row(state.newest_id()) is some(message)
+        and message.sent_at == context.now
         and is_sentence(message, context.sender.name, sentence, (old state).vocabulary)
     } else {
       identical(state.messages, old state.messages)

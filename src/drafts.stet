@@ -9,6 +9,8 @@ pub Drafts is store.Tables
 
 pub fn Drafts.new() -> Drafts { Drafts {} }
 
+pub spec fn Drafts.of(self, child: Name) -> Sentence? { @by_child.row(child) }
+
 pub fn Drafts.save(edit self, child: Name, sentence: Sentence) { @by_child.put(child, sentence) }
 
 pub fn Drafts.erase(edit self, child: Name) { @by_child.remove(child) }

@@ -73,3 +73,36 @@ test "a message that's cut off by a lost connection isn't sent" {
     expect receive("mum") == []
   })
 }
+
+// Every command and every refusal that leaves the connection open, for a relative and for a child.
+const probes: [Str] = [
+  "ping", "seen 0", "seen 99", "say Hi", "say", "urgent help", "word secret x", "forget secret",
+  "claim", "claim 1", "claim 99", "draft secret", "share secret", "send secret", "draft", "pass",
+  "next", "pace 5", "pace tap",
+]
+
+// Returns all that the others are sent, if Mia sends the next of her lines before each of their
+// commands.
+fn seen_by_others(mias_lines: [Str]) -> List<Text> {
+  var seen = List<Text>()
+  with_broker(() => {
+    join(["mia"])
+    seen += hello("mum") + hello("leo")
+    for index, probe in probes {
+      run("mia", mias_lines[index % mias_lines.size])
+      if index == probes.size / 2 { run("mia", "claim") }
+      seen += send("mum", probe) + send("leo", probe)
+    }
+
+    seen += receive("mum") + hello("gran", view: "symbols") + hello("leo/tablet")
+  })
+
+  seen
+}
+
+test "the others are sent the very same lines, whether or not a child saves and erases drafts" {
+  without_drafts = seen_by_others(["ping"])
+  expect without_drafts.has("turn mia new") and without_drafts.has("error unknown_message")
+  expect seen_by_others(["draft secret"]) == without_drafts
+  expect seen_by_others(["draft secret", "draft secret plan", "draft"]) == without_drafts
+}

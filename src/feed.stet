@@ -4,7 +4,7 @@ import ./family { Member }
 import ./messages { View }
 import ./screens { Screens, Turn }
 import ./state { Messages, State }
-import ./terms { MessageId, Name, Sentence }
+import ./terms { MessageId, Name }
 
 const max_batch_size = 50
 
@@ -60,26 +60,6 @@ pub fn Feed.next_update(self, state: State, children: Set<Name>) -> Update {
     lines: lines + changed_lines(@status, status),
     feed: Feed { ..self, position: end, status },
   }
-}
-
-// What a device is pushed doesn't depend on anyone else's draft, or on whether they have one.
-// This function is only here for its claim.
-pub fn keeps_drafts_private(
-  edit state: State,
-  feed: Feed,
-  children: Set<Name>,
-  child: Name,
-  draft: Sentence,
-) -> Bool {
-  claim result
-
-  if feed.member.name == child { return true }
-  before = feed.next_update(state, children)
-  state.drafts.save(child, draft)
-  after = feed.next_update(state, children)
-  prove after.feed.position == before.feed.position
-  prove after.feed.status == before.feed.status
-  after == before
 }
 
 // ## Messages

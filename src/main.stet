@@ -12,6 +12,7 @@ import server/listener
 import server/saved_state
 import server/saved_state_disk
 import ./family { Family }
+import ./privacy
 import ./state { database }
 import ./talk
 
