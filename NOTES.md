@@ -2,6 +2,8 @@
 
 ## Open questions
 The spec is silent on these. Each has the answer that the program gives today.
+- **Must a long urgent message get through on a full disk?** It doesn't, since the store only lets a
+  small change use its reserve. The sender gets `error not_saved`, and a shorter one goes through.
 - **Should a turn ever run out?** It doesn't, since a time limit would hurry the child. So if a child
   walks away, chatter stays held until they come back. Urgent messages still get through.
 - **Who decides what's urgent?** Whoever sends it, with no limit on how often.
@@ -36,6 +38,7 @@ The spec is silent on these. Each has the answer that the program gives today.
 - Drafts, words and held messages belong to a name, so a name must never be given to someone else.
   After a member's role changes, their devices have to start again from position 0.
 - Messages are kept forever, with no quota. An erased draft may stay in the data folder for a day.
-- When the disk is full, urgent messages, `pass` and releases may use the store's small reserve.
+- When the disk is full, `pass`, releases and short urgent messages may use the store's small
+  reserve. Short is about 1,000 bytes of text, or 20 symbols with short ids and words.
 - A device has 30 seconds to start signing in, and may fall silent for a minute partway through a
   line. A line that's cut off is never run.

@@ -1,0 +1,86 @@
+// A disk with no free space, where only the store's reserve is left. This differs from
+// `set_disk_fault(:full)`, which fails every write.
+import server/scenarios { main_host, power_loss, start, wait }
+import ./devices { hello, join, receive, run, send, with_broker }
+import ./protocol
+
+with scenarios
+
+fn set_free_bytes(count: Int) {
+  main_host().edit_disk(disk => { disk.free_bytes = count })
+}
+
+// Mia has the turn and a pace of 30 seconds, and two messages are held. The broker may or may not
+// have found out yet that the disk is full.
+fn with_full_disk(scene: fn()) {
+  with_broker(() => {
+    join(["mia", "mum"])
+    for line in ["pace 30", "claim"] { run("mia", line) }
+    for line in ["say One", "say Two"] { run("mum", line) }
+    set_free_bytes(0)
+    if each(true, false) { expect send("mum", "say Three") == ["error not_saved"] }
+    scene()
+  })
+}
+
+test "on a full disk, an urgent message gets through and chatter doesn't" {
+  with_full_disk(() => {
+    (sender, line, expected) = each(
+      ("mum", "urgent Come here", "urgent 1 3 mum - text Come here"),
+      ("mia", "urgent help", "urgent 1 3 mia - words [help]"),
+    )
+    reply = send(sender, line)
+    expect reply.has("ok")
+    expect (reply + receive("mia")).has(expected)
+    expect send("mum", "say Four").has("error not_saved")
+
+    power_loss()
+    start([])
+    expect hello("mia/again").has(expected)
+  })
+}
+
+test "on a full disk, a child can end their turn and take what's held, by tap or by timer" {
+  with_full_disk(() => {
+    expect send("mia", "pass").has("turn mia none")
+    expect send("mia", "next") == ["ok", "message 1 1 mum - text One", "held mia 1"]
+    run("mia", "seen 1")
+    wait(31s)
+    expect receive("mia") == ["message 2 2 mum - text Two", "held mia 0"]
+  })
+}
+
+test "chatter is taken again once the disk has room" {
+  with_full_disk(() => {
+    run("mum", "urgent Come here")
+    set_free_bytes(1_000_000_000)
+    wait(1m)
+    expect send("mum", "say Four").has("message 4 4 mum - text Four")
+  })
+}
+
+test "the reserve takes many urgent messages of 1,000 bytes or 20 symbols" {
+  with_full_disk(() => {
+    for _ in 0..25 {
+      run("mum", "urgent {"a".repeat(1_000)}")
+      run("mia", "urgent{" p12".repeat(20)}")
+    }
+
+    expect hello("mia/again").count(line => line.starts_with("urgent")) == 50
+  })
+}
+
+// The store only lets a small change use its reserve.
+test "the sender of an urgent message that's too long for the reserve is told, and can shorten it" {
+  with_full_disk(() => {
+    expect send("mum", "urgent {"a".repeat(4_000)}") == ["error not_saved"]
+    run("mum", "urgent Come here")
+    expect receive("mia") == ["urgent 1 3 mum - text Come here"]
+  })
+}
+
+// Today the store lets these two through unasked, since each removes a row. It only promises that
+// for most removals.
+test "`pass` and `next` ask for the reserve" {
+  expect protocol.parse(each("pass", "next"), true) is :command(command) and command.is_essential()
+}
