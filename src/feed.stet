@@ -11,8 +11,8 @@ const max_batch_size = 50
 // What one connection has been sent: the messages through `position`, and the lines in `status`.
 pub data Feed { member: Member, view: View, position: Size, status: List<Text> = [] }
 
-// The lines to push, and the Feed as it is once they've been sent.
-pub data Update { lines: List<Text>, feed: Feed }
+// The lines to push, and the Feed's position and status once they've been sent.
+pub data Update { lines: List<Text>, position: Size, status: List<Text> }
 
 pub fn Feed.has_news(self, state: State, children: Set<Name>) -> Bool {
   // A device that's missing a message is never left waiting.
@@ -22,7 +22,7 @@ pub fn Feed.has_news(self, state: State, children: Set<Name>) -> Bool {
 }
 
 pub fn Feed.next_update(self, state: State, children: Set<Name>) -> Update {
-  spec sent = result.feed.position - @position
+  spec sent = result.position - @position
 
   // The position moves on by just the messages that are sent, and any other line is a status.
   claim 0 <= sent <= result.lines.size
@@ -36,19 +36,16 @@ pub fn Feed.next_update(self, state: State, children: Set<Name>) -> Update {
 
   // A device that's behind gets closer, and is told nothing else, such as `ready`, until it has
   // caught up.
-  claim result.feed.position <= @message_count(state)
-  claim if result.feed.position < @message_count(state) { sent > 0 and result.lines.size == sent }
+  claim result.position <= @message_count(state)
+  claim if result.position < @message_count(state) { sent > 0 and result.lines.size == sent }
 
   // One that has caught up is told whose reply is coming, unless it has the turn itself or knows.
-  claim if result.feed.position == @message_count(state)
+  claim if result.position == @message_count(state)
       and not (@member.is_child and state.screens.has_turn(@member.name)) {
-    every child in children { result.feed.status.has(turn_line(state.screens, child)) }
+    every child in children { result.status.has(turn_line(state.screens, child)) }
   }
 
-  claim every line in result.feed.status { @status.has(line) or result.lines.has(line) }
-
-  // It goes on being sent the same member's chat, in the same view.
-  claim result.feed.member == @member and result.feed.view == @view
+  claim every line in result.status { @status.has(line) or result.lines.has(line) }
 
   last = @last_position(state)
   end = min(last, @position + max_batch_size)
@@ -56,10 +53,7 @@ pub fn Feed.next_update(self, state: State, children: Set<Name>) -> Update {
 
   // The status waits for the messages, so that `ready` means that the device has them all.
   status = if end == last { current_status(state, @member, children) } else { @status }
-  Update {
-    lines: lines + changed_lines(@status, status),
-    feed: Feed { ..self, position: end, status },
-  }
+  Update { lines: lines + changed_lines(@status, status), position: end, status }
 }
 
 // ## Messages

@@ -16,6 +16,13 @@ import ./privacy
 import ./state { database }
 import ./talk
 
+// The chat is only read or changed for a device, so the claims on `serve_device` cover every use.
+claim never uses saved_state.Database.state except [talk.serve_device]
+claim never uses saved_state.Database.change except [talk.serve_device]
+
+// It's only changed by a command or the timer. So nothing else can end a turn or release a message.
+claim never uses saved_state.Database.change except [talk.save, talk.Device.release_next]
+
 data Options is cli.Cli {
   listen: net.Address,     // where devices connect
   family: cli.File,        // a line for each member: a name, 0 (relative) or 1 (child), and a token

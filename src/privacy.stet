@@ -24,6 +24,11 @@ pub fn pushes_ignore_other_drafts(
   state.drafts = other_drafts
   after =
     (feed.next_update(state, children), feed.has_news(state, children), feed.last_position(state))
+
+  // These steps keep the search short.
+  prove after.0.position == before.0.position and after.2 == before.2
+  prove if has_same_own_draft { after.0.status == before.0.status }
+  prove if has_same_own_draft { after.1 == before.1 }
   proof_only(not has_same_own_draft or after == before)
 }
 

@@ -4,12 +4,14 @@ import error
 import net
 import server/listener
 import server/rules
+import server/saved_state
 import server/store
 import ./commands
 import ./family { Family, Member }
 import ./feed { Feed }
 import ./protocol { Command }
 import ./refusal { Refusal }
+import ./screens { Screens }
 import ./state { database }
 
 const max_line_size = 16 << 10
@@ -38,12 +40,27 @@ pub fn handle_connection(edit connection: listener.Connection, family: Family) {
 }
 
 fn serve_device(edit connection: listener.Connection, family: Family) {
+  // A connection only ever speaks as the member whose token it gave, and to all of the children.
+  claim before commands.run(_, context, _) {
+    is_signed_in_as(context.sender) and context.children == family.children
+  }
+
+  // It's only sent what's for that member, and its timer only releases that member's messages.
+  claim before Feed.next_update(reader, _, _) { is_signed_in_as(reader.member) }
+  claim before Screens.release_if_due(_, child, _, _) {
+    any Family.identify(_, _, _) returned some(member) { member.name == child }
+  }
+
+  claim Family.identify.calls.size <= 1
+
   feed = sign_in(edit connection, family)
   var device = Device { feed, seen: feed.position, seen_at: Clock.monotonic() }
 
   // A child may take any time. TCP keepalive drops a dead device.
   connection.idle_timeout = forever
   loop {
+    invariant is_signed_in_as(device.feed.member)
+
     device.push_news(edit connection, family)
     time_left = device.time_until_release()
     if time_left <= 0s {
@@ -60,6 +77,10 @@ fn serve_device(edit connection: listener.Connection, family: Family) {
   }
 }
 
+spec fn is_signed_in_as(member: Member) -> Bool {
+  any Family.identify(_, _, _) returned some(found) { found == member }
+}
+
 fn sign_in(edit connection: listener.Connection, family: Family) -> Feed {
   connection.mark_idle()
   hello = protocol.parse_hello(connection.read_line(max_line_size))
@@ -73,9 +94,12 @@ fn sign_in(edit connection: listener.Connection, family: Family) -> Feed {
 }
 
 fn Device.push_news(edit self, edit connection: listener.Connection, family: Family) {
+  claim @feed.member == old @feed.member
+
   update = store.read_state(database.state(), state => @feed.next_update(state, family.children))
   for line in update.lines { connection.send("{line}\n") }
-  @feed = update.feed
+  @feed.position = update.position
+  @feed.status = update.status
 
   // Otherwise an urgent message could sit in the buffer while a run of commands is saved.
   connection.flush()
@@ -91,6 +115,12 @@ fn Device.time_until_release(self) -> Duration {
 }
 
 fn Device.release_next(edit self) {
+  claim before Screens.release_if_due(_, child, _, _) {
+    child == old @feed.member.name and saved_state.Tx.allow_when_full called
+  }
+
+  claim @feed == old @feed
+
   waited = Clock.monotonic() - @seen_at
   database.change(rules.no_caller(), (state, tx) => {
     tx.allow_when_full()
@@ -110,6 +140,17 @@ fn Device.mark_seen(edit self, position: Size) {
 // Fails if the line isn't a command, which closes the connection. It may be the rest of a message
 // that had a line break in it, and then the lines after it mustn't be run.
 fn Device.respond(edit self, line: [u8], family: Family) -> Text {
+  // The command that's run is the one on this line.
+  claim before commands.run(_, context, command) {
+    context.sender == old @feed.member
+      and context.children == family.children
+      and any protocol.parse(text, _) returned :command(parsed) {
+        text == line and parsed == command
+      }
+  }
+
+  claim @feed == old @feed
+
   {
     match protocol.parse(line, @feed.member.is_child) {
       :ping => {}
