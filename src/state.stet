@@ -26,6 +26,76 @@ pub State is saved_state.Stored {
     messages_are_fixed = after.messages.all_old_rows(before.messages, _ => false)
     tx.guard_rule("a message is never changed or removed", messages_are_fixed)
     after.screens.check_rules(before.screens, edit tx)
+    if not tx.skips_proof {
+      proved require if before.is_valid() { after.is_valid() }
+    }
+  }
+}
+
+// What's true after any history of changes, starting from an empty chat.
+pub spec fn State.is_valid(self) -> Bool {
+  @has_no_gaps() and @holds_only_chatter() and @shows_each_once() and @keeps_chatter_in_order()
+}
+
+pub proof fn new_state_is_valid() { claim State {}.is_valid() }
+
+// Messages and each screen's positions count up from 1, so a feed never skips one.
+spec fn State.has_no_gaps(self) -> Bool {
+  (every id: MessageId {
+    (@messages.row(id) is not none) == (1 <= Int(id) <= @messages.count_in(:all))
+  })
+    and every child: Name {
+      every position: Int {
+        (@screens.shown.row((child, position)) is not none)
+          == (1 <= position <= @screens.screen_size(child))
+      }
+    }
+}
+
+spec fn State.is_chatter_for(self, child: Name, id: MessageId) -> Bool {
+  @messages.row(id) is some(message) and screens.is_chatter(message, child)
+}
+
+// An urgent message is never held, and whatever is held or shown is a real message.
+spec fn State.holds_only_chatter(self) -> Bool {
+  every child: Name {
+    (every id: MessageId {
+      if @screens.is_held(child, id) { @is_chatter_for(child, id) }
+    })
+      and every position: Int {
+        if @screens.shown.row((child, position)) is some(id) { @messages.row(id) is not none }
+      }
+  }
+}
+
+// No message is on a screen twice, or is both on it and still held from it.
+spec fn State.shows_each_once(self) -> Bool {
+  every child: Name {
+    every position: Int {
+      if @screens.shown.row((child, position)) is some(id) {
+        not @screens.is_held(child, id) and every other: Int {
+          other == position or @screens.shown.row((child, other)) != some(id)
+        }
+      }
+    }
+  }
+}
+
+// Chatter on a screen was sent before whatever is further down that screen, or is still held.
+spec fn State.keeps_chatter_in_order(self) -> Bool {
+  every child: Name {
+    every position: Int {
+      if @screens.shown.row((child, position)) is some(id) and @is_chatter_for(child, id) {
+        (every held: MessageId {
+          if @screens.is_held(child, held) { Int(id) < Int(held) }
+        })
+          and every later: Int {
+            if later > position and @screens.shown.row((child, later)) is some(other) {
+              Int(id) < Int(other)
+            }
+          }
+      }
+    }
   }
 }
 
@@ -41,6 +111,7 @@ pub spec fn State.has_posted_one(self, was: State) -> Bool {
 
 // Adds a message to the conversation, and puts it on each child's screen or holds it for them.
 pub fn State.post(edit self, children: Set<Name>, take message: Message) {
+  claim if (old self).is_valid() { @is_valid() }
   claim @has_posted_one(old self) and @messages.row(@newest_id()) == some(message)
   claim identical(@screens.turns, old @screens.turns)
   claim identical(@screens.paces, old @screens.paces)
