@@ -37,6 +37,12 @@ pub fn Screens.check_rules(self, before: Screens, edit tx: saved_state.Tx) {
   })
 
   tx.guard_rule("a held message only leaves for the child's screen", none_is_lost)
+
+  // Both are also proved of every change. `State.is_valid` says that the screens have no gaps.
+  if not tx.skips_proof {
+    proved require if before.has_no_gaps() { shown_is_fixed }
+    proved require @has_lost_nothing(before)
+  }
 }
 
 // ## Terms for claims
@@ -54,6 +60,14 @@ pub spec fn Screens.held_size(self, child: Name) -> Int { @held.count_in(:under(
 pub spec fn Screens.last_shown(self, child: Name) -> MessageId? {
   position = @screen_size(child)
   if position <= Int.max_value() { @shown.row((child, position)) } else { none }
+}
+
+pub spec fn Screens.has_no_gaps(self) -> Bool {
+  every child: Name {
+    every position: Int {
+      (@shown.row((child, position)) is not none) == (1 <= position <= @screen_size(child))
+    }
+  }
 }
 
 // The child's screen is one longer than it was, ends with this message, and is otherwise the same.
@@ -102,6 +116,15 @@ pub spec fn Screens.has_delivered(
 
 pub spec fn is_chatter(message: Message, child: Name) -> Bool {
   message.kind is not :urgent and message.author != child
+}
+
+// Whatever is no longer held for a child has been added to their screen.
+pub spec fn Screens.has_lost_nothing(self, was: Screens) -> Bool {
+  every child: Name {
+    every id: MessageId {
+      if was.is_held(child, id) and not @is_held(child, id) { @has_added(was, child, id) }
+    }
+  }
 }
 
 // The oldest message that was held for the child has moved to their screen, and no other has moved.

@@ -24,7 +24,9 @@ pub State is saved_state.Stored {
   // This runs after every change, and nothing is saved if a rule is broken.
   fn rules(before: State, after: State, edit tx: saved_state.Tx) {
     messages_are_fixed = after.messages.all_old_rows(before.messages, _ => false)
-    tx.guard_rule("a message is never changed or removed", messages_are_fixed)
+    kept_messages_are_fixed =
+      tx.keeps_rule("a message is never changed or removed", messages_are_fixed)
+    proved require kept_messages_are_fixed
     after.screens.check_rules(before.screens, edit tx)
     if not tx.skips_proof {
       proved require if before.is_valid() { after.is_valid() }
@@ -41,15 +43,9 @@ pub proof fn new_state_is_valid() { claim State {}.is_valid() }
 
 // Messages and each screen's positions count up from 1, so a feed never skips one.
 spec fn State.has_no_gaps(self) -> Bool {
-  (every id: MessageId {
+  @screens.has_no_gaps() and every id: MessageId {
     (@messages.row(id) is not none) == (1 <= Int(id) <= @messages.count_in(:all))
-  })
-    and every child: Name {
-      every position: Int {
-        (@screens.shown.row((child, position)) is not none)
-          == (1 <= position <= @screens.screen_size(child))
-      }
-    }
+  }
 }
 
 spec fn State.is_chatter_for(self, child: Name, id: MessageId) -> Bool {
