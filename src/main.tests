@@ -133,3 +133,66 @@ test "a change to the family takes effect at the next start" {
     expect hello("leo")[..2] == ["ok leo child", "message 1 2 mia - text Two"]
   })
 }
+
+test "only a whole token signs anyone in, and a token is never logged" {
+  with_broker(() => {
+    since = checkpoint()
+    token =
+      each("mum", "token-of-mum-012345678", "token-of-mum-01234567890", "TOKEN-OF-MUM-0123456789")
+    reply = write_bytes("stranger", "hello {token} words 0\nsay Hi\n", 1s)
+    expect reply.bytes() == "error bad_token\n" and reply.is_closed()
+    expect hello("mum") == ["ok mum relative"] + nobody_waiting
+    expect since.places_reached("012345678") == []
+  })
+}
+
+test "a device that hasn't signed in is sent none of the chat, and is dropped after 30 seconds" {
+  with_broker(() => {
+    join(["mum"])
+    expect receive("stranger") == []
+    run("mum", "urgent Come here")
+    early = write_bytes("stranger", "", 29s)
+    expect early.bytes() == "" and not early.is_closed()
+    late = write_bytes("stranger", "", 2s)
+    expect late.bytes() == "" and late.is_closed()
+  })
+}
+
+test "a member can't sign in again as someone else on the same connection" {
+  with_broker(() => {
+    join(["mum"])
+    reply = write_bytes("mum", "hello token-of-mia-0123456789 words 0\nsend hi\n", 1s)
+    expect reply.bytes() == "error unknown_command\n" and reply.is_closed()
+    expect hello("gran") == ["ok gran relative"] + nobody_waiting
+  })
+}
+
+test "the broker doesn't start if two members have the same token" {
+  scenarios.run(
+    main,
+    autostart: false,
+    settings: devices.arguments,
+    files: [("family.txt", "mia 1 token-0123456789abcdef\nmum 0 token-0123456789abcdef\n")],
+    () => {
+      since = checkpoint()
+      start([])
+      expect since.exit_codes() == [2]
+    },
+  )
+}
+
+test "each of a member's tokens signs them in under their own name and role" {
+  file = "mia 1 token-of-mia-0123456789\nmia 1 token-of-tablet-0123456789\n"
+  scenarios.run(main, settings: devices.arguments, files: [("family.txt", file)], () => {
+    for device in ["mia", "tablet"] { expect hello(device)[0] == "ok mia child" }
+  })
+}
+
+test "a line that isn't UTF-8 closes the connection, and isn't mended" {
+  with_broker(() => {
+    if each(true, false) { join(["mia"]) }
+    reply = write_bytes("mia", concat(["send caf", [0xe9], "\nsend hi\n"]), 1s)
+    expect reply.bytes() == "error unknown_command\n" and reply.is_closed()
+    expect hello("gran") == ["ok gran relative"] + nobody_waiting
+  })
+}
