@@ -1,5 +1,5 @@
 // Releasing held messages on a timer.
-import server/scenarios { close, set_disk_fault, wait }
+import server/scenarios { close, move_clock, set_disk_fault, wait }
 import ./devices { hello, join, receive, run, send, with_broker }
 
 with scenarios
@@ -81,5 +81,37 @@ test "only the child sets the pace, and a device can't have seen what it wasn't 
     expect send("mum", "pace 1") == ["error wrong_role"]
     expect send("mia", each("pace 0", "pace 86401", "pace", "seen")) == ["error bad_argument"]
     expect send("mia", "seen 1") == ["error unknown_position"]
+  })
+}
+
+test "repeating `seen` gives the child another full pace" {
+  with_three_held(() => {
+    for line in ["send hi", "seen 1"] { run("mia", line) }
+    wait(20s)
+    run("mia", "seen 1")
+    expect messages_after("mia", 29s) == []
+    expect messages_after("mia", 1s) == ["message 2 1 mum - text One"]
+  })
+}
+
+test "a message that has only been sent to a device doesn't count as seen" {
+  with_three_held(() => {
+    run("mia", "send hi")
+    close("mia")
+    expect hello("mia/again", 0).has("message 1 4 mia - words [hi]")
+    if each(true, false) { run("mia/again", "seen 0") }
+    expect messages_after("mia/again", 10m) == []
+  })
+}
+
+test "other commands, new chatter and a change of the date neither hurry nor delay the timer" {
+  with_three_held(() => {
+    for line in ["send hi", "seen 1"] { run("mia", line) }
+    wait(10s)
+    move_clock(each(1h, -1h))
+    for line in ["ping", "draft me"] { run("mia", line) }
+    for line in ["say Four", "seen 1"] { run("mum", line) }
+    expect messages_after("mia", 18s) == []
+    expect messages_after("mia", 2s) == ["message 2 1 mum - text One"]
   })
 }
