@@ -29,6 +29,7 @@ The spec is silent on these. Each has the answer that the program gives today.
 - During their turn, a child isn't sent held counts or other children's turns. Those follow afterward.
 - Saving a draft doesn't claim a turn, so a child can compose without anyone knowing.
 - Several children can each have a turn at once, and a turn never stops anyone from sending.
+- Any run of ASCII white space, tabs included, separates one symbol from the next.
 - A message keeps the words that its symbols had when it was sent.
 - The timer only runs while one of the child's devices is connected and has seen the last message on
   the screen. `hello` counts as seeing its position, and repeating `seen` starts the timer again.

@@ -57,3 +57,12 @@ test "a message that's empty or has a bad symbol is refused whole" {
     expect send("mia", line) == ["error bad_argument"]
   })
 }
+
+test "extra white space and a CR LF ending add no symbol" {
+  with_broker(() => {
+    join(["mia"])
+    _ = hello("mum", view: "symbols")
+    run("mia", "send  p2   p1\tp2 \r")
+    expect receive("mum") == ["message 1 1 mia - symbols p2 p1 p2"]
+  })
+}

@@ -103,6 +103,15 @@ def the_longest_sentences_reach_many_devices():
         assert [content for _, _, content in Device("mum").messages] == [" ".join(words)] * 121
 
 
+def a_half_closed_connection_sends_only_its_whole_lines():
+    with broker("--data", "cut"):
+        mia = Device("mia")
+        mia.socket.sendall(b"send hello\nsend me want")
+        mia.socket.shutdown(socket.SHUT_WR)
+        mia.reader.read()  # The broker closes its end once it has dealt with all of that.
+        assert Device("mum").messages == [("message", 1, "[hello]")]
+
+
 def with_a_certificate_devices_need_tls():
     subprocess.run(
         "openssl req -x509 -newkey rsa:2048 -nodes -subj /CN=localhost -keyout key.pem "
@@ -128,4 +137,5 @@ with open("family.txt", "w") as file:
 
 a_long_backlog_survives_a_kill()
 the_longest_sentences_reach_many_devices()
+a_half_closed_connection_sends_only_its_whole_lines()
 with_a_certificate_devices_need_tls()
