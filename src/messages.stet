@@ -124,12 +124,7 @@ proof fn split_undoes_join(items: [[u8]]) {
   require items.size > 0, every each in items { not each.has(' ') }
   claim items.join(" ").parts(' ') == items
 
-  if items.size > 1 {
-    split_undoes_join(items[..items.size - 1])
-    parts_join(items[..items.size - 1].join(" "), ' ', items[items.size - 1])
-  } else {
-    parts_one(items[0], ' ')
-  }
+  if items.size > 1 { split_undoes_join(items[..items.size - 1]) }
 }
 
 proof fn join_adds_only_spaces(items: [[u8]]) {

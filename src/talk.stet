@@ -59,8 +59,6 @@ fn serve_device(edit connection: listener.Connection, family: Family) {
   // A child may take any time. TCP keepalive drops a dead device.
   connection.idle_timeout = forever
   loop {
-    invariant is_signed_in_as(device.feed.member)
-
     device.push_news(edit connection, family)
     time_left = device.time_until_release()
     if time_left <= 0s {

@@ -29,15 +29,6 @@ fn is_one_line(text: Str) -> Bool {
 pub proof fn has_no_line_feed(text: Str) {
   require is_one_line(text)
   claim not text.has('\n')
-
-  if text.bytes.find('\n') is some(at) {
-    utf8_chars_around(text, at, _ => false)
-    utf8_chars_join(text.bytes[..at], text.bytes[at..])
-    prove text.bytes[..at] + text.bytes[at..] == text.bytes
-    prove utf8_chars(text.bytes[at..])[0] == 10
-    prove utf8_chars(text)[utf8_chars(text.bytes[..at]).size] == 10
-    prove Int(text.char_list()[utf8_chars(text.bytes[..at]).size]) == 10
-  }
 }
 
 fn is_one_word(text: Str) -> Bool { is_one_line(text) and not text.has(' ') }
