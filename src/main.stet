@@ -11,8 +11,12 @@ import server/config
 import server/listener
 import server/saved_state
 import server/saved_state_disk
+import ./commands
+import ./drafts { Drafts }
 import ./family { Family }
+import ./feed { Feed }
 import ./privacy
+import ./screens { Screens }
 import ./state { database }
 import ./talk
 
@@ -20,8 +24,17 @@ import ./talk
 claim never uses saved_state.Database.state except [talk.serve_device]
 claim never uses saved_state.Database.change except [talk.serve_device]
 
-// It's only changed by a command or the timer. So nothing else can end a turn or release a message.
+// It's only changed by a command or the timer. Nothing goes round them to post a message, move or
+// end a turn, or release what's held.
 claim never uses saved_state.Database.change except [talk.save, talk.Device.release_next]
+claim never uses state.State.post except [commands.run]
+claim never uses Screens.claim_turn except [commands.run]
+claim never uses Screens.end_turn except [commands.run]
+claim never uses Screens.release except [commands.run, Screens.release_if_due]
+claim never uses Screens.release_if_due except [talk.Device.release_next]
+
+// A draft is only read by the functions that privacy.stet's proof covers.
+claim never uses Drafts.line_for except [Feed.next_update, Feed.has_news]
 
 data Options is cli.Cli {
   listen: net.Address,     // where devices connect
