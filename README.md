@@ -95,25 +95,46 @@ The limits are 4,000 bytes for a text, 200 symbols for a message, 64 bytes for a
 100 bytes for a word, a day for a pace and 16 KB for a line. A symbol is any id without a space.
 
 ## What's proved
-These are about the functions that change the chat and choose what to push, and take the store
-library at its word.
-- What a device is pushed doesn't depend on anyone else's draft, and saving a draft posts nothing.
-- A child posts only by `send`, `share` or `urgent`, and the chat's rules never refuse those. The
-  message has exactly that command's symbols, in order, each with that child's own word. Either view
-  has one item for each symbol, in the same place.
-- An urgent message goes straight onto every child's screen.
-- Nobody else can end or move a child's turn, or add anything but an urgent message to their screen
-  during it. A reply is tied to the message that the turn is for, and a shared one is marked.
-- Every message is put on each child's screen or held for them. Chatter never overtakes what's held,
-  and a release moves the oldest held message to the end of the screen.
-- The timer releases nothing during a turn, or before the child has had their pace with the last
-  message. Measuring that time, and that the timer does fire, are only tested.
+The numbers are those of the rules in NOTES.md. The proofs run from the line that a device sends to
+the lines that are chosen to push. They take the store library at its word, and are about calls
+that finish.
+1. **Drafts.** Nobody else's draft, or whether they have one, makes any difference to what a device
+   is pushed or when it's woken. No draft makes any difference to whether the chat's rules refuse a
+   command, to the reason, or to the messages, screens, turns and words that it saves. Saving or
+   erasing one changes nothing else. Wording the reply is only tested. Nothing covers how long a
+   reply takes, or the room that a draft takes on the disk.
+2. **Symbols.** A child posts only by `send`, `share` or `urgent`, and the chat's rules never refuse
+   those. The message has exactly the symbols on the child's line, in order, each with that child's
+   own word, which only they can change. The line that's pushed has one item for each symbol, in the
+   same order, in either view.
+3. **A still screen.** During a turn, a child's screen only gains urgent messages, their own, and
+   those that they ask for by `next`.
+4. **Holding.** Chatter is held exactly when the child has the turn or something is already held.
+   - Only the child's own `next` or timer releases anything, and then just the oldest message. If
+     anything is held, the chat's rules never refuse `next`. Only the child sets their pace.
+   - The timer releases nothing during a turn, or before the child has had their pace with the last
+     message. Measuring that time, and that the timer does fire, are only tested.
+   - After any history that began with an empty chat, no held message has been lost, no screen has a
+     message twice, and each has its chatter in the order that it was sent.
+   - A device's position moves on by just the messages that it's given, which are the next ones for
+     its member. One that's behind always has news, and each update brings it closer.
+5. **Urgent messages** go straight onto every child's screen, and the chat's rules never refuse one.
+6. **Turns.** `claim` records the message that was asked for, and only the child's own `claim`,
+   `send` or `pass` moves or ends a turn. A reply is tied to the message that the turn is for, and a
+   shared one is marked. A device that has caught up is told of each child's turn, unless its own
+   child has one.
+7. **Who is speaking.** A connection runs commands, and is pushed messages, only as the one member
+   that it signed in as. A line only becomes the command that it spells. A relative's message has
+   their name and exactly their text, and no message's line has a line feed in it. Reading the family
+   file and matching a token to a member are only tested.
 
-Three more rules are checked on every change, and nothing is saved if one is broken. A message is
-never changed or removed, nor is anything on a screen, and a held message only leaves for the screen.
+Three more rules are proved of every change, and also checked as it's made, so that nothing is saved
+if one is broken. A message is never changed or removed, nor is anything on a screen, and a held
+message only leaves for the screen.
 
-The rest is only tested: signing in, TLS, parsing commands, joining the items into a line, the status
-lines, sending pushes over the connection, and surviving crashes, races and a bad disk.
+The rest is only tested: `hello`, `seen` and TLS; what the `held`, `pace` and `draft` lines say;
+waking for a change of status; reading and writing the connection; using a full disk's reserve; and
+surviving crashes, races and a bad disk.
 
 ## The code
 | In src/ | |
@@ -123,3 +144,4 @@ lines, sending pushes over the connection, and surviving crashes, races and a ba
 | commands, state | Carry it out as one change to the store |
 | screens, drafts, vocabulary | Turns, holding and pace; private drafts; each child's words |
 | feed, messages | Work out what to push to each device |
+| privacy | Prove that drafts stay private |
