@@ -115,3 +115,14 @@ test "other commands, new chatter and a change of the date neither hurry nor del
     expect messages_after("mia", 2s) == ["message 2 1 mum - text One"]
   })
 }
+
+test "`seen` on one device gives the child a full pace, though another saw the message earlier" {
+  with_three_held(() => {
+    for line in ["send hi", "seen 1"] { run("mia", line) }
+    join(["mia/tablet"])
+    wait(25s)
+    run("mia/tablet", "seen 1")
+    expect messages_after("mia/tablet", 29s) == []
+    expect messages_after("mia/tablet", 1s) == ["message 2 1 mum - text One"]
+  })
+}
