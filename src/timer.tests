@@ -1,0 +1,95 @@
+// Draws what the family's devices do while a child's timer runs, and checks when each held message
+// arrives. Something happens every 10 seconds and the pace is 25, so there are no ties.
+import server/scenarios { checkpoint, close, wait }
+import ./devices { hello, join, receive, run, send, with_broker }
+
+with scenarios
+
+const step_seconds = 10
+const pace_seconds = 25
+const held_count = 6
+
+table MiasDevice | connection: Str {
+  tablet         | "mia/tablet"
+  phone          | "mia/phone"
+}
+
+type Step =
+  | rest
+  | see_newest(MiasDevice)
+  | look_back(MiasDevice)
+  | reconnect(MiasDevice)
+  | save_draft(MiasDevice)
+  | others_read_and_chat
+
+type Steps = List<Step> where it.size <= 12
+
+// What Mia's devices have told the broker. Times are in seconds.
+data Reading {
+  newest: Int = 1,  // the last position on her screen
+  last_seen_at: Int = 0,
+
+  // For each device, since when it has had the newest message in view.
+  in_view_since: List<Int?> = [some(0), some(0)],
+}
+
+// She has had her pace with the newest message, and a full pace since she last looked at anything.
+fn Reading.is_done(self, now: Int) -> Bool {
+  now - @last_seen_at >= pace_seconds
+    and @in_view_since.any(since => since is some(time) and now - time >= pace_seconds)
+}
+
+fn Reading.see(edit self, device: MiasDevice, position: Int, now: Int) {
+  run(device.connection, "seen {position}")
+  @last_seen_at = now
+  @in_view_since[Int(device)] = if position == @newest { some(now) } else { none }
+}
+
+fn Reading.act(edit self, step: Step, now: Int) {
+  match step {
+    :rest => {}
+    :see_newest(device) => @see(device, @newest, now)
+    :look_back(device) => @see(device, @newest - 1, now)
+    :reconnect(device) => {
+      close(device.connection)
+      expect hello(device.connection, @newest).has("ready")
+      @in_view_since[Int(device)] = now
+    }
+    :save_draft(device) => run(device.connection, "draft me {now}")
+    :others_read_and_chat => {
+      for other in ["leo", "mum"] { run(other, "seen 1") }
+      run("mum", "say Later")
+    }
+  }
+}
+
+test "a held message comes as soon as the child has had their pace, and no sooner" (steps: Steps) {
+  set_time_limit(120s)
+  with_broker(() => {
+    join(["mia/tablet", "mia/phone", "leo", "mum"])
+    for line in ["pace {pace_seconds}", "claim"] { run("mia/tablet", line) }
+    for number in 1..=held_count { run("mum", "say {number}") }
+    run("mia/tablet", "send hi")
+    for device in MiasDevice.all { run(device.connection, "seen 1") }
+
+    var reading = Reading {}
+    start_ms = checkpoint().at
+    for index, step in steps + [:rest, :rest, :rest] {
+      reading.act(step, index * step_seconds)
+      end = (index + 1) * step_seconds
+      wait(Duration.from_ms(start_ms + end * 1000 - checkpoint().at))
+
+      var expected = List<Text>()
+      if reading.is_done(end) {
+        number = reading.newest
+        expected.push("message {number + 1} {number} mum - text {number}")
+        reading.newest += 1
+        reading.in_view_since = [none, none]
+      }
+
+      for device in MiasDevice.all {
+        expect receive(device.connection).filter(line => line.starts_with("message")) == expected
+      }
+    }
+  })
+}
