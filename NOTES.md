@@ -32,7 +32,8 @@ The spec is silent on these. Each has the answer that the program gives today.
 - Any run of ASCII white space, tabs included, separates one symbol from the next.
 - A message keeps the words that its symbols had when it was sent.
 - The timer only runs while one of the child's devices is connected and has seen the last message on
-  the screen. `hello` counts as seeing its position, and repeating `seen` starts the timer again.
+  the screen. Any `seen`, from any of the child's devices, starts it again. `hello` counts as seeing
+  its position, but doesn't put off a release that another device is waiting for.
 - A member may use several devices at once, and the family file may give each its own token.
 - The family file is read at startup, so removing a token takes a restart. A new relative can read the
   whole history, and a new child's screen starts empty.

@@ -140,6 +140,7 @@ surviving crashes, races and a bad disk.
 | In src/ | |
 |-|-|
 | main, family, talk | Start up, sign devices in and serve each connection |
+| attention | Share the time of a child's last `seen` among their devices |
 | protocol, terms, refusal | Parse a line into a checked command |
 | commands, state | Carry it out as one change to the store |
 | screens, drafts, vocabulary | Turns, holding and pace; private drafts; each child's words |

@@ -11,6 +11,7 @@ import server/config
 import server/listener
 import server/saved_state
 import server/saved_state_disk
+import ./attention { Attention, LastSeen }
 import ./commands
 import ./drafts { Drafts }
 import ./family { Family }
@@ -78,7 +79,7 @@ fn main() {
   members = family.load(options.family.path())
   identity = load_identity(options)
   data: Path = options.data?.path() else "data"
-  with saved_state.Store = saved_state_disk.open_in(database, data) {
+  with saved_state.Store = saved_state_disk.open_in(database, data), Attention = LastSeen() {
     database.upkeep().run(() => run_listener(options.listen, members, identity))
   }
 }

@@ -6,6 +6,7 @@ import server/listener
 import server/rules
 import server/saved_state
 import server/store
+import ./attention { Attention }
 import ./commands
 import ./family { Family, Member }
 import ./feed { Feed }
@@ -23,8 +24,9 @@ pub const options: listener.Options = listener.Options {
   memory_per_connection: 1 << 20,  // A batch of the longest messages takes about this much.
 }
 
-// A device that has signed in. It has shown the messages through `seen` since `seen_at`.
-type Device { feed: Feed, seen: Size, seen_at: MonotonicTime }
+// A device that has signed in, and has shown the message at position `seen`. Its timer counts from
+// `timer_started_at`, or from the child's last `seen` on any device if that's later.
+type Device { feed: Feed, seen: Size, timer_started_at: MonotonicTime }
 
 pub fn handle_connection(edit connection: listener.Connection, family: Family) {
   serve_device(edit connection, family) catch e {
@@ -54,7 +56,7 @@ fn serve_device(edit connection: listener.Connection, family: Family) {
   claim Family.identify.calls.size <= 1
 
   feed = sign_in(edit connection, family)
-  var device = Device { feed, seen: feed.position, seen_at: Clock.monotonic() }
+  var device = Device { feed, seen: feed.position, timer_started_at: Clock.monotonic() }
 
   // A child may take any time. TCP keepalive drops a dead device.
   connection.idle_timeout = forever
@@ -109,7 +111,12 @@ fn Device.time_until_release(self) -> Duration {
     database.state(),
     state => state.screens.release_delay(@feed.member.name, @seen),
   ) else return forever
-  delay - (Clock.monotonic() - @seen_at)
+  delay - @time_waited()
+}
+
+fn Device.time_waited(self) -> Duration {
+  seen_at = Attention.last_seen_at(@feed.member.name) else @timer_started_at
+  Clock.monotonic() - max(seen_at, @timer_started_at)
 }
 
 fn Device.release_next(edit self) {
@@ -119,20 +126,22 @@ fn Device.release_next(edit self) {
 
   claim @feed == old @feed
 
-  waited = Clock.monotonic() - @seen_at
+  waited = @time_waited()
   database.change(rules.no_caller(), (state, tx) => {
     tx.allow_when_full()
     state.screens.release_if_due(@feed.member.name, @seen, waited)
   }) catch failure {
     Log.line("can't save a release: {failure}")
-    @seen_at = Clock.monotonic()  // The message is still held, so try again after another pace.
+
+    // The message is still held, so try again after another pace.
+    @timer_started_at = Clock.monotonic()
   }
 }
 
 fn Device.mark_seen(edit self, position: Size) {
   if position > @feed.position { fail Refusal.unknown_position }
   @seen = position
-  @seen_at = Clock.monotonic()
+  Attention.record(@feed.member.name, Clock.monotonic())
 }
 
 // Fails if the line isn't a command, which closes the connection. It may be the rest of a message
