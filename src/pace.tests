@@ -1,5 +1,5 @@
 // Releasing held messages on a timer.
-import server/scenarios { close, move_clock, set_disk_fault, wait }
+import server/scenarios { close, move_clock, set_disk_fault, wait, write_bytes }
 import ./devices { hello, join, receive, run, send, with_broker }
 
 with scenarios
@@ -124,5 +124,15 @@ test "`seen` on one device gives the child a full pace, though another saw the m
     run("mia/tablet", "seen 1")
     expect messages_after("mia/tablet", 29s) == []
     expect messages_after("mia/tablet", 1s) == ["message 2 1 mum - text One"]
+  })
+}
+
+test "a line that has only partly arrived doesn't hold up the timer" {
+  with_three_held(() => {
+    for line in ["send hi", "seen 1"] { run("mia", line) }
+    _ = write_bytes("mia", "draft me", 200ms)
+    expect messages_after("mia", 29s) == []
+    expect messages_after("mia", 1s) == ["message 2 1 mum - text One"]
+    expect send("mia", " want") == ["ok", "draft me want"]
   })
 }
