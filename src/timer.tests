@@ -1,6 +1,6 @@
 // Draws what the family's devices do while a child's timer runs, and checks when each held message
 // arrives. Something happens every 10 seconds and the pace is 25, so there are no ties.
-import server/scenarios { checkpoint, close, wait }
+import server/scenarios { checkpoint, close, wait, write_bytes }
 import ./devices { hello, join, receive, run, send, with_broker }
 
 with scenarios
@@ -14,12 +14,17 @@ table MiasDevice | connection: Str {
   phone          | "mia/phone"
 }
 
+const slow_line = "draft café"
+
+type SentBytes = Int where 1 <= it <= slow_line.size
+
 type Step =
   | rest
   | see_newest(MiasDevice)
   | look_back(MiasDevice)
   | reconnect(MiasDevice)
   | save_draft(MiasDevice)
+  | pause_in_lines(sent: SentBytes)  // Both devices send part of a line, and the rest a step later.
   | others_read_and_chat
 
 type Steps = List<Step> where it.size <= 12
@@ -56,6 +61,11 @@ fn Reading.act(edit self, step: Step, now: Int) {
       @in_view_since[Int(device)] = now
     }
     :save_draft(device) => run(device.connection, "draft me {now}")
+    :pause_in_lines(sent) => {
+      for device in MiasDevice.all {
+        _ = write_bytes(device.connection, slow_line.bytes[..sent], 200ms)
+      }
+    }
     :others_read_and_chat => {
       for other in ["leo", "mum"] { run(other, "seen 1") }
       run("mum", "say Later")
@@ -89,6 +99,13 @@ test "a held message comes as soon as the child has had their pace, and no soone
 
       for device in MiasDevice.all {
         expect receive(device.connection).filter(line => line.starts_with("message")) == expected
+      }
+
+      if step is :pause_in_lines(sent) {
+        for device in MiasDevice.all {
+          reply = write_bytes(device.connection, concat([slow_line.bytes[sent..], "\n"]), 200ms)
+          expect reply.bytes().utf8_lossy().lines().has("ok")
+        }
       }
     }
   })
