@@ -196,3 +196,43 @@ test "a line that isn't UTF-8 closes the connection, and isn't mended" {
     expect hello("gran") == ["ok gran relative"] + nobody_waiting
   })
 }
+
+test "a device that falls silent partway through a line has a minute, whatever it's pushed" {
+  with_broker(() => {
+    join(["mia", "mum"])
+    wait(1h)
+    _ = write_bytes("mia", each("send me", "ping\nsend me"), 200ms)
+    wait(40s)
+    run("mum", "say Hi")
+    expect not write_bytes("mia", "", 1s).is_closed()
+    wait(15s)
+    expect not write_bytes("mia", "", 1s).is_closed()
+    wait(10s)
+    expect write_bytes("mia", "", 1s).is_closed()
+    expect receive("mum") == []
+  })
+}
+
+test "a line's limit is the same when its end comes later" {
+  with_broker(() => {
+    join(["mum"])
+    longest = "say ".pad_end(16 << 10, 'a')
+    expect write_bytes("mum", "{longest}{each("", "\r")}", 1s).bytes() == ""
+    expect send("mum", "") == ["error bad_argument"]
+
+    expect write_bytes("mum", longest, 1s).bytes() == ""
+    reply = write_bytes("mum", "aa", 1s)
+    expect reply.bytes() == "error too_long\n" and reply.is_closed()
+  })
+}
+
+test "a device that has finished a slow line may be silent again for hours" {
+  with_broker(() => {
+    join(["mum"])
+    _ = write_bytes("mum", "pi", 50s)
+    expect send("mum", "ng") == ["ok"]
+    wait(5h)
+    _ = write_bytes("mum", "pi", 50s)
+    expect send("mum", "ng") == ["ok"]
+  })
+}

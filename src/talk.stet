@@ -70,11 +70,17 @@ fn serve_device(edit connection: listener.Connection, family: Family) {
 
     news = database.watch(state => device.feed.has_news(state, family.children))
     connection.mark_idle()
-    woken_by = connection.wait_for_input_or(news.key, time_left, () => news.is_due())
-    if woken_by is not :input { continue }
-    line = connection.read_line_or(max_line_size, news.key, () => news.is_due()) else continue
+    woken_by = connection.wait_for_more_input_or(news.key, time_left, () => news.is_due())
+    if woken_by is not :input or is_line_unfinished(connection.buffered()) { continue }
+    line = connection.read_line(max_line_size)
     connection.send("{device.respond(line, family)}\n")
   }
+}
+
+// Reading such a line would wait for the rest, and so hold up the timer. One that's already too
+// long, even allowing for a CR, is read so that it's refused.
+fn is_line_unfinished(input: [u8]) -> Bool {
+  input.size <= max_line_size + 1 and not input.has('\n')
 }
 
 spec fn is_signed_in_as(member: Member) -> Bool {
