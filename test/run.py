@@ -112,6 +112,22 @@ def a_half_closed_connection_sends_only_its_whole_lines():
         assert Device("mum").messages == [("message", 1, "[hello]")]
 
 
+def ask_and_half_close(lines):
+    """Does what `printf … | nc -N` does, and returns all that the broker sends."""
+    with connect() as connection:
+        connection.sendall("".join(f"{line}\n" for line in lines).encode())
+        connection.shutdown(socket.SHUT_WR)
+        return connection.makefile(encoding="utf-8").read().splitlines()
+
+
+def a_half_closed_connection_still_catches_up():
+    with broker("--data", "history"):
+        Device("mum").run(*["say Hello"] * 120)
+        lines = ask_and_half_close([f"hello {token('mum')} words 0"])
+        assert sum(line.startswith("message") for line in lines) == 120, lines[-1]
+        assert lines[-1] == "ready"
+
+
 def with_a_certificate_devices_need_tls():
     subprocess.run(
         "openssl req -x509 -newkey rsa:2048 -nodes -subj /CN=localhost -keyout key.pem "
@@ -138,4 +154,5 @@ with open("family.txt", "w") as file:
 a_long_backlog_survives_a_kill()
 the_longest_sentences_reach_many_devices()
 a_half_closed_connection_sends_only_its_whole_lines()
+a_half_closed_connection_still_catches_up()
 with_a_certificate_devices_need_tls()
