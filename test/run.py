@@ -4,6 +4,7 @@
 The test runner starts this in an empty folder, with PROGRAM and PORT set.
 """
 import contextlib
+import itertools
 import os
 import socket
 import ssl
@@ -112,20 +113,28 @@ def a_half_closed_connection_sends_only_its_whole_lines():
         assert Device("mum").messages == [("message", 1, "[hello]")]
 
 
-def ask_and_half_close(lines):
+def ask_and_half_close(text):
     """Does what `printf … | nc -N` does, and returns all that the broker sends."""
     with connect() as connection:
-        connection.sendall("".join(f"{line}\n" for line in lines).encode())
+        connection.sendall(text.encode())
         connection.shutdown(socket.SHUT_WR)
         return connection.makefile(encoding="utf-8").read().splitlines()
 
 
 def a_half_closed_connection_still_catches_up():
+    count = 210
     with broker("--data", "history"):
-        Device("mum").run(*["say Hello"] * 120)
-        lines = ask_and_half_close([f"hello {token('mum')} words 0"])
-        assert sum(line.startswith("message") for line in lines) == 120, lines[-1]
-        assert lines[-1] == "ready"
+        Device("mum").run(*["say Hello"] * count)
+        for name, position, pings, cut_line in itertools.product(
+            ["mum", "mia"], range(count + 1), [0, 2], ["", "urgent cut"]
+        ):
+            hello = f"hello {token(name)} words {position}\n"
+            lines = ask_and_half_close(hello + "ping\n" * pings + cut_line)
+            case = (name, position, pings, cut_line)
+            positions = [int(line.split()[1]) for line in lines if line.startswith("message")]
+            assert positions == list(range(position + 1, count + 1)), case
+            assert lines.count("ok") == pings and lines.count("ready") == 1, case
+            assert not any(line.startswith("urgent") for line in lines), case
 
 
 def with_a_certificate_devices_need_tls():
