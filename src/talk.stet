@@ -70,7 +70,16 @@ fn serve_device(edit connection: listener.Connection, family: Family) {
 
     news = database.watch(state => device.feed.has_news(state, family.children))
     connection.mark_idle()
-    woken_by = connection.wait_for_more_input_or(news.key, time_left, () => news.is_due())
+    woken_by = connection.wait_for_more_input_or(
+      news.key,
+      time_left,
+      () => news.is_due(),
+    ) catch :closed {
+      // A device that has finished sending may still be reading.
+      device.push_remaining_news(edit connection, family)
+      fail listener.EndReason.closed
+    }
+
     if woken_by is not :input or is_line_unfinished(connection.buffered()) { continue }
     line = connection.read_line(max_line_size)
     connection.send("{device.respond(line, family)}\n")
@@ -109,6 +118,16 @@ fn Device.push_news(edit self, edit connection: listener.Connection, family: Fam
 
   // Otherwise an urgent message could sit in the buffer while a run of commands is saved.
   connection.flush()
+}
+
+fn Device.push_remaining_news(edit self, edit connection: listener.Connection, family: Family) {
+  claim @feed.member == old @feed.member
+
+  while store.read_state(database.state(), state => @feed.has_news(state, family.children)) {
+    @push_news(edit connection, family)
+  }
+
+  connection.mark_idle()  // Otherwise the connection is reset, which can lose those lines.
 }
 
 fn Device.time_until_release(self) -> Duration {
