@@ -20,6 +20,7 @@ import ./privacy
 import ./screens { Screens }
 import ./state { database }
 import ./talk
+import ./vocabulary { Vocabulary }
 
 // The chat is only read or changed for a device, so the claims on `serve_device` cover every use.
 claim never uses saved_state.Database.state except [talk.serve_device]
@@ -33,6 +34,14 @@ claim never uses Screens.claim_turn except [commands.run]
 claim never uses Screens.end_turn except [commands.run]
 claim never uses Screens.release except [commands.run, Screens.release_if_due]
 claim never uses Screens.release_if_due except [talk.Device.release_next]
+
+// Nor to put a message on a screen, or to change a child's pace, words or draft.
+claim never uses Screens.deliver except [commands.run]
+claim never uses Screens.set_pace except [commands.run]
+claim never uses Vocabulary.define except [commands.run]
+claim never uses Vocabulary.forget except [commands.run]
+claim never uses Drafts.save except [commands.run]
+claim never uses Drafts.erase except [commands.run]
 
 // A draft is only read by the functions that privacy.stet's proof covers.
 claim never uses Drafts.line_for except [Feed.next_update, Feed.has_news]
