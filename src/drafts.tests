@@ -106,3 +106,15 @@ test "the others are sent the very same lines, whether or not a child saves and 
   expect seen_by_others(["draft secret"]) == without_drafts
   expect seen_by_others(["draft secret", "draft secret plan", "draft"]) == without_drafts
 }
+
+test "an erased draft is gone from the data folder a day later" {
+  set_time_limit(120s)
+  with_broker(() => {
+    join(["mia"])
+    run("mia", "draft secret-plan")
+    expect scenarios.count_files_containing("secret-plan") > 0
+    run("mia", "draft")
+    wait(24h)
+    expect scenarios.count_files_containing("secret-plan") == 0
+  })
+}

@@ -1,5 +1,5 @@
 // Holding chatter during a turn, and releasing it.
-import server/scenarios { power_loss, start, wait }
+import server/scenarios { power_loss, set_disk_fault, start, wait }
 import ./devices { hello, join, receive, run, send, with_broker }
 
 with scenarios
@@ -73,5 +73,17 @@ test "nobody else can release a child's messages" {
     expect send("mum", "next") == ["error wrong_role"]
     expect send("leo", "next").has("error nothing_held")
     expect receive("mia") == []
+  })
+}
+
+test "chatter that was sent just before a claim arrives before the `turn` line, and none after" {
+  with_broker(() => {
+    join(["mia", "mum", "gran"])
+    set_disk_fault(:slow(2s))  // So all three arrive before the first is saved.
+    _ = send("mum", "say Before")
+    _ = send("mia", "claim")
+    _ = send("gran", "say After")
+    wait(10s)
+    expect receive("mia") == ["ok", "message 1 1 mum - text Before", "turn mia new"]
   })
 }

@@ -136,3 +136,12 @@ test "a line that has only partly arrived doesn't hold up the timer" {
     expect send("mia", " want") == ["ok", "draft me want"]
   })
 }
+
+test "time spent in a turn counts toward the pace" {
+  with_three_held(() => {
+    for line in ["send hi", "seen 1", "claim"] { run("mia", line) }
+    expect messages_after("mia", 1m) == []
+    expect send("mia", "pass").has("message 2 1 mum - text One")
+    expect messages_after("mia", 10m) == []
+  })
+}
