@@ -2,8 +2,20 @@
 
 ## Open questions
 The spec is silent on these. Each has the answer that the program gives today.
+- **Should `hello` count as having seen a message?** It does, so the timer carries on after a lost
+  connection. But a tablet in a bag then releases one held message each time it reconnects, until
+  relatives see `held mia 0` though she has read none. The alternative is that only `seen` counts,
+  and every device has to send it again after `ready`.
 - **Must a long urgent message get through on a full disk?** It doesn't, since the store only lets a
   small change use its reserve. The sender gets `error not_saved`, and a shorter one goes through.
+- **Should a child be able to claim a turn on a full disk?** They can't, and nor can they save a draft
+  or `share`. Letting them would use up the reserve that urgent messages need.
+- **Should a child get their pace with the last held message too?** They don't. Once nothing is held,
+  new chatter appears at once, even a moment after that message.
+- **Should a child who was left out of the family file for a while get what they missed?** They don't,
+  though a relative does. So for a lost tablet, replace the child's token and don't remove their line.
+- **Should a short token be refused?** It isn't, even one of a single letter, and guesses from the
+  local network aren't slowed.
 - **Should a turn ever run out?** It doesn't, since a time limit would hurry the child. So if a child
   walks away, chatter stays held until they come back. Urgent messages still get through.
 - **Who decides what's urgent?** Whoever sends it, with no limit on how often.
@@ -24,6 +36,8 @@ The spec is silent on these. Each has the answer that the program gives today.
 
 ## Other rules
 - Chatter is held while the child has the turn, and after that for as long as anything is still held.
+- Chatter that was sent just before a `claim` can still arrive after its `ok`, but always before the
+  `turn` line.
 - A child's own messages go straight to their own screen. Another child's are held like any chatter.
 - A child may ask for the next held message during their turn.
 - During their turn, a child isn't sent held counts or other children's turns. Those follow afterward.
@@ -34,6 +48,7 @@ The spec is silent on these. Each has the answer that the program gives today.
 - The timer only runs while one of the child's devices is connected and has seen the last message on
   the screen. Any `seen`, from any of the child's devices, starts it again. `hello` counts as seeing
   its position, but doesn't put off a release that another device is waiting for.
+- Time spent in a turn counts toward the pace, so `pass` can release a message at once.
 - A member may use several devices at once, and the family file may give each its own token.
 - The family file is read at startup, so removing a token takes a restart. A new relative can read the
   whole history, and a new child's screen starts empty.
@@ -41,6 +56,8 @@ The spec is silent on these. Each has the answer that the program gives today.
   After a member's role changes, their devices have to start again from position 0.
 - Messages are kept forever, with no quota. An erased draft may stay in the data folder for a day.
 - When the disk is full, `pass`, releases and short urgent messages may use the store's small
-  reserve. Short is about 1,000 bytes of text, or 20 symbols with short ids and words.
+  reserve. Short is about 1,000 bytes of text, or 20 symbols with short ids and words. A short
+  `send` that ends a turn may get through too.
 - A device has 30 seconds to start signing in, and may fall silent for a minute partway through a
   line. A line that's cut off is never run.
+- A device that closes its sending side is sent all that it has missed, and is then disconnected.

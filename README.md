@@ -83,7 +83,8 @@ It also pushes a status line whenever that status changes. A device may be sent 
 |-|-|
 | `bad_argument` | An argument is missing, malformed, too long or has a control character |
 | `wrong_role` | That command is only for a child, or only for a relative |
-| `unknown_message`, `unknown_position` | There's no such message, or this member hasn't been given it yet |
+| `unknown_message` | There's no such message, or it's still held from this child |
+| `unknown_position` | This member hasn't been given that many messages |
 | `nothing_held` | `next` has nothing to release |
 | `not_saved`, `maybe_saved` | The disk is full or failing |
 | `bad_token`, `unknown_command`, `too_long`, `full`, `down` | The connection closes, as it does after any error in `hello` |
@@ -92,7 +93,8 @@ After `maybe_saved` or a lost connection, catch up before sending a message agai
 already, since everyone is sent their own.
 
 The limits are 4,000 bytes for a text, 200 symbols for a message, 64 bytes for a symbol or a name,
-100 bytes for a word, a day for a pace and 16 KB for a line. A symbol is any id without a space.
+100 bytes for a word, a day for a pace and 16 KB for a line that a device sends. A line that it's
+pushed can be up to 21 KB. A symbol is any id without a space.
 
 ## What's proved
 The numbers are those of the rules in NOTES.md. The proofs run from the line that a device sends to
@@ -112,8 +114,9 @@ that finish.
 4. **Holding.** Chatter is held exactly when the child has the turn or something is already held.
    - Only the child's own `next` or timer releases anything, and then just the oldest message. If
      anything is held, the chat's rules never refuse `next`. Only the child sets their pace.
-   - The timer releases nothing during a turn, or before the child has had their pace with the last
-     message. Measuring that time, and that the timer does fire, are only tested.
+   - The timer releases nothing during a turn, or until a full pace after a device said that it had
+     the last message, by `seen` or by `hello`. Keeping track of what the devices said and when, and
+     that the timer does fire, are only tested.
    - After any history that began with an empty chat, no held message has been lost, no screen has a
      message twice, and each has its chatter in the order that it was sent.
    - A device's position moves on by just the messages that it's given, which are the next ones for
