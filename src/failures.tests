@@ -17,6 +17,12 @@ fn read_everything() -> List<Text> {
   hello("mia/screen")
 }
 
+// A slow save can outlast the faults. Waits for it, and returns what the device is sent meanwhile.
+fn late_reply(device: Str) -> List<Text> {
+  wait(30s)
+  receive(device)
+}
+
 test "when everyone acts at once, the child gets each message once and in order" {
   with_broker(() => {
     join(["mia", "mia/tablet", "leo", "mum", "gran"])
@@ -66,7 +72,7 @@ test "whatever fails, a held message is neither lost nor repeated" {
     reply = simulate(() => {
       _ = send("mia", "next")
       send("mum", "say Two")
-    })
+    }) + late_reply("mum")
 
     sent = ids(hello("gran"), "message")
     expect sent == ["1", "2"] or (sent == ["1"] and not reply.has("ok"))
@@ -79,7 +85,7 @@ test "whatever fails, a reply is either sent whole, or still private with its tu
     join(["mia", "mum"])
     run("mum", "say Pizza?")
     for line in ["claim 1", "draft yes please"] { run("mia", line) }
-    reply = simulate(() => send("mia", "send yes please"))
+    reply = simulate(() => send("mia", "send yes please")) + late_reply("mia")
 
     (grans, mias) = (hello("gran", 1), hello("mia/again", 1))
     if grans.any(line => line.contains("yes")) {
