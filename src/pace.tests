@@ -145,3 +145,27 @@ test "time spent in a turn counts toward the pace" {
     expect messages_after("mia", 10m) == []
   })
 }
+
+test "a tablet in a bag releases nothing, however often it reconnects" {
+  with_broker(() => {
+    join(["mia", "mum"])
+    for line in ["pace 2", "claim"] { run("mia", line) }
+    for line in ["say c1", "say c2", "say c3"] { run("mum", line) }
+    expect send("mia", "send yes").has("message 1 4 mia - words [yes]")
+    close("mia")
+    _ = receive("mum")
+
+    for _ in 0..3 {
+      expect not hello("mia", 1).any(line => line.starts_with("message"))
+      expect messages_after("mia", 3s) == []
+      close("mia")
+    }
+
+    expect receive("mum") == []
+    expect hello("mia", 1).has("held mia 3")
+    run("mia", "seen 1")
+    expect messages_after("mia", 1.5s) == []
+    expect messages_after("mia", 500ms) == ["message 2 1 mum - text c1"]
+    expect receive("mum") == ["held mia 2"]
+  })
+}
