@@ -53,6 +53,9 @@ fn serve_device(edit connection: listener.Connection, family: Family) {
     any Family.identify(_, _, _) returned some(member) { member.name == child }
   }
 
+  // The timer only goes by a position that this device has named in a `seen`.
+  claim before Screens.release_if_due(_, _, position, _) { has_said_seen(position) }
+
   claim Family.identify.calls.size <= 1
 
   feed = sign_in(edit connection, family)
@@ -94,6 +97,10 @@ fn is_line_unfinished(input: [u8]) -> Bool {
 
 spec fn is_signed_in_as(member: Member) -> Bool {
   any Family.identify(_, _, _) returned some(found) { found == member }
+}
+
+spec fn has_said_seen(position: Int) -> Bool {
+  any protocol.parse(_, _) returned :seen(named) { named == position }
 }
 
 fn sign_in(edit connection: listener.Connection, family: Family) -> Feed {

@@ -58,7 +58,7 @@ fn Reading.act(edit self, step: Step, now: Int) {
     :reconnect(device) => {
       close(device.connection)
       expect hello(device.connection, @newest).has("ready")
-      @in_view_since[Int(device)] = now
+      @in_view_since[Int(device)] = none
     }
     :save_draft(device) => run(device.connection, "draft me {now}")
     :pause_in_lines(sent) => {
