@@ -2,10 +2,6 @@
 
 ## Open questions
 The spec is silent on these. Each has the answer that the program gives today.
-- **Should `hello` count as having seen a message?** It does, so the timer carries on after a lost
-  connection. But a tablet in a bag then releases one held message each time it reconnects, until
-  relatives see `held mia 0` though she has read none. The alternative is that only `seen` counts,
-  and every device has to send it again after `ready`.
 - **Must a long urgent message get through on a full disk?** It doesn't, since the store only lets a
   small change use its reserve. The sender gets `error not_saved`, and a shorter one goes through.
 - **Should a child be able to claim a turn on a full disk?** They can't, and nor can they save a draft
@@ -45,9 +41,9 @@ The spec is silent on these. Each has the answer that the program gives today.
 - Several children can each have a turn at once, and a turn never stops anyone from sending.
 - Any run of ASCII white space, tabs included, separates one symbol from the next.
 - A message keeps the words that its symbols had when it was sent.
-- The timer only runs while one of the child's devices is connected and has seen the last message on
-  the screen. Any `seen`, from any of the child's devices, starts it again. `hello` counts as seeing
-  its position, but doesn't put off a release that another device is waiting for.
+- The timer only runs while one of the child's devices is connected and its latest `seen` names the
+  last position on the screen. Any `seen`, from any of the child's devices, starts it again. `hello`
+  neither starts it nor puts it off.
 - Time spent in a turn counts toward the pace, so `pass` can release a message at once.
 - A member may use several devices at once, and the family file may give each its own token.
 - The family file is read at startup, so removing a token takes a restart. A new relative can read the

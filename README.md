@@ -45,6 +45,9 @@ A device begins with `hello TOKEN VIEW POSITION`. VIEW is `symbols` or `words`. 
 the last message it has, or 0. It gets `ok NAME child` or `ok NAME relative`, the messages that it
 missed, every status line, and then `ready`.
 
+Connecting never counts as having seen a message. So if the child is looking, their device should
+send `seen POSITION` after `ready`, with `seen 0` for an empty screen.
+
 | Who | Command | What it does |
 |-|-|-|
 | relative | `say TEXT` | Sends a message |
@@ -114,9 +117,9 @@ that finish.
 4. **Holding.** Chatter is held exactly when the child has the turn or something is already held.
    - Only the child's own `next` or timer releases anything, and then just the oldest message. If
      anything is held, the chat's rules never refuse `next`. Only the child sets their pace.
-   - The timer releases nothing during a turn, or until a full pace after a device said that it had
-     the last message, by `seen` or by `hello`. Keeping track of what the devices said and when, and
-     that the timer does fire, are only tested.
+   - The timer releases nothing during a turn, or unless its connection has named the screen's last
+     position in a `seen`, or until the time that it has counted is a full pace. That this `seen` was
+     the device's latest, counting the time, and that the timer does fire are only tested.
    - After any history that began with an empty chat, no held message has been lost, no screen has a
      message twice, and each has its chatter in the order that it was sent.
    - A device's position moves on by just the messages that it's given, which are the next ones for
@@ -135,7 +138,7 @@ Three more rules are proved of every change, and also checked as it's made, so t
 if one is broken. A message is never changed or removed, nor is anything on a screen, and a held
 message only leaves for the screen.
 
-The rest is only tested: `hello`, `seen` and TLS; what the `held`, `pace` and `draft` lines say;
+The rest is only tested: reading `hello` and `seen`; TLS; what the `held`, `pace` and `draft` lines say;
 waking for a change of status; reading and writing the connection; using a full disk's reserve; and
 surviving crashes, races and a bad disk.
 

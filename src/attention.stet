@@ -1,6 +1,6 @@
 // When each member last said `seen`, on any of their devices. A child has one pace however many
 // devices they use, so their connections share this. It needn't be saved, since a restart ends
-// every connection, and a new one waits a full pace.
+// every connection, and a new one has no timer until it says `seen`.
 import ./terms { Name }
 
 pub shared port Attention = LastSeen { record, last_seen_at }

@@ -44,13 +44,15 @@ test "a new turn, an urgent message or a return to tapping stops the timer" {
   })
 }
 
-test "nothing is released while the child is away, and the timer starts again when they're back" {
+test "nothing is released while the child is away, and the timer starts again when they look" {
   with_three_held(() => {
     for line in ["send hi", "seen 1"] { run("mia", line) }
     close("mia")
     wait(1h)
 
     expect hello("mia/again", 1).has("held mia 3")
+    expect messages_after("mia/again", 10m) == []
+    run("mia/again", "seen 1")
     expect messages_after("mia/again", 29s) == []
     expect messages_after("mia/again", 1s) == ["message 2 1 mum - text One"]
   })

@@ -24,9 +24,9 @@ pub const options: listener.Options = listener.Options {
   memory_per_connection: 1 << 20,  // A batch of the longest messages takes about this much.
 }
 
-// A device that has signed in, and has shown the message at position `seen`. Its timer counts from
-// `timer_started_at`, or from the child's last `seen` on any device if that's later.
-type Device { feed: Feed, seen: Size, timer_started_at: MonotonicTime }
+// A device that has signed in. `seen` is the position in its latest `seen`, and until it has sent
+// one it has no timer, since a tablet in a bag can connect too.
+type Device { feed: Feed, seen: Size? = none, release_failed_at: MonotonicTime? = none }
 
 pub fn handle_connection(edit connection: listener.Connection, family: Family) {
   serve_device(edit connection, family) catch e {
@@ -58,12 +58,13 @@ fn serve_device(edit connection: listener.Connection, family: Family) {
 
   claim Family.identify.calls.size <= 1
 
-  feed = sign_in(edit connection, family)
-  var device = Device { feed, seen: feed.position, timer_started_at: Clock.monotonic() }
+  var device = Device { feed: sign_in(edit connection, family) }
 
   // A child may take any time. TCP keepalive drops a dead device.
   connection.idle_timeout = forever
   loop {
+    invariant if device.seen is some(position) { has_said_seen(position) }
+
     device.push_news(edit connection, family)
     time_left = device.time_until_release()
     if time_left <= 0s {
@@ -139,34 +140,38 @@ fn Device.push_remaining_news(edit self, edit connection: listener.Connection, f
 
 fn Device.time_until_release(self) -> Duration {
   if not @feed.member.is_child { return forever }
+  seen = @seen else return forever
   delay = store.read_state(
     database.state(),
-    state => state.screens.release_delay(@feed.member.name, @seen),
+    state => state.screens.release_delay(@feed.member.name, seen),
   ) else return forever
   delay - @time_waited()
 }
 
 fn Device.time_waited(self) -> Duration {
-  seen_at = Attention.last_seen_at(@feed.member.name) else @timer_started_at
-  Clock.monotonic() - max(seen_at, @timer_started_at)
+  seen_at = Attention.last_seen_at(@feed.member.name) else panic("a timer follows a `seen`")
+  Clock.monotonic() - max(seen_at, @release_failed_at else seen_at)
 }
 
 fn Device.release_next(edit self) {
-  claim before Screens.release_if_due(_, child, _, _) {
-    child == old @feed.member.name and saved_state.Tx.allow_when_full called
+  claim before Screens.release_if_due(_, child, position, _) {
+    child == old @feed.member.name
+      and old @seen == some(position)
+      and saved_state.Tx.allow_when_full called
   }
 
-  claim @feed == old @feed
+  claim @feed == old @feed and @seen == old @seen
 
+  seen = @seen else panic("a timer follows a `seen`")
   waited = @time_waited()
   database.change(rules.no_caller(), (state, tx) => {
     tx.allow_when_full()
-    state.screens.release_if_due(@feed.member.name, @seen, waited)
+    state.screens.release_if_due(@feed.member.name, seen, waited)
   }) catch failure {
     Log.line("can't save a release: {failure}")
 
     // The message is still held, so try again after another pace.
-    @timer_started_at = Clock.monotonic()
+    @release_failed_at = Clock.monotonic()
   }
 }
 
@@ -189,6 +194,7 @@ fn Device.respond(edit self, line: [u8], family: Family) -> Text {
   }
 
   claim @feed == old @feed
+  claim @seen == old @seen or (@seen is some(position) and has_said_seen(position))
 
   {
     match protocol.parse(line, @feed.member.is_child) {
