@@ -1,5 +1,7 @@
 // Releasing held messages on a timer.
-import server/scenarios { close, move_clock, set_disk_fault, wait, write_bytes }
+import server/scenarios {
+  close, move_clock, send_sigterm, set_disk_fault, start, wait, write_bytes,
+}
 import ./devices { hello, join, receive, run, send, with_broker }
 
 with scenarios
@@ -169,5 +171,78 @@ test "a tablet in a bag releases nothing, however often it reconnects" {
     expect messages_after("mia", 1.5s) == []
     expect messages_after("mia", 500ms) == ["message 2 1 mum - text c1"]
     expect receive("mum") == ["held mia 2"]
+  })
+}
+
+test "the pace goes on after the last held message" {
+  with_broker(() => {
+    join(["mia", "mum"])
+    for line in ["pace 2", "claim"] { run("mia", line) }
+    run("mum", "say c1")
+    for line in ["send yes", "seen 1"] { run("mia", line) }
+    expect messages_after("mia", 2s) == ["message 2 1 mum - text c1"]
+
+    run("mia", "seen 2")
+    expect send("mum", "say a\nsay b\nsay c").last() == "held mia 3"
+    expect messages_after("mia", 1.4s) == []
+    expect messages_after("mia", 500ms) == ["message 3 3 mum - text a"]
+    expect messages_after("mia", 10m) == []
+
+    run("mia", "seen 3")
+    expect messages_after("mia", 1.5s) == []
+    expect messages_after("mia", 500ms) == ["message 4 4 mum - text b"]
+  })
+}
+
+test "a child who has had their pace gets one new message without delay, and no more" {
+  with_broker(() => {
+    join(["mia", "mum"])
+    for line in ["pace 2", "seen 0"] { run("mia", line) }
+    wait(3s)
+    mums = if each(true, false) {
+      send("mum", "say a") + send("mum", "say b")
+    } else {
+      send("mum", "say a\nsay b")
+    }
+
+    expect messages_after("mia", 0s) == ["message 1 1 mum - text a"]
+    expect mums.last() == "held mia 1" and receive("mum") == []
+    expect send("mia", "next") == ["ok", "message 2 2 mum - text b", "held mia 0"]
+  })
+}
+
+test "a child with a pace comes back to just the urgent messages, even after a restart" {
+  with_broker(() => {
+    join(["mia", "mum"])
+    run("mia", "pace 20")
+    close("mia")
+    for number in 1..=40 { run("mum", "say {number}") }
+    run("mum", "urgent Taxi")
+    send_sigterm()
+    start([])
+
+    lines = hello("mia")
+    expect lines.filter(line => line.contains("mum")) == ["urgent 1 41 mum - text Taxi"]
+    expect lines.has("held mia 40")
+    expect messages_after("mia", 10m) == []
+  })
+}
+
+test "changing the pace neither loses what's held nor releases it" {
+  with_broker(() => {
+    join(["mia", "mum"])
+    for line in ["say a", "say b"] { run("mum", line) }
+    expect receive("mia") == ["message 1 1 mum - text a", "message 2 2 mum - text b"]
+
+    run("mia", "pace 2")
+    for line in ["say c", "say d"] { run("mum", line) }
+    expect receive("mia") == ["held mia 1", "held mia 2"]
+    expect send("mia", "pace tap") == ["ok", "pace tap"]
+    expect messages_after("mia", 10m) == []
+
+    expect send("mia", "next") == ["ok", "message 3 3 mum - text c", "held mia 1"]
+    expect send("mia", "next") == ["ok", "message 4 4 mum - text d", "held mia 0"]
+    run("mum", "say e")
+    expect receive("mia") == ["message 5 5 mum - text e"]
   })
 }
