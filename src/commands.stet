@@ -142,6 +142,18 @@ pub fn run(edit state: State, context: Context, command: Command) {
     }
   }
 
+  // A child who has set a pace is never flooded. Unless they ask by `next`, the most that a command
+  // adds to their screen is one message that's urgent or their own.
+  claim every child: Name {
+    if (old state).screens.has_pace(child)
+        and not (command is :child(:next) and child == context.sender.name) {
+      state.screens.has_stayed_still(old state.screens, child)
+        or (state.screens.has_added(old state.screens, child, state.newest_id())
+          and (command is :relative(:urgent(_)) | :child(:urgent(_))
+            or child == context.sender.name))
+    }
+  }
+
   // A child can always take a held message, even during their turn.
   claim if context.sender.is_child and command is :child(:next) {
     succeeds == ((old state).screens.held_size(context.sender.name) > 0)

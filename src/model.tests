@@ -15,6 +15,8 @@ type Action =
   | claim_latest(Child)
   | pass(Child)
   | next(Child)
+  | set_slow_pace(Child)
+  | return_to_tapping(Child)
   | read_for_a_while(Child)
   | name(Child, Picture)
   | draft(Child, Pictures)
@@ -30,6 +32,7 @@ data Said { id: Int, kind: Text, rest: Text }
 
 data Seat {
   turn: Text? = none,  // The id of the message being answered, or "-".
+  has_pace: Bool = false,
   screen: List<Said> = [],
   held: List<Said> = [],
   words: Map<Text, Text> = Map(),
@@ -42,7 +45,7 @@ fn Model.post(edit self, kind: Str, author: Str, content: Str) {
   @said.push(said)
   for child in Child.all {
     edit seat = @seats[Int(child)]
-    is_free = seat.turn is none and seat.held.is_empty()
+    is_free = seat.turn is none and not seat.has_pace and seat.held.is_empty()
     if is_free or kind == "urgent" or author == child.name {
       seat.screen.push(said)
     } else {
@@ -89,10 +92,19 @@ fn Model.act(edit self, action: Action, step: Int) -> (Text, Text) {
       @seats[Int(child)].release()
       (child.name, "next")
     }
+    :set_slow_pace(child) => {
+      @seats[Int(child)].has_pace = true
+      (child.name, "pace 86400")  // This never runs out during the test.
+    }
+    :return_to_tapping(child) => {
+      @seats[Int(child)].has_pace = false
+      (child.name, "pace tap")
+    }
     :read_for_a_while(child) => {
       edit seat = @seats[Int(child)]
       position = seat.screen.size
       if seat.turn is none { seat.release() }
+      seat.has_pace = false  // The test sends `pace tap` afterward.
       (child.name, "seen {position}\npace 1")
     }
     :name(child, picture) => {

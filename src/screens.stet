@@ -49,6 +49,8 @@ pub fn Screens.check_rules(self, before: Screens, edit tx: saved_state.Tx) {
 
 pub spec fn Screens.has_turn(self, child: Name) -> Bool { @turns.row(child) is not none }
 
+pub spec fn Screens.has_pace(self, child: Name) -> Bool { @paces.row(child) is not none }
+
 pub spec fn Screens.is_held(self, child: Name, id: MessageId) -> Bool {
   @held.row((child, id)) is not none
 }

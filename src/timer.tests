@@ -1,4 +1,4 @@
-// Draws what the family's devices do while a child's timer runs, and checks when each held message
+// Draws what the family's devices do while a child's timer runs, and checks when each message
 // arrives. Something happens every 10 seconds and the pace is 25, so there are no ties.
 import server/scenarios { checkpoint, close, wait, write_bytes }
 import ./devices { hello, join, receive, run, send, with_broker }
@@ -7,7 +7,8 @@ with scenarios
 
 const step_seconds = 10
 const pace_seconds = 25
-const held_count = 6
+
+type HeldCount = Int where 0 <= it <= 6  // how many messages are held at first
 
 table MiasDevice | connection: Str {
   tablet         | "mia/tablet"
@@ -29,8 +30,10 @@ type Step =
 
 type Steps = List<Step> where it.size <= 12
 
-// What Mia's devices have told the broker. Times are in seconds.
+// What Mia has to read, and what her devices have told the broker. Times are in seconds.
 data Reading {
+  waiting: List<Int>,  // the ids of the messages that she hasn't been given
+  last_id: Int,
   newest: Int = 1,  // the last position on her screen
   last_seen_at: Int = 0,
 
@@ -68,12 +71,32 @@ fn Reading.act(edit self, step: Step, now: Int) {
     }
     :others_read_and_chat => {
       for other in ["leo", "mum"] { run(other, "seen 1") }
-      run("mum", "say Later")
+      @last_id += 1
+      @waiting.push(@last_id)
+      run("mum", "say {@last_id}")
     }
   }
 }
 
-test "a held message comes as soon as the child has had their pace, and no sooner" (steps: Steps) {
+// Both devices have been sent the oldest waiting message if it's due by now, and otherwise none.
+fn Reading.expect_message_if_due(edit self, now: Int) {
+  var expected = List<Text>()
+  if @is_done(now) and not @waiting.is_empty() {
+    id = @waiting.remove(0)
+    @newest += 1
+    @in_view_since = [none, none]
+    expected.push("message {@newest} {id} mum - text {id}")
+  }
+
+  for device in MiasDevice.all {
+    expect receive(device.connection).filter(line => line.starts_with("message")) == expected
+  }
+}
+
+test "chatter comes as soon as the child has had their pace, and no sooner" (
+  held_count: HeldCount,
+  steps: Steps,
+) {
   set_time_limit(120s)
   with_broker(() => {
     join(["mia/tablet", "mia/phone", "leo", "mum"])
@@ -82,24 +105,18 @@ test "a held message comes as soon as the child has had their pace, and no soone
     run("mia/tablet", "send hi")
     for device in MiasDevice.all { run(device.connection, "seen 1") }
 
-    var reading = Reading {}
+    var reading = Reading {
+      waiting: List.filled_by(held_count, i => i + 1),
+      last_id: held_count + 1,
+    }
+
     start_ms = checkpoint().at
     for index, step in steps + [:rest, :rest, :rest] {
       reading.act(step, index * step_seconds)
+      reading.expect_message_if_due(index * step_seconds)
       end = (index + 1) * step_seconds
       wait(Duration.from_ms(start_ms + end * 1000 - checkpoint().at))
-
-      var expected = List<Text>()
-      if reading.is_done(end) {
-        number = reading.newest
-        expected.push("message {number + 1} {number} mum - text {number}")
-        reading.newest += 1
-        reading.in_view_since = [none, none]
-      }
-
-      for device in MiasDevice.all {
-        expect receive(device.connection).filter(line => line.starts_with("message")) == expected
-      }
+      reading.expect_message_if_due(end)
 
       if step is :pause_in_lines(sent) {
         for device in MiasDevice.all {
