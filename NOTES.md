@@ -6,8 +6,6 @@ The spec is silent on these. Each has the answer that the program gives today.
   small change use its reserve. The sender gets `error not_saved`, and a shorter one goes through.
 - **Should a child be able to claim a turn on a full disk?** They can't, and nor can they save a draft
   or `share`. Letting them would use up the reserve that urgent messages need.
-- **Should a child get their pace with the last held message too?** They don't. Once nothing is held,
-  new chatter appears at once, even a moment after that message.
 - **Should a child who was left out of the family file for a while get what they missed?** They don't,
   though a relative does. So for a lost tablet, replace the child's token and don't remove their line.
 - **Should a short token be refused?** It isn't, even one of a single letter, and guesses from the
@@ -17,8 +15,6 @@ The spec is silent on these. Each has the answer that the program gives today.
 - **Who decides what's urgent?** Whoever sends it, with no limit on how often.
 - **Should a relative's text be turned into symbols for the child?** It isn't, since that would be
   guessing. It arrives as text, for the child's device to show or speak.
-- **Should chatter be held when the child hasn't claimed a turn?** It isn't, so a child who was
-  offline gets all that they missed at once.
 - **Who may change a child's vocabulary?** Only that child's own devices.
 
 ## Rules that must always hold
@@ -29,9 +25,11 @@ The spec is silent on these. Each has the answer that the program gives today.
 5. An urgent message is never held.
 6. My turn waits for me, and my answer stays tied to the message that I was answering.
 7. Only the family can read or write the chat, and nobody can speak as someone else.
+8. With a pace in seconds, no chatter reaches my screen unless I ask for it, or I've seen the message
+   before it and had my full pace.
 
 ## Other rules
-- Chatter is held while the child has the turn, and after that for as long as anything is still held.
+- Chatter that's already due is still counted in `held` for the moment that it takes to release it.
 - Chatter that was sent just before a `claim` can still arrive after its `ok`, but always before the
   `turn` line.
 - A child's own messages go straight to their own screen. Another child's are held like any chatter.
@@ -41,9 +39,7 @@ The spec is silent on these. Each has the answer that the program gives today.
 - Several children can each have a turn at once, and a turn never stops anyone from sending.
 - Any run of ASCII white space, tabs included, separates one symbol from the next.
 - A message keeps the words that its symbols had when it was sent.
-- The timer only runs while one of the child's devices is connected and its latest `seen` names the
-  last position on the screen. Any `seen`, from any of the child's devices, starts it again. `hello`
-  neither starts it nor puts it off.
+- A `seen` of an older message starts the pace again too. `hello` neither starts it nor puts it off.
 - Time spent in a turn counts toward the pace, so `pass` can release a message at once.
 - A member may use several devices at once, and the family file may give each its own token.
 - The family file is read at startup, so removing a token takes a restart. A new relative can read the

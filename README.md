@@ -59,8 +59,8 @@ send `seen POSITION` after `ready`, with `seen 0` for an empty screen.
 | child | `urgent SYMBOL…` | Sends these, never to be held. The turn and the draft stay as they are |
 | child | `pass` | Ends the turn and keeps the draft |
 | child | `next` | Releases the oldest held message |
-| child | `pace SECONDS`, `pace tap` | Also releases held messages on a timer, or (at first) only by `next` |
-| child | `seen POSITION` | Starts that timer. Send it whenever a message comes into the child's view |
+| child | `pace SECONDS`, `pace tap` | Brings all chatter at that pace, or (at first) releases only by `next` |
+| child | `seen POSITION` | Starts the pace. Send it whenever a message comes into the child's view |
 | child | `word SYMBOL TEXT`, `forget SYMBOL` | Sets or removes the child's word for a symbol |
 | anyone | `ping` | Checks the connection |
 
@@ -99,6 +99,21 @@ The limits are 4,000 bytes for a text, 200 symbols for a message, 64 bytes for a
 100 bytes for a word, a day for a pace and 16 KB for a line that a device sends. A line that it's
 pushed can be up to 21 KB. A symbol is any id without a space.
 
+## When chatter reaches a child
+Urgent messages and the child's own always appear at once. Everything else is chatter, and what's
+held of it is released oldest first and one at a time.
+
+With `pace tap`, chatter is held while the child has the turn, and after that for as long as anything
+is still held. Only `next` releases it.
+
+With a pace in seconds, all chatter is held, even while the child has no turn or isn't connected. A
+message is released by `next`, or as soon as all of these are so:
+- The child has no turn.
+- One of their devices is still connected, and its latest `seen` names the screen's last position.
+- A full pace has passed since their last `seen` on any device.
+
+Changing the pace leaves what's held in place.
+
 ## What's proved
 The numbers are those of the rules in NOTES.md. The proofs run from the line that a device sends to
 the lines that are chosen to push. They take the store library at its word, and are about calls
@@ -114,7 +129,8 @@ that finish.
    same order, in either view.
 3. **A still screen.** During a turn, a child's screen only gains urgent messages, their own, and
    those that they ask for by `next`.
-4. **Holding.** Chatter is held exactly when the child has the turn or something is already held.
+4. **Holding,** which covers rule 8 too. Chatter is held exactly when the child has the turn or a pace
+   in seconds, or something is already held.
    - Only the child's own `next` or timer releases anything, and then just the oldest message. If
      anything is held, the chat's rules never refuse `next`. Only the child sets their pace.
    - The timer releases nothing during a turn, or unless its connection has named the screen's last

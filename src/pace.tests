@@ -206,7 +206,8 @@ test "a child who has had their pace gets one new message without delay, and no 
     }
 
     expect messages_after("mia", 0s) == ["message 1 1 mum - text a"]
-    expect mums.last() == "held mia 1" and receive("mum") == []
+    expect mums.last_where(line => line.starts_with("held")) == "held mia 1"
+    expect receive("mum") == []
     expect send("mia", "next") == ["ok", "message 2 2 mum - text b", "held mia 0"]
   })
 }

@@ -107,7 +107,8 @@ pub spec fn Screens.has_delivered(
   id: MessageId,
   message: Message,
 ) -> Bool {
-  if is_chatter(message, child) and (was.has_turn(child) or was.held_size(child) > 0) {
+  if is_chatter(message, child)
+      and (was.has_turn(child) or was.has_pace(child) or was.held_size(child) > 0) {
     @has_stayed_still(was, child) and every other: MessageId {
       @is_held(child, other) == (other == id or was.is_held(child, other))
     }
@@ -157,10 +158,11 @@ pub fn Screens.held_count(self, child: Name) -> Int { @held.count_under(child) }
 
 pub fn Screens.last_position(self, child: Name) -> Int { @shown.count_under(child) }
 
-// New chatter also waits after the turn has ended, for as long as older chatter does.
+// With a pace, all chatter is held, even if it's already due, so that only the timer decides when.
+// Without one, new chatter still waits after the turn has ended, for as long as older chatter does.
 fn Screens.must_hold(self, child: Name, message: Message) -> Bool {
   if message.kind is :urgent or message.author == child { return false }
-  @turns.has(child) or @held_count(child) > 0
+  @turns.has(child) or @paces.has(child) or @held_count(child) > 0
 }
 
 pub fn Screens.deliver(edit self, child: Name, id: MessageId, message: Message) {
