@@ -47,6 +47,42 @@ test "when everyone acts at once, the child gets each message once and in order"
   })
 }
 
+test "when several people chat at once, a child who is ready on two devices gets just the first" {
+  with_broker(() => {
+    join(["mia", "mia/tablet", "leo", "mum", "gran"])
+    run("mia", "pace 5")
+    for device in ["mia", "mia/tablet"] { run(device, "seen 0") }
+    wait(10s)
+
+    requests: List<(Text, Text)> = [
+      ("leo", "share hi\nsend hi"),
+      ("mum", "say One\nsay Two"),
+      ("gran", "say Three"),
+    ]
+    simulate(only: [], () => {
+      _ = tasks.map(requests, ((device, lines)) => send(device, lines))
+      wait(1m)
+    })
+
+    screen = hello("mia/screen")
+    expect ids(screen, "message") + ids(screen, "unfinished") == ["1"] and screen.has("held mia 4")
+  })
+}
+
+test "whatever fails, chatter that's due at once is neither lost nor repeated" {
+  with_broker(() => {
+    join(["mia", "mum"])
+    for line in ["pace 5", "seen 0"] { run("mia", line) }
+    wait(10s)
+    reply = simulate(() => send("mum", "say One\nsay Two")) + late_reply("mum")
+
+    sent = ids(hello("gran"), "message")
+    expect sent.size >= reply.count(line => line == "ok")
+    expect ids(hello("mia/early"), "message").size <= 1
+    expect ids(read_everything(), "message") == sent
+  })
+}
+
 test "a turn that's being saved as the timer runs out still stops the release" {
   with_broker(() => {
     join(["mia", "mia/tablet", "mum"])

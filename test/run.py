@@ -10,6 +10,7 @@ import socket
 import ssl
 import subprocess
 import threading
+import time
 
 PROGRAM = os.environ["PROGRAM"]
 PORT = int(os.environ["PORT"])
@@ -83,6 +84,23 @@ def a_long_backlog_survives_a_kill():
 
         process.terminate()
         assert process.wait(10) == 0
+
+
+def a_child_with_a_pace_is_not_flooded_on_return():
+    with broker("--data", "away"):
+        mia = Device("mia")
+        mia.run("pace 1")
+        mia.socket.shutdown(socket.SHUT_RDWR)
+        Device("mum").run(*[f"say {LONGEST_TEXT}"] * BACKLOG, "urgent Taxi")
+
+        mia = Device("mia")
+        assert mia.messages == [("urgent", BACKLOG + 1, "Taxi")]
+        for position in (1, 2):
+            seen_at = time.monotonic()
+            mia.run(f"seen {position}")
+            mia.read_until("message")
+            assert time.monotonic() - seen_at >= 1
+            assert mia.messages[position:] == [("message", position, LONGEST_TEXT)]
 
 
 def the_longest_sentences_reach_many_devices():
@@ -161,6 +179,7 @@ with open("family.txt", "w") as file:
     file.write(f"mia 1 {token('mia')}\nmum 0 {token('mum')}\n")
 
 a_long_backlog_survives_a_kill()
+a_child_with_a_pace_is_not_flooded_on_return()
 the_longest_sentences_reach_many_devices()
 a_half_closed_connection_sends_only_its_whole_lines()
 a_half_closed_connection_still_catches_up()
