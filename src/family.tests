@@ -1,4 +1,6 @@
 // Which family files the broker starts with.
+import codec
+import sha256
 import server/scenarios { checkpoint, start }
 import ./devices { send }
 import ./main
@@ -30,5 +32,58 @@ test "a token needs 16 bytes" {
 test "a line with another role is refused, though the same name has a good line" {
   with_file("mia 1 abcdefghijklmnop\nmia 2 ponmlkjihgfedcba\n", () => {
     expect_refusal(2, ["abcdefghijklmnop", "ponmlkjihgfedcba"])
+  })
+}
+
+table Owner | role: Int | title: Str {
+  mia       | 1         | "child"
+  mum       | 0         | "relative"
+}
+
+type WrongRole = Int where 2 <= it <= 11
+type TokenSize = Int where 1 <= it <= 32
+type Form = plain | with_tabs_and_crlf | digest | commented_out
+
+data Line { owner: Owner, wrong_role: WrongRole?, token_size: TokenSize, form: Form }
+
+type Lines = List<Line> where 1 <= it.size <= 4
+
+// Each line has a letter of its own, which the broker has no other reason to print.
+fn Line.token(self, index: Int) -> Text { "JQXZ"[index..index + 1].repeat(@token_size) }
+
+fn Line.written(self, token: Str) -> Text {
+  (name, role) = (@owner.name, @wrong_role else @owner.role)
+  match @form {
+    :plain => "{name} {role} {token}\n"
+    :with_tabs_and_crlf => " {name}\t{role}\t {token} \r\n"
+    :digest => "{name} {role} sha256:{codec.hex(sha256.sha256(token))}\n"
+    :commented_out => "#{name} {role} {token}\n"
+  }
+}
+
+fn Line.is_bad(self) -> Bool {
+  if @form is :commented_out { return false }
+  @wrong_role is not none or (@token_size < 16 and @form is not :digest)
+}
+
+test "the broker starts only if every line is good, and then each token has its line's role" (
+  lines: Lines,
+) {
+  tokens = List.filled_by(lines.size, i => lines[i].token(i))
+  file = List.filled_by(lines.size, i => lines[i].written(tokens[i])).join("")
+  with_file(file, () => {
+    if lines.find_where(line => line.is_bad()) is some(index) {
+      return expect_refusal(index + 1, tokens)
+    }
+
+    start([])
+    for index, line in lines {
+      expect send("device {index}", "hello {tokens[index]} words 0")[0]
+        == if line.form is :commented_out {
+          "error bad_token"
+        } else {
+          "ok {line.owner.name} {line.owner.title}"
+        }
+    }
   })
 }
