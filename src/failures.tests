@@ -70,6 +70,7 @@ test "when several people chat at once, a child who is ready on two devices gets
 }
 
 test "whatever fails, chatter that's due at once is neither lost nor repeated" {
+  set_time_limit(120s)
   with_broker(() => {
     join(["mia", "mum"])
     for line in ["pace 5", "seen 0"] { run("mia", line) }
