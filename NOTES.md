@@ -8,8 +8,6 @@ The spec is silent on these. Each has the answer that the program gives today.
   or `share`. Letting them would use up the reserve that urgent messages need.
 - **Should a child who was left out of the family file for a while get what they missed?** They don't,
   though a relative does. So for a lost tablet, replace the child's token and don't remove their line.
-- **Should a short token be refused?** It isn't, even one of a single letter, and guesses from the
-  local network aren't slowed.
 - **Should a turn ever run out?** It doesn't, since a time limit would hurry the child. So if a child
   walks away, chatter stays held until they come back. Urgent messages still get through.
 - **Who decides what's urgent?** Whoever sends it, with no limit on how often.
@@ -43,7 +41,7 @@ The spec is silent on these. Each has the answer that the program gives today.
 - Time spent in a turn counts toward the pace, so `pass` can release a message at once.
 - A member may use several devices at once, and the family file may give each its own token.
 - The family file is read at startup, so removing a token takes a restart. A new relative can read the
-  whole history, and a new child's screen starts empty.
+  whole history, and a new child's screen starts empty. The file is read twice, so it can't be a pipe.
 - Drafts, words and held messages belong to a name, so a name must never be given to someone else.
   After a member's role changes, their devices have to start again from position 0.
 - Messages are kept forever, with no quota. An erased draft may stay in the data folder for a day.

@@ -14,6 +14,10 @@ Build it with `stet release`. Then write a family file, with a line for each mem
     echo "mum 0 $(openssl rand -hex 16)" >> family.txt
     out/main --listen 127.0.0.1:7000 --family family.txt --data data
 
+A token needs at least 16 bytes. If any line has a shorter one, or another role, the broker names that
+line and exits with status 2. In place of a token, a line may have `sha256:` and the token's digest
+in hex. That can't be measured, so it's up to you to make the token long enough.
+
 Tokens and messages cross the network as they are, so anywhere but on a network that you trust, add
 `--certificate chain.pem --key key.pem`, which makes every device connect with TLS.
 

@@ -87,3 +87,14 @@ test "the broker starts only if every line is good, and then each token has its 
     }
   })
 }
+
+test "a token isn't shown when it's in the wrong place, or its line is cut short" {
+  line = each(
+    "abcdefghijklmnop 1 mia\n",
+    "mia abcdefghijklmnop 1\n",
+    "mia abcdefghijklmnop\n",
+    "mia 1 abcdefgh ijklmnop\n",
+    "mia 1 abcdefgh",
+  )
+  with_file("\u{feff}# Our family\n\n{line}", () => expect_refusal(3, ["abcdefgh"]))
+}
