@@ -2,8 +2,6 @@
 
 ## Open questions
 The spec is silent on these. Each has the answer that the program gives today.
-- **Must a long urgent message get through on a full disk?** It doesn't, since the store only lets a
-  small change use its reserve. The sender gets `error not_saved`, and a shorter one goes through.
 - **Should a child be able to claim a turn on a full disk?** They can't, and nor can they save a draft
   or `share`. Letting them would use up the reserve that urgent messages need.
 - **Should a child who was left out of the family file for a while get what they missed?** They don't,
@@ -45,9 +43,12 @@ The spec is silent on these. Each has the answer that the program gives today.
 - Drafts, words and held messages belong to a name, so a name must never be given to someone else.
   After a member's role changes, their devices have to start again from position 0.
 - Messages are kept forever, with no quota. An erased draft may stay in the data folder for a day.
-- When the disk is full, `pass`, releases and short urgent messages may use the store's small
-  reserve. Short is about 1,000 bytes of text, or 20 symbols with short ids and words. A short
-  `send` that ends a turn may get through too.
+- When the disk is full, `pass`, releases and urgent messages within README.md's limit may use the
+  store's reserve. A `send` that ends a turn or erases a draft may get through too.
+- A longer urgent message is refused then, because the store only lets a change of about 2 KB use its
+  reserve, and has no setting for that. The longest message is over 30 KB with its words. Saving one
+  in pieces, or beside the removal of some padding, would be dodging the limit that protects the
+  reserve, which releases and every later call for help depend on. The store promises nothing then.
 - A device has 30 seconds to start signing in, and may fall silent for a minute partway through a
   line. A line that's cut off is never run.
 - A device that closes its sending side is sent all that it has missed, and is then disconnected.

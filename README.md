@@ -103,6 +103,11 @@ The limits are 4,000 bytes for a text, 200 symbols for a message, 64 bytes for a
 100 bytes for a word, a day for a pace and 16 KB for a line that a device sends. A line that it's
 pushed can be up to 21 KB. A symbol is any id without a space.
 
+On a full disk, keep an urgent message to 1,000 bytes of text, or 10 symbols whose ids and words have
+up to 16 bytes each, or 4 symbols of any length. Those get through while the store's reserve lasts, in
+a family with up to four children. A longer one may get `error not_saved`, and then it has reached
+nobody, so send a shorter one.
+
 ## When chatter reaches a child
 Urgent messages and the child's own always appear at once. Everything else is chatter, and what's
 held of it is released oldest first and one at a time.

@@ -2,6 +2,7 @@
 // `set_disk_fault(:full)`, which fails every write.
 import server/scenarios { main_host, power_loss, start, wait }
 import ./devices { hello, join, receive, run, send, with_broker }
+import ./main
 import ./protocol
 
 with scenarios
@@ -70,12 +71,55 @@ test "the reserve takes many urgent messages of 1,000 bytes or 20 symbols" {
   })
 }
 
+// Each child's screen adds to the change, and so does a long name.
+const large_family = """
+  {"m".repeat(64)} 1 token-of-mia-0123456789
+  {"l".repeat(64)} 1 token-of-leo-0123456789
+  {"a".repeat(64)} 1 token-of-ann-0123456789
+  {"b".repeat(64)} 1 token-of-ben-0123456789
+  {"u".repeat(64)} 0 token-of-mum-0123456789
+
+  """
+
+test "an urgent message at README.md's limit for a full disk gets through, with four children" {
+  files: List<(Str, [u8])> = [("family.txt", large_family)]
+  scenarios.run(main.main, settings: devices.arguments, files: files, () => {
+    (short, long) = ("s".repeat(16), "l".repeat(64))
+    join(["mia", "mum"])
+    for line in ["word {short} {short}", "word {long} {"w".repeat(100)}", "claim"] {
+      run("mia", line)
+    }
+
+    set_free_bytes(0)
+    for _ in 0..25 {
+      run("mum", "urgent {"a".repeat(1_000)}")
+      run("mia", "urgent{" {short}".repeat(10)}")
+      run("mia", "urgent{" {long}".repeat(4)}")
+      _ = receive("mum")
+    }
+
+    power_loss()
+    start([])
+    for child in ["mia/again", "ben"] {
+      expect hello(child).count(line => line.starts_with("urgent")) == 75
+    }
+  })
+}
+
 // The store only lets a small change use its reserve.
 test "the sender of an urgent message that's too long for the reserve is told, and can shorten it" {
   with_full_disk(() => {
-    expect send("mum", "urgent {"a".repeat(4_000)}") == ["error not_saved"]
+    (sender, line) =
+      each(("mum", "urgent {"a".repeat(4_000)}"), ("mia", "urgent{" a".repeat(200)}"))
+    expect send(sender, line) == ["error not_saved"]
+    expect receive("mia") == [] and receive("mum") == []
     run("mum", "urgent Come here")
     expect receive("mia") == ["urgent 1 3 mum - text Come here"]
+
+    power_loss()
+    start([])
+    expect hello("gran").filter(sent => sent.starts_with("urgent"))
+      == ["urgent 3 3 mum - text Come here"]
   })
 }
 
