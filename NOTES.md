@@ -1,17 +1,7 @@
 # Notes
 
 ## Open questions
-The spec is silent on these. Each has the answer that the program gives today.
-- **Should a child be able to claim a turn on a full disk?** They can't, and nor can they save a draft
-  or `share`. Letting them would use up the reserve that urgent messages need.
-- **Should a child who was left out of the family file for a while get what they missed?** They don't,
-  though a relative does. So for a lost tablet, replace the child's token and don't remove their line.
-- **Should a turn ever run out?** It doesn't, since a time limit would hurry the child. So if a child
-  walks away, chatter stays held until they come back. Urgent messages still get through.
-- **Who decides what's urgent?** Whoever sends it, with no limit on how often.
-- **Should a relative's text be turned into symbols for the child?** It isn't, since that would be
-  guessing. It arrives as text, for the child's device to show or speak.
-- **Who may change a child's vocabulary?** Only that child's own devices.
+None.
 
 ## Rules that must always hold
 1. Nobody sees my unfinished message unless I choose to share it.
@@ -25,6 +15,10 @@ The spec is silent on these. Each has the answer that the program gives today.
    before it and had my full pace.
 
 ## Other rules
+- A turn never runs out. If a child walks away, chatter stays held until they come back.
+- Anyone may mark a message urgent, however often, and there's no quota.
+- The broker never turns text into symbols. It arrives as text, for the device to show or speak.
+- Only a child's own devices change their words.
 - Chatter that's already due is still counted in `held` for the moment that it takes to release it.
 - Chatter that was sent just before a `claim` can still arrive after its `ok`, but always before the
   `turn` line.
@@ -40,9 +34,11 @@ The spec is silent on these. Each has the answer that the program gives today.
 - A member may use several devices at once, and the family file may give each its own token.
 - The family file is read at startup, so removing a token takes a restart. A new relative can read the
   whole history, and a new child's screen starts empty. The file is read twice, so it can't be a pipe.
+- A child who's left out of the family file doesn't get what's sent meanwhile.
 - Drafts, words and held messages belong to a name, so a name must never be given to someone else.
   After a member's role changes, their devices have to start again from position 0.
 - Messages are kept forever, with no quota. An erased draft may stay in the data folder for a day.
+- A full disk may refuse `claim`, `draft` and `share`, which leaves the reserve for urgent messages.
 - When the disk is full, `pass`, releases and urgent messages within README.md's limit may use the
   store's reserve. A `send` that ends a turn or erases a draft may get through too.
 - A longer urgent message is refused then, because the store only lets a change of about 2 KB use its

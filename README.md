@@ -18,6 +18,9 @@ A token needs at least 16 bytes. If any line has a shorter one, or another role,
 line and exits with status 2. In place of a token, a line may have `sha256:` and the token's digest
 in hex. That can't be measured, so it's up to you to make the token long enough.
 
+If a child's tablet is lost, replace its token, keep the child's line and restart the broker. A child
+who's left out of the file never gets what's sent meanwhile.
+
 Tokens and messages cross the network as they are, so anywhere but on a network that you trust, add
 `--certificate chain.pem --key key.pem`, which makes every device connect with TLS.
 

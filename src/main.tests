@@ -134,6 +134,25 @@ test "a change to the family takes effect at the next start" {
   })
 }
 
+test "a child whose token is replaced misses nothing, unlike one who's left out for a while" {
+  others = "mum 0 token-of-mum-0123456789\n"
+  files: List<(Str, [u8])> = [
+    ("before.txt", "{others}mia 1 token-of-lost-0123456789\n"),
+    ("after.txt", "{others}mia 1 token-of-mia-0123456789\nleo 1 token-of-leo-0123456789\n"),
+  ]
+  scenarios.run(main, autostart: false, files: files, () => {
+    start(["--listen", "127.0.0.1:8090", "--family", "before.txt"])
+    join(["mum"])
+    run("mum", "say One")
+    send_sigterm()
+
+    start(["--listen", "127.0.0.1:8090", "--family", "after.txt"])
+    expect hello("lost") == ["error bad_token"]
+    expect hello("mia").has("message 1 1 mum - text One")
+    expect hello("leo") == ["ok leo child"] + nobody_waiting[..4] + ["pace tap", "draft", "ready"]
+  })
+}
+
 test "only a whole token signs anyone in, and a token is never logged" {
   with_broker(() => {
     since = checkpoint()
