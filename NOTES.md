@@ -30,6 +30,7 @@ None.
 - Any run of ASCII white space, tabs included, separates one symbol from the next.
 - A message keeps the words that its symbols had when it was sent.
 - A `seen` of an older message starts the pace again too. `hello` neither starts it nor puts it off.
+- A release that's already being saved isn't called back by a later `seen` or a lost connection.
 - Time spent in a turn counts toward the pace, so `pass` can release a message at once.
 - A member may use several devices at once, and the family file may give each its own token.
 - The family file is read at startup, so removing a token takes a restart. A new relative can read the
@@ -41,10 +42,10 @@ None.
 - A full disk may refuse `claim`, `draft` and `share`, which leaves the reserve for urgent messages.
 - When the disk is full, `pass`, releases and urgent messages within README.md's limit may use the
   store's reserve. A `send` that ends a turn or erases a draft may get through too.
-- A longer urgent message is refused then, because the store only lets a change of about 2 KB use its
-  reserve, and has no setting for that. The longest message is over 30 KB with its words. Saving one
-  in pieces, or beside the removal of some padding, would be dodging the limit that protects the
-  reserve, which releases and every later call for help depend on. The store promises nothing then.
+- A longer urgent message may be refused then, because the store only lets a change of about 2 KB use
+  its reserve, and has no setting for that. The longest message is over 30 KB with its words. Saving
+  it in pieces, or removing some padding in the same change, would go round the store's protection of
+  the reserve, which every later release and call for help depends on.
 - A device has 30 seconds to start signing in, and may fall silent for a minute partway through a
   line. A line that's cut off is never run.
 - A device that closes its sending side is sent all that it has missed, and is then disconnected.
