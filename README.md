@@ -145,9 +145,9 @@ that finish.
    in seconds, or something is already held.
    - Only the child's own `next` or timer releases anything, and then just the oldest message. If
      anything is held, the chat's rules never refuse `next`. Only the child sets their pace.
-   - The timer releases nothing during a turn, or unless its connection has named the screen's last
-     position in a `seen`, or until the time that it has counted is a full pace. That this `seen` was
-     the device's latest, counting the time, and that the timer does fire are only tested.
+   - A device's timer only releases a message if the child has no turn, that device has named the
+     screen's last position in a `seen`, and the timer has counted a full pace. That this `seen` was
+     the device's latest, that the time is counted rightly and that the timer fires are only tested.
    - After any history that began with an empty chat, no held message has been lost, no screen has a
      message twice, and each has its chatter in the order that it was sent.
    - A device's position moves on by just the messages that it's given, which are the next ones for
