@@ -13,12 +13,23 @@ None.
 7. Only the family can read or write the chat, and nobody can speak as someone else.
 8. With a pace in seconds, no chatter reaches my screen unless I ask for it, or I've seen the message
    before it and had my full pace.
+9. Unless it's urgent, a relative's message in my symbols has only symbols that I had a word for when
+   it was sent.
+10. A relative's symbols arrive in their order, with nothing added or dropped, and never pass for
+    something that I said.
+11. When I'm told that something is waiting for me at place N, it's the Nth message to be released.
 
 ## Other rules
 - A turn never runs out. If a child walks away, chatter stays held until they come back.
 - Anyone may mark a message urgent, however often, and there's no quota.
 - The broker never turns text into symbols. It arrives as text, for the device to show or speak.
 - Only a child's own devices change their words.
+- A device's later commands wait for the end of its `vocabulary` list. Its pushes and its timer don't.
+- A word that's set or removed during a list may be in it or not, but no symbol is listed twice.
+- A CHILD that couldn't be anyone's name, such as one of 65 bytes, is a `bad_argument`.
+- Exactly one space comes before CHILD, ANSWERS or ID.
+- Another child's unfinished answer is *for* a child too, and so is an answer to her unfinished or
+  urgent message. A `show` in one child's symbols that answers another child is for both.
 - Chatter that's already due is still counted in `held` for the moment that it takes to release it.
 - Chatter that was sent just before a `claim` can still arrive after its `ok`, but always before the
   `turn` line.
