@@ -6,6 +6,7 @@ const family_file = """
   mia 1 token-of-mia-0123456789
   leo 1 token-of-leo-0123456789
   mum 0 token-of-mum-0123456789
+  dad 0 token-of-dad-0123456789
   gran 0 token-of-gran-0123456789
 
   """
@@ -14,6 +15,17 @@ pub const arguments: [Str] = ["--listen", "127.0.0.1:8090", "--family", "family.
 
 pub fn with_broker(scene: fn()) {
   scenarios.run(main.main, settings: arguments, files: [("family.txt", family_file)], scene)
+}
+
+// Mia and Leo have a few words and read symbols. Mum and Dad read words.
+pub fn with_words(scene: fn()) {
+  with_broker(() => {
+    for child in ["mia", "leo"] { expect hello(child, view: "symbols").has("ready") }
+    join(["mum", "dad"])
+    for line in ["word p3 pizza", "word p4 pasta", "word p10 all done"] { run("mia", line) }
+    run("leo", "word p3 bath")
+    scene()
+  })
 }
 
 // A device is named after its owner, as in "mia" or "mia/phone". Returns what it's sent.

@@ -1,12 +1,12 @@
 // Parses the lines that a device sends. README.md lists the commands.
 import ./messages { View }
 import ./refusal { Refusal }
-import ./terms { MessageId, Pace, Prose, Sentence, Symbol, Word }
+import ./terms { MessageId, Name, Pace, Prose, Sentence, Symbol, Word }
 
 // A connection's first line. `position` is how many messages the device already has.
 pub data Hello { token: Text, view: View, position: Size }
 
-pub type Request = ping | seen(position: Size) | command(Command)
+pub type Request = ping | seen(position: Size) | vocabulary(child: Name) | command(Command)
 
 // The requests that change what's saved.
 pub type Command = relative(RelativeCommand) | child(ChildCommand)
@@ -60,6 +60,7 @@ pub fn parse(line: [u8], is_child: Bool) -> Request {
   match verb {
     "ping" => :ping
     "seen" => :seen(parse_number(rest else ""))
+    "vocabulary" => :vocabulary(parse_name(rest else ""))
     else => :command(parse_command(verb, rest else "", is_child))
   }
 }
@@ -94,6 +95,8 @@ fn parse_number(text: Str) -> Size {
 }
 
 fn parse_pace(text: Str) -> Pace { Pace.of(parse_number(text)) else fail Refusal.bad_argument }
+
+fn parse_name(text: Str) -> Name { Name.of(text) else fail Refusal.bad_argument }
 
 fn parse_prose(text: Str) -> Prose { Prose.of(text) else fail Refusal.bad_argument }
 

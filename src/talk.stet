@@ -10,6 +10,7 @@ import ./attention { Attention }
 import ./commands
 import ./family { Family, Member }
 import ./feed { Feed }
+import ./listing { Listing }
 import ./protocol { Command }
 import ./refusal { Refusal }
 import ./screens { Screens }
@@ -26,7 +27,12 @@ pub const options: listener.Options = listener.Options {
 
 // A device that has signed in. `seen` is the position in its latest `seen`, and until it has sent
 // one it has no timer, since a tablet in a bag can connect too.
-type Device { feed: Feed, seen: Size? = none, release_failed_at: MonotonicTime? = none }
+type Device {
+  feed: Feed,
+  seen: Size? = none,
+  release_failed_at: MonotonicTime? = none,
+  listing: Listing? = none,  // The rest of the reply to its `vocabulary`.
+}
 
 pub fn handle_connection(edit connection: listener.Connection, family: Family) {
   serve_device(edit connection, family) catch e {
@@ -72,6 +78,12 @@ fn serve_device(edit connection: listener.Connection, family: Family) {
       continue
     }
 
+    // Pushes and releases go on between a list's batches, but the next command waits for its `ok`.
+    if device.listing is some(unsent) {
+      device.listing = send_words(edit connection, unsent)
+      continue
+    }
+
     news = database.watch(state => device.feed.has_news(state, family.children))
     connection.mark_idle()
     woken_by = connection.wait_for_more_input_or(
@@ -86,7 +98,7 @@ fn serve_device(edit connection: listener.Connection, family: Family) {
 
     if woken_by is not :input or is_line_unfinished(connection.buffered()) { continue }
     line = connection.read_line(max_line_size)
-    connection.send("{device.respond(line, family)}\n")
+    if device.respond(line, family) is some(reply) { connection.send("{reply}\n") }
   }
 }
 
@@ -138,6 +150,13 @@ fn Device.push_remaining_news(edit self, edit connection: listener.Connection, f
   connection.mark_idle()  // Otherwise the connection is reset, which can lose those lines.
 }
 
+// Sends the next batch of a list, and returns what's left of it.
+fn send_words(edit connection: listener.Connection, unsent: Listing) -> Listing? {
+  batch = store.read_state(database.state(), state => unsent.next_batch(state.vocabulary))
+  connection.send("{batch.lines.join("\n")}\n")
+  batch.rest
+}
+
 fn Device.time_until_release(self) -> Duration {
   if not @feed.member.is_child { return forever }
   seen = @seen else return forever
@@ -181,9 +200,11 @@ fn Device.mark_seen(edit self, position: Size) {
   Attention.record(@feed.member.name, Clock.monotonic())
 }
 
+// Returns the reply, or none if that's a list of words, which is yet to be sent.
+//
 // Fails if the line isn't a command, which closes the connection. It may be the rest of a message
 // that had a line break in it, and then the lines after it mustn't be run.
-fn Device.respond(edit self, line: [u8], family: Family) -> Text {
+fn Device.respond(edit self, line: [u8], family: Family) -> Text? {
   // The command that's run is the one on this line.
   claim before commands.run(_, context, command) {
     context.sender == old @feed.member
@@ -200,6 +221,10 @@ fn Device.respond(edit self, line: [u8], family: Family) -> Text {
     match protocol.parse(line, @feed.member.is_child) {
       :ping => {}
       :seen(position) => @mark_seen(position)
+      :vocabulary(child) => {
+        @listing = listing.start(@feed.member, family.children, child)
+        return none
+      }
       :command(command) => save(family, @feed.member, command)
     }
 
