@@ -43,13 +43,13 @@ pub fn run(edit state: State, context: Context, command: Command) {
   }
 
   // A relative's message has their name and exactly their text, and is urgent only if they said so.
-  claim if succeeds and command is :relative(:say(text) | :urgent(text)) {
+  claim if succeeds and command is :relative(:say(text) | :urgent(text) | :reply(_, text)) {
     state.has_posted_one(old state)
       and state.messages.row(state.newest_id()) == some(Message {
         kind: if command is :relative(:urgent(_)) { :urgent } else { :message },
         author: context.sender.name,
         sent_at: context.now,
-        answers: none,
+        answers: if command is :relative(:reply(id, _)) { id } else { none },
         body: :text(text),
       })
   }
@@ -68,11 +68,14 @@ pub fn run(edit state: State, context: Context, command: Command) {
     }
   }
 
-  // A command is refused if it's for the other role, and only `claim` and `next` for anything else.
+  // A command is refused if it's for the other role, and only those named here for anything else.
   // So a child's sentence never is, whatever is in the vocabulary, and nor is an urgent text.
   claim match command {
     :child(:claim_turn(_) | :next) => fails or context.sender.is_child
     :child(_) => succeeds == context.sender.is_child
+    :relative(:reply(id, _)) => {
+      succeeds == (not context.sender.is_child and (old state).messages.row(id) is not none)
+    }
     :relative(_) => succeeds == not context.sender.is_child
   }
 
@@ -175,7 +178,7 @@ pub fn run(edit state: State, context: Context, command: Command) {
 }
 
 spec fn sends_message(command: Command) -> Bool {
-  command is :relative(:say(_) | :urgent(_)) | :child(:send(_) | :share(_) | :urgent(_))
+  command is :relative(_) | :child(:send(_) | :share(_) | :urgent(_))
 }
 
 spec fn is_sentence(
@@ -196,6 +199,10 @@ fn run_for_relative(edit state: State, context: Context, command: RelativeComman
   match command {
     :say(text) => post(edit state, context, :message, none, :text(text))
     :urgent(text) => post(edit state, context, :urgent, none, :text(text))
+    :reply(id, text) => {
+      if not state.messages.has(id) { fail Refusal.unknown_message }
+      post(edit state, context, :message, id, :text(text))
+    }
   }
 }
 

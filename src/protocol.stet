@@ -11,7 +11,7 @@ pub type Request = ping | seen(position: Size) | vocabulary(child: Name) | comma
 // The requests that change what's saved.
 pub type Command = relative(RelativeCommand) | child(ChildCommand)
 
-pub type RelativeCommand = say(Prose) | urgent(Prose)
+pub type RelativeCommand = say(Prose) | urgent(Prose) | reply(answers: MessageId, text: Prose)
 
 pub type ChildCommand =
   | define(Symbol, Word)
@@ -70,6 +70,10 @@ fn parse_command(verb: Str, rest: Str, is_child: Bool) -> Command {
     "say" => :relative(:say(parse_prose(rest)))
     "urgent" if is_child => :child(:urgent(parse_sentence(rest)))
     "urgent" => :relative(:urgent(parse_prose(rest)))
+    "reply" => {
+      (id, text) = rest.cut(' ')
+      :relative(:reply(MessageId(parse_number(id)), parse_prose(text else "")))
+    }
     "word" => {
       (symbol, word) = rest.cut(' ')
       :child(:define(parse_symbol(symbol), parse_word(word else "")))
@@ -131,6 +135,9 @@ spec fn spells(line: [u8], command: Command) -> Bool {
   match command {
     :relative(:say(text)) => verb == "say" and rest == text
     :relative(:urgent(text)) => verb == "urgent" and rest == text
+    :relative(:reply(id, text)) => {
+      verb == "reply" and is_number(rest.cut(' ').0, Int(id)) and argument_of(rest) == text
+    }
     :child(:send(sentence)) => verb == "send" and lists(rest, sentence)
     :child(:share(sentence)) => verb == "share" and lists(rest, sentence)
     :child(:urgent(sentence)) => verb == "urgent" and lists(rest, sentence)

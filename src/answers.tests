@@ -1,0 +1,55 @@
+// A relative's answers, in text and in a child's own symbols.
+import server/scenarios { wait }
+import ./devices { hello, receive, run, send, with_words }
+
+with scenarios
+
+test "a reply is tied to any message, even one that's unfinished, or held and so stays held" {
+  with_words(() => {
+    for line in ["claim", "draft p3 p4", "share p3"] { run("mia", line) }
+    expect send("mum", "reply 1 Go  on").has("message 2 2 mum 1 text Go  on")
+    expect send("dad", "reply 2 Give her time").has("message 3 3 dad 2 text Give her time")
+    expect receive("mia") == []
+    expect hello("mia/tablet", 1)
+      == ["ok mia child", "turn mia new", "pace tap", "draft p3 p4", "ready"]
+    expect send("mia", "next") == ["ok", "message 2 2 mum 1 text Go  on"]
+  })
+}
+
+test "an answer waits behind older chatter, and for the child's pace" {
+  with_words(() => {
+    for line in ["pace 20", "send p3", "seen 1"] { run("mia", line) }
+    run("dad", "say Hello")
+    run("mum", "reply 1 Yes")
+    wait(1m)
+    expect messages_for("mia") == ["message 2 2 dad - text Hello"]
+
+    run("mia", "seen 2")
+    wait(19s)
+    expect messages_for("mia") == []
+    wait(1s)
+    expect messages_for("mia") == ["message 3 3 mum 1 text Yes"]
+  })
+}
+
+fn messages_for(device: Str) -> List<Text> {
+  receive(device).filter(line => line.starts_with("message"))
+}
+
+const refusals: List<(Text, Text, Text)> = [
+  ("mum", "reply 0 Hi", "unknown_message"),
+  ("mum", "reply 1 Hi", "unknown_message"),
+  ("mum", "reply - Hi", "bad_argument"),
+  ("mum", "reply 1", "bad_argument"),
+  ("mum", "reply 1 {"a".repeat(4_001)}", "bad_argument"),
+  ("mia", "reply 1 Hi", "wrong_role"),
+  ("mia", "reply - Hi", "bad_argument"),
+]
+
+test "a refused command gets the first reason that applies, and saves nothing" {
+  with_words(() => {
+    for (sender, line, reason) in refusals { expect send(sender, line) == ["error {reason}"] }
+    for device in ["mia", "leo", "mum", "dad"] { expect receive(device) == [] }
+    expect send("mum", "say Hi") == ["ok", "message 1 1 mum - text Hi"]
+  })
+}
