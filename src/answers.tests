@@ -1,5 +1,5 @@
 // A relative's answers, in text and in a child's own symbols.
-import server/scenarios { wait }
+import server/scenarios { power_loss, start, wait }
 import ./devices { hello, receive, run, send, with_words }
 
 with scenarios
@@ -16,11 +16,37 @@ test "a reply is tied to any message, even one that's unfinished, or held and so
   })
 }
 
+test "`show` says whose symbols it's in, and keeps the words that they had" {
+  with_words(() => {
+    run("mum", "show mia - p4 p3 p4")
+    for child in ["mia", "leo"] {
+      expect receive(child) == ["message 1 1 mum - symbols:mia p4 p3 p4"]
+    }
+
+    run("mum", "show leo - p3")
+    for line in ["claim 1", "send p3", "forget p4", "word p3 toast"] { run("mia", line) }
+    dads: List<Text> = [
+      "message 1 1 mum - words:mia pasta pizza pasta",
+      "message 2 2 mum - words:leo bath",
+      "message 3 3 mia 1 words pizza",
+    ]
+    expect messages_for("dad") == dads
+
+    power_loss()
+    start([])
+    expect hello("dad/again").filter(line => line.starts_with("message")) == dads
+    expect send("dad/again", "show mia 3 p3 p4") == ["error unknown_symbol p4"]
+    expect send("dad/again", "show mia 3 p3\t p3")
+      == ["ok", "message 4 4 dad 3 words:mia toast toast"]
+  })
+}
+
 test "an answer waits behind older chatter, and for the child's pace" {
   with_words(() => {
     for line in ["pace 20", "send p3", "seen 1"] { run("mia", line) }
     run("dad", "say Hello")
-    run("mum", "reply 1 Yes")
+    (answer, content) = each(("reply 1 Yes", "text Yes"), ("show mia 1 p3", "symbols:mia p3"))
+    run("mum", answer)
     wait(1m)
     expect messages_for("mia") == ["message 2 2 dad - text Hello"]
 
@@ -28,7 +54,7 @@ test "an answer waits behind older chatter, and for the child's pace" {
     wait(19s)
     expect messages_for("mia") == []
     wait(1s)
-    expect messages_for("mia") == ["message 3 3 mum 1 text Yes"]
+    expect messages_for("mia") == ["message 3 3 mum 1 {content}"]
   })
 }
 
@@ -44,6 +70,18 @@ const refusals: List<(Text, Text, Text)> = [
   ("mum", "reply 1 {"a".repeat(4_001)}", "bad_argument"),
   ("mia", "reply 1 Hi", "wrong_role"),
   ("mia", "reply - Hi", "bad_argument"),
+  ("mum", "show mia - p3 p9 p8", "unknown_symbol p9"),
+  ("mum", "show leo - p4", "unknown_symbol p4"),
+  ("mum", "show mia 1 p9", "unknown_message"),
+  ("mum", "show dad 1 p9", "unknown_child"),
+  ("mum", "show mia -", "bad_argument"),
+  ("mum", "show mia p3 p4", "bad_argument"),
+  ("mum", "show mia -{" p3".repeat(201)}", "bad_argument"),
+  ("mum", "show dad 1 a\u{1b}b", "bad_argument"),
+  ("mia", "show leo - p3", "wrong_role"),
+  ("mia", "show mia - p3", "wrong_role"),
+  ("mia", "show dad 1 p9", "wrong_role"),
+  ("mia", "show leo -", "bad_argument"),
 ]
 
 test "a refused command gets the first reason that applies, and saves nothing" {

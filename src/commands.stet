@@ -2,7 +2,7 @@
 // command is refused.
 import ./family { Member }
 import ./messages { Body, Kind, Message }
-import ./protocol { ChildCommand, Command, RelativeCommand }
+import ./protocol { ChildCommand, Command, Pictures, RelativeCommand }
 import ./refusal { Refusal }
 import ./screens { Turn }
 import ./state { State }
@@ -75,6 +75,11 @@ pub fn run(edit state: State, context: Context, command: Command) {
     :child(_) => succeeds == context.sender.is_child
     :relative(:reply(id, _)) => {
       succeeds == (not context.sender.is_child and (old state).messages.row(id) is not none)
+    }
+    :relative(:show(pictures)) => {
+      succeeds
+        == (can_address(old state, context, pictures)
+          and has_words((old state).vocabulary, pictures))
     }
     :relative(_) => succeeds == not context.sender.is_child
   }
@@ -195,6 +200,16 @@ spec fn is_sentence(
     }
 }
 
+spec fn can_address(state: State, context: Context, pictures: Pictures) -> Bool {
+  not context.sender.is_child
+    and context.children.has(pictures.child)
+    and (pictures.answers is not some(id) or state.messages.row(id) is not none)
+}
+
+spec fn has_words(vocabulary: Vocabulary, pictures: Pictures) -> Bool {
+  every symbol in pictures.sentence { vocabulary.words.row((pictures.child, symbol)) is not none }
+}
+
 fn run_for_relative(edit state: State, context: Context, command: RelativeCommand) {
   match command {
     :say(text) => post(edit state, context, :message, none, :text(text))
@@ -203,6 +218,7 @@ fn run_for_relative(edit state: State, context: Context, command: RelativeComman
       if not state.messages.has(id) { fail Refusal.unknown_message }
       post(edit state, context, :message, id, :text(text))
     }
+    :show(pictures) => post_pictures(edit state, context, pictures)
   }
 }
 
@@ -239,6 +255,19 @@ fn post_sentence(edit state: State, context: Context, kind: Kind, sentence: Sent
   child = context.sender.name
   answers = if kind is :urgent { none } else { state.screens.turns.get(child)?.answers }
   post(edit state, context, kind, answers, :signs(state.vocabulary.signs(child, sentence)))
+}
+
+fn post_pictures(edit state: State, context: Context, pictures: Pictures) {
+  Pictures { child, answers, sentence } = pictures
+  if not context.children.has(child) { fail Refusal.unknown_child }
+  if answers is some(id) and not state.messages.has(id) { fail Refusal.unknown_message }
+
+  signs = state.vocabulary.signs(child, sentence)
+  if signs.first_where(sign => sign.word is none) is some(unknown) {
+    fail Refusal.unknown_symbol(unknown.symbol)
+  }
+
+  post(edit state, context, :message, answers, :borrowed(child, signs))
 }
 
 fn post(edit state: State, context: Context, kind: Kind, answers: MessageId?, body: Body) {

@@ -6,27 +6,35 @@ import ./terms { MessageId, Name, Prose, Symbol, Word }
 // that a later change to the vocabulary can't change what the child said.
 pub data Sign { symbol: Symbol, word: Word? }
 
-pub type Body = text(Prose) | signs(List<Sign>)
+pub type Body =
+  | text(Prose)
+  | signs(List<Sign>)                         // The author's own symbols.
+  | borrowed(child: Name, signs: List<Sign>)  // A relative's message in that child's symbols.
 
 // The case's name is the first word of a message's line.
 pub type Kind = message | urgent | unfinished
 
 pub data Message { kind: Kind, author: Name, sent_at: Moment, answers: MessageId?, body: Body }
 
-// How a device wants to be sent a child's messages.
+// How a device wants to be sent a message in symbols.
 pub type View = symbols | words
 
 pub fn Message.line(self, position: Int, id: MessageId, view: View) -> Text {
   // After its header, the line has a relative's exact text, or the child's items in their order.
+  // It says whose they are, unless they're the author's.
   claim result
     == @header(position, id) + " " + match @body {
       :text(text) => "text ".bytes + text
       :signs(signs) => view.name.bytes + " " + signs.map(sign => item(sign, view)).join(" ")
+      :borrowed(child, signs) => {
+        view.name.bytes + ":" + child + " " + signs.map(sign => item(sign, view)).join(" ")
+      }
     }
 
   content = match @body {
     :text(text) => "text {text}"
     :signs(signs) => "{view.name} {render(signs, view).join(" ")}"
+    :borrowed(child, signs) => "{view.name}:{child} {render(signs, view).join(" ")}"
   }
 
   answers = if @answers is some(earlier) { "{Int(earlier)}" } else { "-" }
@@ -84,7 +92,8 @@ pub proof fn is_always_one_line(message: Message, position: Int, id: MessageId, 
   prove not message.header(position, id).has('\n')
   match message.body {
     :text(text) => terms.has_no_line_feed(text)
-    :signs(signs) => {
+    :signs(signs) | :borrowed(_, signs) => {
+      if message.body is :borrowed(child, _) { terms.has_no_line_feed(child) }
       prove every sign in signs { not item(sign, view).has('\n') } by {
         terms.has_no_line_feed(sign.symbol)
         if sign.word is some(word) { terms.has_no_line_feed(word) }

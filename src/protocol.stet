@@ -11,7 +11,14 @@ pub type Request = ping | seen(position: Size) | vocabulary(child: Name) | comma
 // The requests that change what's saved.
 pub type Command = relative(RelativeCommand) | child(ChildCommand)
 
-pub type RelativeCommand = say(Prose) | urgent(Prose) | reply(answers: MessageId, text: Prose)
+pub type RelativeCommand =
+  | say(Prose)
+  | urgent(Prose)
+  | reply(answers: MessageId, text: Prose)
+  | show(Pictures)
+
+// What a relative says in a child's symbols.
+pub data Pictures { child: Name, answers: MessageId?, sentence: Sentence }
 
 pub type ChildCommand =
   | define(Symbol, Word)
@@ -74,6 +81,7 @@ fn parse_command(verb: Str, rest: Str, is_child: Bool) -> Command {
       (id, text) = rest.cut(' ')
       :relative(:reply(MessageId(parse_number(id)), parse_prose(text else "")))
     }
+    "show" => :relative(:show(parse_pictures(rest)))
     "word" => {
       (symbol, word) = rest.cut(' ')
       :child(:define(parse_symbol(symbol), parse_word(word else "")))
@@ -119,6 +127,16 @@ fn parse_sentence(text: Str) -> Sentence {
   Sentence.of(symbols) else fail Refusal.bad_argument
 }
 
+fn parse_pictures(text: Str) -> Pictures {
+  (child, rest) = text.cut(' ')
+  (answers, symbols) = (rest else "").cut(' ')
+  Pictures {
+    child: parse_name(child),
+    answers: if answers == "-" { none } else { MessageId(parse_number(answers)) },
+    sentence: parse_sentence(symbols else ""),
+  }
+}
+
 // ## Terms for claims
 
 spec fn argument_of(line: [u8]) -> [u8] { line.cut(' ').1 else "" }
@@ -127,6 +145,14 @@ spec fn argument_of(line: [u8]) -> [u8] { line.cut(' ').1 else "" }
 spec fn lists(text: [u8], sentence: Sentence) -> Bool {
   words = text.word_list()
   sentence.size == words.size and every i, symbol in sentence { symbol == words[i] }
+}
+
+spec fn spells_pictures(text: [u8], pictures: Pictures) -> Bool {
+  rest = argument_of(text)
+  answers = rest.cut(' ').0
+  text.cut(' ').0 == pictures.child
+    and lists(argument_of(rest), pictures.sentence)
+    and if pictures.answers is some(id) { is_number(answers, Int(id)) } else { answers == "-" }
 }
 
 // The table of commands in README.md.
@@ -138,6 +164,7 @@ spec fn spells(line: [u8], command: Command) -> Bool {
     :relative(:reply(id, text)) => {
       verb == "reply" and is_number(rest.cut(' ').0, Int(id)) and argument_of(rest) == text
     }
+    :relative(:show(pictures)) => verb == "show" and spells_pictures(rest, pictures)
     :child(:send(sentence)) => verb == "send" and lists(rest, sentence)
     :child(:share(sentence)) => verb == "share" and lists(rest, sentence)
     :child(:urgent(sentence)) => verb == "urgent" and lists(rest, sentence)

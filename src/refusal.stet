@@ -1,4 +1,6 @@
-// Why a request was refused. The device gets "error" and the case's name.
+// Why a request was refused, and what the device is told.
+import ./terms { Symbol }
+
 pub type Refusal =
   | unknown_command
   | bad_argument  // An argument is missing, malformed or too long.
@@ -6,5 +8,10 @@ pub type Refusal =
   | wrong_role  // The command is for the other role, or a child asked for another's words.
   | unknown_child
   | nothing_held
-  | unknown_message   // There's no such message, or it's still held.
-  | unknown_position  // The device says that it has more messages than there are.
+  | unknown_message         // There's no such message, or it's still held.
+  | unknown_symbol(Symbol)  // The child has no word for it.
+  | unknown_position        // The device says that it has more messages than there are.
+
+pub fn Refusal.line(self) -> Text {
+  if self is :unknown_symbol(symbol) { "error {@name} {symbol}" } else { "error {@name}" }
+}

@@ -38,7 +38,7 @@ pub fn handle_connection(edit connection: listener.Connection, family: Family) {
   serve_device(edit connection, family) catch e {
     match e {
       listener.EndReason(reason) => fail reason
-      Refusal(reason) => connection.send("error {reason.name}\n")
+      Refusal(reason) => connection.send("{reason.line()}\n")
       error.Error(failure) => {
         Log.line("can't read the chat: {failure}")
         connection.send("error down\n")
@@ -232,7 +232,7 @@ fn Device.respond(edit self, line: [u8], family: Family) -> Text? {
   } catch e {
     match e {
       Refusal(:unknown_command) => fail Refusal.unknown_command
-      Refusal(reason) => "error {reason.name}"
+      Refusal(reason) => reason.line()
       error.Error(failure) => {
         Log.line("can't save a change: {failure}")
         if failure.had_no_effect() { "error not_saved" } else { "error maybe_saved" }
