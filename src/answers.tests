@@ -41,6 +41,22 @@ test "`show` says whose symbols it's in, and keeps the words that they had" {
   })
 }
 
+test "an alert arrives at once, even with no word, and changes no turn, draft or word" {
+  with_words(() => {
+    run("mum", "say Dinner soon")
+    for line in ["claim 1", "draft p4"] { run("mia", line) }
+    run("dad", "say a")
+    run("mum", "alert mia 1 p3 p9")
+    expect receive("mia") == ["urgent 2 3 mum 1 symbols:mia p3 p9"]
+    expect receive("dad") == ["urgent 3 3 mum 1 words:mia pizza [p9]"]
+
+    expect hello("dad/phone", 3).filter(line => line.contains("mia"))
+      == ["turn mia 1", "held mia 1"]
+    expect hello("mia/tablet").has("draft p4")
+    expect send("mum", "show mia - p9") == ["error unknown_symbol p9"]
+  })
+}
+
 test "an answer waits behind older chatter, and for the child's pace" {
   with_words(() => {
     for line in ["pace 20", "send p3", "seen 1"] { run("mia", line) }
@@ -82,6 +98,10 @@ const refusals: List<(Text, Text, Text)> = [
   ("mia", "show mia - p3", "wrong_role"),
   ("mia", "show dad 1 p9", "wrong_role"),
   ("mia", "show leo -", "bad_argument"),
+  ("mum", "alert mia 1 p3", "unknown_message"),
+  ("mum", "alert dad 1 p3", "unknown_child"),
+  ("mum", "alert mia -", "bad_argument"),
+  ("mia", "alert leo - p3", "wrong_role"),
 ]
 
 test "a refused command gets the first reason that applies, and saves nothing" {

@@ -81,11 +81,12 @@ pub fn run(edit state: State, context: Context, command: Command) {
         == (can_address(old state, context, pictures)
           and has_words((old state).vocabulary, pictures))
     }
+    :relative(:alert(pictures)) => succeeds == can_address(old state, context, pictures)
     :relative(_) => succeeds == not context.sender.is_child
   }
 
   // An urgent message goes straight to every child's screen.
-  claim if succeeds and command is :relative(:urgent(_)) | :child(:urgent(_)) {
+  claim if succeeds and is_urgent(command) {
     every child in context.children {
       state.screens.has_added(old state.screens, child, state.newest_id())
     }
@@ -96,8 +97,7 @@ pub fn run(edit state: State, context: Context, command: Command) {
   claim every child: Name {
     if child != context.sender.name and (old state).screens.has_turn(child) {
       state.screens.turns.row(child) == (old state).screens.turns.row(child)
-        and (command is :relative(:urgent(_)) | :child(:urgent(_))
-          or state.screens.has_stayed_still(old state.screens, child))
+        and (is_urgent(command) or state.screens.has_stayed_still(old state.screens, child))
     }
   }
 
@@ -157,8 +157,7 @@ pub fn run(edit state: State, context: Context, command: Command) {
         and not (command is :child(:next) and child == context.sender.name) {
       state.screens.has_stayed_still(old state.screens, child)
         or (state.screens.has_added(old state.screens, child, state.newest_id())
-          and (command is :relative(:urgent(_)) | :child(:urgent(_))
-            or child == context.sender.name))
+          and (is_urgent(command) or child == context.sender.name))
     }
   }
 
@@ -184,6 +183,10 @@ pub fn run(edit state: State, context: Context, command: Command) {
 
 spec fn sends_message(command: Command) -> Bool {
   command is :relative(_) | :child(:send(_) | :share(_) | :urgent(_))
+}
+
+spec fn is_urgent(command: Command) -> Bool {
+  command is :relative(:urgent(_) | :alert(_)) | :child(:urgent(_))
 }
 
 spec fn is_sentence(
@@ -218,7 +221,8 @@ fn run_for_relative(edit state: State, context: Context, command: RelativeComman
       if not state.messages.has(id) { fail Refusal.unknown_message }
       post(edit state, context, :message, id, :text(text))
     }
-    :show(pictures) => post_pictures(edit state, context, pictures)
+    :show(pictures) => post_pictures(edit state, context, :message, pictures)
+    :alert(pictures) => post_pictures(edit state, context, :urgent, pictures)
   }
 }
 
@@ -257,17 +261,18 @@ fn post_sentence(edit state: State, context: Context, kind: Kind, sentence: Sent
   post(edit state, context, kind, answers, :signs(state.vocabulary.signs(child, sentence)))
 }
 
-fn post_pictures(edit state: State, context: Context, pictures: Pictures) {
+fn post_pictures(edit state: State, context: Context, kind: Kind, pictures: Pictures) {
   Pictures { child, answers, sentence } = pictures
   if not context.children.has(child) { fail Refusal.unknown_child }
   if answers is some(id) and not state.messages.has(id) { fail Refusal.unknown_message }
 
+  // An emergency can't wait for a word.
   signs = state.vocabulary.signs(child, sentence)
-  if signs.first_where(sign => sign.word is none) is some(unknown) {
+  if kind is not :urgent and signs.first_where(sign => sign.word is none) is some(unknown) {
     fail Refusal.unknown_symbol(unknown.symbol)
   }
 
-  post(edit state, context, :message, answers, :borrowed(child, signs))
+  post(edit state, context, kind, answers, :borrowed(child, signs))
 }
 
 fn post(edit state: State, context: Context, kind: Kind, answers: MessageId?, body: Body) {

@@ -28,6 +28,7 @@ test "on a full disk, an urgent message gets through and chatter doesn't" {
   with_full_disk(() => {
     (sender, line, expected) = each(
       ("mum", "urgent Come here", "urgent 1 3 mum - text Come here"),
+      ("mum", "alert mia 2 come", "urgent 1 3 mum 2 words:mia [come]"),
       ("mia", "urgent help", "urgent 1 3 mia - words [help]"),
     )
     reply = send(sender, line)
@@ -96,12 +97,14 @@ test "an urgent message at README.md's limit for a full disk gets through, with 
       run("mia", "urgent{" {short}".repeat(10)}")
       run("mia", "urgent{" {long}".repeat(4)}")
       _ = receive("mum")
+      run("mum", "alert {"m".repeat(64)} 1{" {short}".repeat(10)}")
+      run("mum", "alert {"m".repeat(64)} 1{" {long}".repeat(4)}")
     }
 
     power_loss()
     start([])
     for child in ["mia/again", "ben"] {
-      expect hello(child).count(line => line.starts_with("urgent")) == 75
+      expect hello(child).count(line => line.starts_with("urgent")) == 125
     }
   })
 }
@@ -109,8 +112,11 @@ test "an urgent message at README.md's limit for a full disk gets through, with 
 // The store only lets a small change use its reserve.
 test "the sender of an urgent message that's too long for the reserve is told, and can shorten it" {
   with_full_disk(() => {
-    (sender, line) =
-      each(("mum", "urgent {"a".repeat(4_000)}"), ("mia", "urgent{" a".repeat(200)}"))
+    (sender, line) = each(
+      ("mum", "urgent {"a".repeat(4_000)}"),
+      ("mum", "alert mia -{" a".repeat(200)}"),
+      ("mia", "urgent{" a".repeat(200)}"),
+    )
     expect send(sender, line) == ["error not_saved"]
     expect receive("mia") == [] and receive("mum") == []
     run("mum", "urgent Come here")

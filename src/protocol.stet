@@ -16,6 +16,7 @@ pub type RelativeCommand =
   | urgent(Prose)
   | reply(answers: MessageId, text: Prose)
   | show(Pictures)
+  | alert(Pictures)
 
 // What a relative says in a child's symbols.
 pub data Pictures { child: Name, answers: MessageId?, sentence: Sentence }
@@ -35,7 +36,7 @@ pub type ChildCommand =
 
 // Whether the command may use the store's reserve when the disk is full or memory is short.
 pub fn Command.is_essential(self) -> Bool {
-  self is :relative(:urgent(_)) | :child(:urgent(_) | :pass | :next)
+  self is :relative(:urgent(_) | :alert(_)) | :child(:urgent(_) | :pass | :next)
 }
 
 pub fn parse_hello(line: [u8]) -> Hello {
@@ -82,6 +83,7 @@ fn parse_command(verb: Str, rest: Str, is_child: Bool) -> Command {
       :relative(:reply(MessageId(parse_number(id)), parse_prose(text else "")))
     }
     "show" => :relative(:show(parse_pictures(rest)))
+    "alert" => :relative(:alert(parse_pictures(rest)))
     "word" => {
       (symbol, word) = rest.cut(' ')
       :child(:define(parse_symbol(symbol), parse_word(word else "")))
@@ -165,6 +167,7 @@ spec fn spells(line: [u8], command: Command) -> Bool {
       verb == "reply" and is_number(rest.cut(' ').0, Int(id)) and argument_of(rest) == text
     }
     :relative(:show(pictures)) => verb == "show" and spells_pictures(rest, pictures)
+    :relative(:alert(pictures)) => verb == "alert" and spells_pictures(rest, pictures)
     :child(:send(sentence)) => verb == "send" and lists(rest, sentence)
     :child(:share(sentence)) => verb == "share" and lists(rest, sentence)
     :child(:urgent(sentence)) => verb == "urgent" and lists(rest, sentence)
