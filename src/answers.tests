@@ -51,7 +51,7 @@ test "an alert arrives at once, even with no word, and changes no turn, draft or
     expect receive("dad") == ["urgent 3 3 mum 1 words:mia pizza [p9]"]
 
     expect hello("dad/phone", 3).filter(line => line.contains("mia"))
-      == ["turn mia 1", "held mia 1"]
+      == ["turn mia 1", "held mia 1", "waiting mia none"]
     expect hello("mia/tablet").has("draft p4")
     expect send("mum", "show mia - p9") == ["error unknown_symbol p9"]
   })

@@ -118,6 +118,7 @@ fn Feed.message_lines(self, messages: Messages, screens: Screens, end: Int) -> L
 spec fn is_status_line(line: [u8]) -> Bool {
   line.starts_with("turn ")
     or line.starts_with("held ")
+    or line.starts_with("waiting ")
     or line.starts_with("pace ")
     or line.starts_with("draft")
     or line == "ready"
@@ -160,6 +161,7 @@ fn family_status(screens: Screens, children: Set<Name>) -> List<Text> {
   for child in children {
     lines.push(turn_line(screens, child))
     lines.push("held {child} {screens.held_count(child)}")
+    lines.push(waiting_line(screens, child))
   }
 
   lines
@@ -175,4 +177,9 @@ fn turn_line(screens: Screens, child: Name) -> Text {
 
   turn = screens.turns.get(child) else return "turn {child} none"
   if turn.answers is some(id) { "turn {child} {Int(id)}" } else { "turn {child} new" }
+}
+
+fn waiting_line(screens: Screens, child: Name) -> Text {
+  waiting = screens.waiting(child) else return "waiting {child} none"
+  "waiting {child} {waiting.count} {waiting.place}"
 }

@@ -52,6 +52,18 @@ test "on a full disk, a child can end their turn and take what's held, by tap or
   })
 }
 
+test "on a full disk, a child can still take what's waiting for her" {
+  with_broker(() => {
+    join(["mia", "mum"])
+    for line in ["pace 30", "send hi"] { run("mia", line) }
+    run("mum", "reply 1 Hello")
+    set_free_bytes(0)
+    expect send("mum", "reply 1 Again") == ["error not_saved"]
+    run("mia", "next")
+    expect receive("mum") == ["held mia 0", "waiting mia none"]
+  })
+}
+
 test "chatter is taken again once the disk has room" {
   with_full_disk(() => {
     run("mum", "urgent Come here")

@@ -5,7 +5,8 @@ import ./devices { hello, join, receive, run, send, with_broker }
 with scenarios
 
 const nobody_waiting: List<Text> = [
-  "turn leo none", "held leo 0", "turn mia none", "held mia 0", "ready",
+  "turn leo none", "held leo 0", "waiting leo none", "turn mia none", "held mia 0",
+  "waiting mia none", "ready",
 ]
 
 test "a message reaches every device, including its author's" {
@@ -127,8 +128,14 @@ test "a change to the family takes effect at the next start" {
 
     start(["--listen", "127.0.0.1:8090", "--family", "after.txt"])
     expect hello("mum/again") == ["error bad_token"]
-    expect hello("mia/grown")
-      == ["ok mia relative", "message 1 1 mum - text One", "turn leo none", "held leo 0", "ready"]
+    expect hello("mia/grown") == [
+      "ok mia relative",
+      "message 1 1 mum - text One",
+      "turn leo none",
+      "held leo 0",
+      "waiting leo none",
+      "ready",
+    ]
     run("mia/grown", "say Two")
     expect hello("leo")[..2] == ["ok leo child", "message 1 2 mia - text Two"]
   })
@@ -149,7 +156,7 @@ test "a child whose token is replaced misses nothing, unlike one who's left out 
     start(["--listen", "127.0.0.1:8090", "--family", "after.txt"])
     expect hello("lost") == ["error bad_token"]
     expect hello("mia").has("message 1 1 mum - text One")
-    expect hello("leo") == ["ok leo child"] + nobody_waiting[..4] + ["pace tap", "draft", "ready"]
+    expect hello("leo") == ["ok leo child"] + nobody_waiting[..6] + ["pace tap", "draft", "ready"]
   })
 }
 

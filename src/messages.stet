@@ -16,6 +16,10 @@ pub type Kind = message | urgent | unfinished
 
 pub data Message { kind: Kind, author: Name, sent_at: Moment, answers: MessageId?, body: Body }
 
+pub fn Message.borrows_from(self, child: Name) -> Bool {
+  @body is :borrowed(owner, _) and owner == child
+}
+
 // How a device wants to be sent a message in symbols.
 pub type View = symbols | words
 

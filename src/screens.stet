@@ -8,7 +8,20 @@ import ./terms { MessageId, Name, Pace }
 // A turn lasts until the child ends it. `answers` is none if they're starting a new topic.
 pub data Turn { answers: MessageId? }
 
-pub data Held {}
+// Whether a message is for the child is settled as it's held, so that a status never has to read
+// the backlog. One that was held before this was recorded is for nobody.
+pub data Held { is_for_child: Bool = false }
+
+pub data HeldIndexes { for_child: store.Index<Name> }
+
+pub HeldIndexes is store.Indexes<(Name, MessageId), Held> {
+  fn add_keys(edit self, key: (Name, MessageId), held: Held) {
+    if held.is_for_child { @for_child.add(key.0) }
+  }
+}
+
+// How many held messages are for a child, and where the oldest stands among all that are held.
+pub data Waiting { count: Int, place: Int }
 
 pub type Screens {
   pub readonly turns: store.Table<Name, Turn> = store.Table(),
@@ -17,7 +30,8 @@ pub type Screens {
   pub readonly paces: store.Table<Name, Pace> = store.Table(),
 
   // The keys sort a child's held messages in the order that they were sent.
-  pub readonly held: store.Table<(Name, MessageId), Held> = store.Table(),
+  pub readonly held: store.Table<(Name, MessageId), Held, store.InMemory, HeldIndexes> =
+    store.Table(),
 
   // The message at each position of a child's screen, counting from 1.
   pub readonly shown: store.Table<(Name, Int), MessageId, store.OnDisk> = store.Table(),
@@ -156,6 +170,14 @@ pub fn Screens.set_pace(edit self, child: Name, pace: Pace?) {
 
 pub fn Screens.held_count(self, child: Name) -> Int { @held.count_under(child) }
 
+pub fn Screens.waiting(self, child: Name) -> Waiting? {
+  oldest = try @held.all_with_key(it => it.for_child, child).limit(1).keys().first()
+  Waiting {
+    count: @held.count_by(it => it.for_child, child),
+    place: @held.all().under(child).through(oldest).count(),
+  }
+}
+
 pub fn Screens.last_position(self, child: Name) -> Int { @shown.count_under(child) }
 
 // With a pace, all chatter is held, even if it's already due, so that only the timer decides when.
@@ -165,7 +187,13 @@ fn Screens.must_hold(self, child: Name, message: Message) -> Bool {
   @turns.has(child) or @paces.has(child) or @held_count(child) > 0
 }
 
-pub fn Screens.deliver(edit self, child: Name, id: MessageId, message: Message) {
+pub fn Screens.deliver(
+  edit self,
+  child: Name,
+  id: MessageId,
+  message: Message,
+  is_for_child: Bool,
+) {
   claim @has_delivered(old self, child, id, message)
   claim if message.kind is :urgent { @has_added(old self, child, id) }
   claim if is_chatter(message, child) and (old self).has_turn(child) {
@@ -185,7 +213,11 @@ pub fn Screens.deliver(edit self, child: Name, id: MessageId, message: Message) 
   claim identical(@turns, old @turns) and identical(@paces, old @paces)
   claim every other: Name { other == child or @has_left_alone(old self, other) }
 
-  if @must_hold(child, message) { @held.insert((child, id), Held {}) } else { @show(child, id) }
+  if @must_hold(child, message) {
+    @held.insert((child, id), Held { is_for_child })
+  } else {
+    @show(child, id)
+  }
 }
 
 // Moves the oldest held message to the screen and returns its id, or none if nothing is held.

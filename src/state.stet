@@ -131,6 +131,7 @@ pub fn State.post(edit self, children: Set<Name>, take message: Message) {
   }
 
   id = MessageId(@messages.size() + 1)
+  answered = @author_answered_by(message)
   for child in children {
     // The children that are done have the message, and the others' screens are as they were.
     invariant every other: Name {
@@ -141,8 +142,12 @@ pub fn State.post(edit self, children: Set<Name>, take message: Message) {
       }
     }
 
-    @screens.deliver(child, id, message)
+    @screens.deliver(child, id, message, answered == child or message.borrows_from(child))
   }
 
   @messages.insert(id, message)
+}
+
+fn State.author_answered_by(self, message: Message) -> Name? {
+  @messages.get(try message.answers)?.author
 }
