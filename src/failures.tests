@@ -2,7 +2,7 @@
 // with another order of the broker's tasks or another fault.
 import tasks
 import server/scenarios { set_disk_fault, wait }
-import ./devices { hello, join, receive, run, send, with_broker }
+import ./devices { hello, join, receive, run, send, with_broker, with_words }
 
 with scenarios
 
@@ -130,6 +130,53 @@ test "whatever fails, a reply is either sent whole, or still private with its tu
       expect mias.has("draft")
     } else {
       expect not reply.has("ok") and grans.has("turn mia 1") and mias.has("draft yes please")
+    }
+  })
+}
+
+test "a `show` that races with a change of words is refused, or has the word of that moment" {
+  with_words(() => {
+    // Mia's own message marks when her words changed.
+    requests: List<(Text, Text)> = [
+      ("mia", "forget p3\nsend gone\nword p3 toast"),
+      ("mum", "show mia - p3 p3\nshow mia - p3 p3\nshow mia - p3 p3"),
+      ("dad", "vocabulary mia"),
+    ]
+    replies =
+      simulate(only: [], () => tasks.map(requests, ((device, lines)) => send(device, lines)))
+
+    var word = "pizza", shown = 0
+    for line in hello("gran").filter(sent => sent.starts_with("message")) {
+      if line.ends_with("[gone]") {
+        word = "toast"
+      } else {
+        expect line.ends_with("mum - words:mia {word} {word}")
+        shown += 1
+      }
+    }
+
+    expect replies[1].count(line => line == "error unknown_symbol p3") == 3 - shown
+    expect replies[2].count(line => line == "word mia p4 pasta") == 1
+  })
+}
+
+test "whatever fails, the place that's given is where the message for the child is" {
+  set_time_limit(120s)
+  with_words(() => {
+    run("mia", "claim")
+    for line in ["say a", "say b"] { run("dad", line) }
+    reply = simulate(() => {
+      _ = send("mia", "next")
+      send("mum", "show mia - p3")
+    }) + late_reply("mum")
+
+    status = hello("gran")
+    released = ids(hello("mia/early"), "message").size
+    if ids(read_everything(), "message") == ["1", "2", "3"] {
+      expect status.has("waiting mia 1 {3 - released}")
+    } else {
+      expect ids(status, "message") == ["1", "2"] and not reply.has("ok")
+      expect status.has("waiting mia none")
     }
   })
 }

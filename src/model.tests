@@ -9,9 +9,15 @@ type Child = mia | leo
 type Picture = cat | dog
 type Pictures = List<Picture> where 1 <= it.size <= 3
 
+// The id of a message to answer, which may not have been sent yet.
+type Target = Int where 1 <= it <= 4
+
 type Action =
   | say
   | say_urgently
+  | reply(Target)
+  | show(Child, Target?, Pictures)
+  | alert(Child, Target?, Pictures)
   | claim_latest(Child)
   | pass(Child)
   | next(Child)
@@ -19,6 +25,7 @@ type Action =
   | return_to_tapping(Child)
   | read_for_a_while(Child)
   | name(Child, Picture)
+  | forget(Child, Picture)
   | draft(Child, Pictures)
   | share(Child, Pictures)
   | send(Child, Pictures)
@@ -61,11 +68,35 @@ fn Model.post_pictures(edit self, kind: Str, child: Child, pictures: Pictures) {
   @post(kind, child.name, "{answers} words {words.join(" ")}")
 }
 
+fn Model.post_borrowed(edit self, kind: Str, child: Child, target: Target?, pictures: Pictures) {
+  known = copy @seats[Int(child)].words
+  if target is some(id) and id > @said.size { return }
+  if kind != "urgent" and not pictures.all(picture => known.has(picture.name)) { return }
+  words = pictures.map(picture => known.get(picture.name) else "[{picture.name}]")
+  @post(kind, "mum", "{spell_target(target)} words:{child.name} {words.join(" ")}")
+}
+
+fn Model.is_for(self, child: Child, said: Said) -> Bool {
+  [_, answers, form, ..] = said.rest.split(' ').list()[..] else panic("a line has those fields")
+  form == "words:{child.name}"
+    or (answers.to_int() is some(id) and @said[id - 1].rest.starts_with("{child.name} "))
+}
+
+fn Model.waiting_line(self, child: Child) -> Text {
+  held = @seats[Int(child)].held
+  oldest = held.find_where(said => @is_for(child, said)) else return "waiting {child.name} none"
+  "waiting {child.name} {held.count(said => @is_for(child, said))} {oldest + 1}"
+}
+
 fn Seat.release(edit self) {
   if not @held.is_empty() { @screen.push(@held.remove(0)) }
 }
 
 fn spell(pictures: Pictures) -> Text { pictures.map(picture => picture.name).join(" ") }
+
+fn spell_target(target: Target?) -> Text {
+  if target is some(id) { "{id}" } else { "-" }
+}
 
 // Takes the action in the model, and returns who sends what to do the same on the broker.
 fn Model.act(edit self, action: Action, step: Int) -> (Text, Text) {
@@ -77,6 +108,18 @@ fn Model.act(edit self, action: Action, step: Int) -> (Text, Text) {
     :say_urgently => {
       @post("urgent", "mum", "- text help {step}")
       ("mum", "urgent help {step}")
+    }
+    :reply(id) => {
+      if id <= @said.size { @post("message", "mum", "{id} text yes {step}") }
+      ("mum", "reply {id} yes {step}")
+    }
+    :show(child, target, pictures) => {
+      @post_borrowed("message", child, target, pictures)
+      ("mum", "show {child.name} {spell_target(target)} {spell(pictures)}")
+    }
+    :alert(child, target, pictures) => {
+      @post_borrowed("urgent", child, target, pictures)
+      ("mum", "alert {child.name} {spell_target(target)} {spell(pictures)}")
     }
     :claim_latest(child) => {
       edit seat = @seats[Int(child)]
@@ -110,6 +153,10 @@ fn Model.act(edit self, action: Action, step: Int) -> (Text, Text) {
     :name(child, picture) => {
       @seats[Int(child)].words[picture.name] = "word {step}"
       (child.name, "word {picture.name} word {step}")
+    }
+    :forget(child, picture) => {
+      _ = @seats[Int(child)].words.swap_remove(picture.name)
+      (child.name, "forget {picture.name}")
     }
     :draft(child, pictures) => (child.name, "draft secret {spell(pictures)}")
     :share(child, pictures) => {
@@ -169,11 +216,15 @@ fn expect_agreement(model: Model, transcripts: Transcripts) {
     expect transcripts.starting("mum", ["turn {child.name}"]).last() == "turn {child.name} {turn}"
     expect transcripts.starting("mum", ["held {child.name}"]).last()
       == "held {child.name} {seat.held.size}"
+    for device in ["mum", child.name] {
+      if device != "mum" and seat.turn is not none { continue }
+      expect transcripts.starting(device, ["waiting {child.name}"]).last()
+        == model.waiting_line(child)
+    }
   }
 }
 
-test "the broker agrees with a plain model of the spec" (actions: Actions) {
-  set_time_limit(120s)
+fn compare_with_model(actions: [Action]) {
   with_broker(() => {
     var model = Model {}, transcripts = Transcripts {}
     transcripts.connect_everyone()
@@ -196,4 +247,18 @@ test "the broker agrees with a plain model of the spec" (actions: Actions) {
       expect_agreement(model, transcripts)
     }
   })
+}
+
+test "the broker agrees with a plain model of the spec" (actions: Actions) {
+  set_time_limit(120s)
+  compare_with_model(actions)
+}
+
+// From an empty chat, most answers are refused, or arrive without being held.
+test "it also agrees once both children have a word, a message and a pace" (actions: Actions) {
+  set_time_limit(120s)
+  var opening = List<Action>()
+  for child in Child.all { opening += [:name(child, :cat), :send(child, [:cat])] }
+  for child in Child.all { opening.push(:set_slow_pace(child)) }
+  compare_with_model(opening + actions)
 }
