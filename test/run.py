@@ -43,6 +43,8 @@ class Device:
         self.socket = tls.wrap_socket(connect(), server_hostname="localhost") if tls else connect()
         self.reader = self.socket.makefile(encoding="utf-8")
         self.messages = []  # Each is (kind, id, content).
+        self.words = []  # Each is a `word` line.
+        self.waiting = None  # The latest `waiting` line.
         self.socket.sendall(f"hello {token(name)} {view} {position}\n".encode())
         self.read_until("ready")
 
@@ -52,6 +54,10 @@ class Device:
             assert words[0] not in ("", "error"), words
             if words[0] in ("message", "urgent", "unfinished"):
                 self.messages.append((words[0], int(words[2]), words[7]))
+            elif words[0] == "word":
+                self.words.append(" ".join(words))
+            elif words[0] == "waiting":
+                self.waiting = " ".join(words)
             if words[0] == first_word:
                 return
 
@@ -121,6 +127,37 @@ def the_longest_sentences_reach_many_devices():
         assert [content for _, _, content in mia.messages] == [sentence] * 121
         assert [content for _, _, content in Device("mum").messages] == [" ".join(words)] * 121
 
+        mum = Device("mum", position=121)
+        mum.run(f"show mia 1 {sentence}", f"alert mia 1 {sentence}", f"reply 1 {LONGEST_TEXT}")
+        assert [content for _, _, content in mum.messages] == [" ".join(words)] * 2 + [LONGEST_TEXT]
+        mia.read_until("urgent")
+        assert mia.messages[121:] == [("message", 122, sentence), ("urgent", 123, sentence)]
+
+
+def a_long_list_and_a_long_backlog_hold_up_nobody():
+    entries = [f"{number:0>64} {number:w>100}" for number in range(10_000)]
+    entries += ["p10 all done", "p3 pizza", "p4 pasta"]
+    with broker("--data", "pictures"):
+        mia, dad = Device("mia", "symbols"), Device("dad")
+        mia.run(*[f"word {entry}" for entry in reversed(entries)], "claim")
+        dad.run(*["say Hello"] * 20_000)
+        mum = Device("mum")
+        mum.run("show mia - p3")
+        assert mum.waiting == "waiting mia 1 20001"
+
+        mum.socket.sendall(b"vocabulary mia\n")
+        time.sleep(1)
+        sent_at = time.monotonic()
+        dad.run("urgent Taxi")
+        mia.read_until("urgent")
+        assert time.monotonic() - sent_at < 2
+        time.sleep(2)
+
+        mum.read_until("ok")
+        assert mum.words == [f"word mia {entry}" for entry in entries]
+        mum.run()
+        assert mia.messages == mum.messages[20_001:] == [("urgent", 20_002, "Taxi")]
+
 
 def a_half_closed_connection_sends_only_its_whole_lines():
     with broker("--data", "cut"):
@@ -176,11 +213,12 @@ def with_a_certificate_devices_need_tls():
 
 
 with open("family.txt", "w") as file:
-    file.write(f"mia 1 {token('mia')}\nmum 0 {token('mum')}\n")
+    file.write(f"mia 1 {token('mia')}\nmum 0 {token('mum')}\ndad 0 {token('dad')}\n")
 
 a_long_backlog_survives_a_kill()
 a_child_with_a_pace_is_not_flooded_on_return()
 the_longest_sentences_reach_many_devices()
+a_long_list_and_a_long_backlog_hold_up_nobody()
 a_half_closed_connection_sends_only_its_whole_lines()
 a_half_closed_connection_still_catches_up()
 with_a_certificate_devices_need_tls()
