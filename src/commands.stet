@@ -1,7 +1,7 @@
 // Carries out a member's commands. Each one edits a copy of the State, which is discarded if the
 // command is refused.
 import ./family { Member }
-import ./messages { Body, Kind, Message }
+import ./messages { Body, Kind, Message, Sign }
 import ./protocol { ChildCommand, Command, Pictures, RelativeCommand }
 import ./refusal { Refusal }
 import ./screens { Turn }
@@ -52,6 +52,34 @@ pub fn run(edit state: State, context: Context, command: Command) {
         answers: if command is :relative(:reply(id, _)) { id } else { none },
         body: :text(text),
       })
+  }
+
+  // One in a child's symbols has the relative's name, says whose symbols they are, and has just
+  // those that the command has, each with that child's word.
+  claim if succeeds and command is :relative(:show(pictures) | :alert(pictures)) {
+    state.has_posted_one(old state)
+      and state.messages.row(state.newest_id()) is some(message)
+      and message.author == context.sender.name
+      and message.sent_at == context.now
+      and message.answers == pictures.answers
+      and message.body is :borrowed(child, signs)
+      and child == pictures.child
+      and are_signs_of(signs, child, pictures.sentence, (old state).vocabulary)
+      and message.kind == if command is :relative(:alert(_)) { :urgent } else { :message }
+  }
+
+  // Whatever a relative sends, it never has the form of a child's own message, and only in an
+  // emergency does it have a symbol that the child has no word for.
+  claim if succeeds and not context.sender.is_child {
+    state.has_posted_one(old state)
+      and state.messages.row(state.newest_id()) is some(message)
+      and match message.body {
+        :text(_) => true
+        :signs(_) => false
+        :borrowed(child, signs) => message.kind is :urgent or every sign in signs {
+          (old state).vocabulary.words.row((child, sign.symbol)) is not none
+        }
+      }
   }
 
   claim if fails { identical(state.messages, old state.messages) }
@@ -197,10 +225,18 @@ spec fn is_sentence(
 ) -> Bool {
   message.author == child
     and message.body is :signs(signs)
-    and signs.size == sentence.size
-    and every i, symbol in sentence {
-      signs[i].symbol == symbol and signs[i].word == vocabulary.words.row((child, symbol))
-    }
+    and are_signs_of(signs, child, sentence, vocabulary)
+}
+
+spec fn are_signs_of(
+  signs: [Sign],
+  child: Name,
+  sentence: Sentence,
+  vocabulary: Vocabulary,
+) -> Bool {
+  signs.size == sentence.size and every i, symbol in sentence {
+    signs[i].symbol == symbol and signs[i].word == vocabulary.words.row((child, symbol))
+  }
 }
 
 spec fn can_address(state: State, context: Context, pictures: Pictures) -> Bool {

@@ -23,6 +23,9 @@ pub fn start(asker: Member, children: Set<Name>, child: Name) -> Listing {
 }
 
 pub fn Listing.next_batch(self, vocabulary: Vocabulary) -> Batch {
+  // A list never turns into another child's.
+  claim if result.rest is some(rest) { rest.child == @child }
+
   var unsent = vocabulary.words.all().under(@child)
   if @last_sent is some(symbol) { unsent = unsent.after((@child, symbol)) }
   rows = unsent.limit(max_batch_size).to_list()

@@ -109,26 +109,34 @@ pub proof fn is_always_one_line(message: Message, position: Int, id: MessageId, 
 }
 
 // A device that splits a line of symbols at its spaces gets them back, in order, after seven
-// fields.
+// fields. Those say who sent them, and whether they're borrowed.
 pub proof fn symbols_read_back(message: Message, position: Int, id: MessageId, signs: List<Sign>) {
-  require message.body == :signs(signs), signs.size > 0
+  require message.body is :signs(sent) | :borrowed(_, sent) and sent == signs, signs.size > 0
 
   spec fields = message.line(position, id, :symbols).parts(' ')
+  spec form = if message.body is :borrowed(child, _) {
+    "symbols:".bytes + child
+  } else {
+    "symbols".bytes
+  }
+
   claim fields.size == 7 + signs.size
+  claim fields[4] == message.author and fields[6] == form
   claim every i, sign in signs { fields[7 + i] == sign.symbol }
 
   items = signs.map(sign => item(sign, :symbols))
   header = message.header(position, id)
   header_has_six_fields(message, position, id)
   split_undoes_join(items)
-  parts_join("symbols", ' ', items.join(" "))
-  parts_join(header, ' ', "symbols".bytes + " " + items.join(" "))
+  parts_join(form, ' ', items.join(" "))
+  parts_join(header, ' ', form + " " + items.join(" "))
   prove message.line(position, id, :symbols).bytes
-    == header + [' '] + ("symbols".bytes + [' '] + items.join(" "))
+    == header + [' '] + (form + [' '] + items.join(" "))
 }
 
 proof fn header_has_six_fields(message: Message, position: Int, id: MessageId) {
   claim message.header(position, id).parts(' ').size == 6
+  claim message.header(position, id).parts(' ')[4] == message.author
 
   split_undoes_join(message.fields(position, id))
 }

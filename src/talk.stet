@@ -59,6 +59,11 @@ fn serve_device(edit connection: listener.Connection, family: Family) {
     any Family.identify(_, _, _) returned some(member) { member.name == child }
   }
 
+  // It only asks for a child's words as that member.
+  claim before listing.start(asker, children, _) {
+    is_signed_in_as(asker) and children == family.children
+  }
+
   // The timer only goes by a position that this device has named in a `seen`.
   claim before Screens.release_if_due(_, _, position, _) { has_said_seen(position) }
 
