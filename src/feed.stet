@@ -2,7 +2,7 @@
 // there's no outbox to overflow, and a device that was away catches up the way a live one keeps up.
 import ./family { Member }
 import ./messages { View }
-import ./screens { Screens, Turn }
+import ./screens { Screens, Turn, Waiting }
 import ./state { Messages, State }
 import ./terms { MessageId, Name }
 
@@ -39,10 +39,14 @@ pub fn Feed.next_update(self, state: State, children: Set<Name>) -> Update {
   claim result.position <= @message_count(state)
   claim if result.position < @message_count(state) { sent > 0 and result.lines.size == sent }
 
-  // One that has caught up is told whose reply is coming, unless it has the turn itself or knows.
+  // One that has caught up is told whose reply is coming and what's waiting, unless it has the turn
+  // itself or knows.
   claim if result.position == @message_count(state)
       and not (@member.is_child and state.screens.has_turn(@member.name)) {
-    every child in children { result.status.has(turn_line(state.screens, child)) }
+    every child in children {
+      result.status.has(turn_line(state.screens, child))
+        and result.status.has(waiting_line(state.screens, child))
+    }
   }
 
   claim every line in result.status { @status.has(line) or result.lines.has(line) }
@@ -127,7 +131,9 @@ spec fn is_status_line(line: [u8]) -> Bool {
 // Each line says how one thing stands now, and is sent again whenever it changes.
 fn current_status(state: State, reader: Member, children: Set<Name>) -> List<Text> {
   claim if not (reader.is_child and state.screens.has_turn(reader.name)) {
-    every child in children { result.has(turn_line(state.screens, child)) }
+    every child in children {
+      result.has(turn_line(state.screens, child)) and result.has(waiting_line(state.screens, child))
+    }
   }
 
   claim every line in result { is_status_line(line) }
@@ -155,6 +161,7 @@ fn child_status(screens: Screens, child: Name, children: Set<Name>) -> List<Text
 
 fn family_status(screens: Screens, children: Set<Name>) -> List<Text> {
   claim every child in children { result.has(turn_line(screens, child)) }
+  claim every child in children { result.has(waiting_line(screens, child)) }
   claim every line in result { is_status_line(line) }
 
   var lines = List<Text>()
@@ -180,6 +187,12 @@ fn turn_line(screens: Screens, child: Name) -> Text {
 }
 
 fn waiting_line(screens: Screens, child: Name) -> Text {
+  claim result
+    == "waiting ".bytes + child + " " + match screens.waiting(child) {
+      none => "none".bytes
+      some(Waiting { count, place }) => signed_decimal(count) + " " + signed_decimal(place)
+    }
+
   waiting = screens.waiting(child) else return "waiting {child} none"
   "waiting {child} {waiting.count} {waiting.place}"
 }

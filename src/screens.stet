@@ -3,6 +3,7 @@
 import server/saved_state
 import server/store
 import ./messages { Message }
+import ./places
 import ./terms { MessageId, Name, Pace }
 
 // A turn lasts until the child ends it. `answers` is none if they're starting a new topic.
@@ -67,6 +68,10 @@ pub spec fn Screens.has_pace(self, child: Name) -> Bool { @paces.row(child) is n
 
 pub spec fn Screens.is_held(self, child: Name, id: MessageId) -> Bool {
   @held.row((child, id)) is not none
+}
+
+pub spec fn Screens.is_waiting(self, child: Name, id: MessageId) -> Bool {
+  @held.row((child, id)) is some(held) and held.is_for_child
 }
 
 pub spec fn Screens.screen_size(self, child: Name) -> Int { @shown.count_in(:under(child)) }
@@ -171,11 +176,33 @@ pub fn Screens.set_pace(edit self, child: Name, pace: Pace?) {
 pub fn Screens.held_count(self, child: Name) -> Int { @held.count_under(child) }
 
 pub fn Screens.waiting(self, child: Name) -> Waiting? {
-  oldest = try @held.all_with_key(it => it.for_child, child).limit(1).keys().first()
-  Waiting {
-    count: @held.count_by(it => it.for_child, child),
-    place: @held.all().under(child).through(oldest).count(),
+  claim every id: MessageId {
+    if @is_waiting(child, id) { result is not none }
   }
+
+  // The place is that of the oldest message that's for the child. The store counts up to 2^50 rows.
+  claim if result is some(waiting) {
+    any id: MessageId {
+      @is_waiting(child, id)
+        and waiting.place == min(places.place_of(self, child, id), 1 << 50)
+        and every other: MessageId {
+          if @is_waiting(child, other) { Int(id) <= Int(other) }
+        }
+    }
+  }
+
+  oldest = try @held.all_with_key(it => it.for_child, child).limit(1).keys().first()
+  through_oldest = @held.all().under(child).through(oldest)
+  prove oldest.0 == child and @is_waiting(child, oldest.1)
+  prove every other: MessageId {
+    if @is_waiting(child, other) { Int(oldest.1) <= Int(other) }
+  }
+
+  proof places.same_keys_same_size(
+    through_oldest.plan.rows,
+    places.held_through(self, child, oldest.1),
+  )
+  Waiting { count: @held.count_by(it => it.for_child, child), place: through_oldest.count() }
 }
 
 pub fn Screens.last_position(self, child: Name) -> Int { @shown.count_under(child) }
@@ -212,6 +239,18 @@ pub fn Screens.deliver(
   // Nobody's turn or pace changes, and nor does anyone else's screen.
   claim identical(@turns, old @turns) and identical(@paces, old @paces)
   claim every other: Name { other == child or @has_left_alone(old self, other) }
+
+  // If it's held, it's marked as it should be, and no other message's mark changes.
+  claim every anyone: Name {
+    every other: MessageId {
+      @is_waiting(anyone, other)
+        == if (old self).is_held(anyone, other) {
+          (old self).is_waiting(anyone, other)
+        } else {
+          @is_held(anyone, other) and is_for_child
+        }
+    }
+  }
 
   if @must_hold(child, message) {
     @held.insert((child, id), Held { is_for_child })

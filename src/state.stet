@@ -105,6 +105,13 @@ pub spec fn State.has_posted_one(self, was: State) -> Bool {
     and @messages.differs_only_at(was.messages, @newest_id())
 }
 
+spec fn State.is_for(self, child: Name, message: Message) -> Bool {
+  (message.body is :borrowed(owner, _) and owner == child)
+    or (message.answers is some(id)
+      and @messages.row(id) is some(answered)
+      and answered.author == child)
+}
+
 // Adds a message to the conversation, and puts it on each child's screen or holds it for them.
 pub fn State.post(edit self, children: Set<Name>, take message: Message) {
   claim if (old self).is_valid() { @is_valid() }
@@ -130,6 +137,13 @@ pub fn State.post(edit self, children: Set<Name>, take message: Message) {
     }
   }
 
+  // Where it's held, it counts as waiting just if it's for that child.
+  claim every child: Name {
+    if (old self).is_valid() and @screens.is_held(child, @newest_id()) {
+      @screens.is_waiting(child, @newest_id()) == (old self).is_for(child, message)
+    }
+  }
+
   id = MessageId(@messages.size() + 1)
   answered = @author_answered_by(message)
   for child in children {
@@ -139,6 +153,12 @@ pub fn State.post(edit self, children: Set<Name>, take message: Message) {
         @screens.has_delivered(old @screens, other, id, message)
       } else {
         @screens.has_left_alone(old @screens, other)
+      }
+    }
+
+    invariant every other: Name {
+      if @screens.is_held(other, id) and not (old @screens).is_held(other, id) {
+        @screens.is_waiting(other, id) == (old self).is_for(other, message)
       }
     }
 
