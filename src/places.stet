@@ -34,11 +34,7 @@ pub proof fn release_moves_each_up(was: Screens, now: Screens, child: Name, id: 
     held_through(was, child, id).without((child, released)),
     held_through(now, child, id),
   )
-  if released == id {
-    same_keys_same_size(held_through(now, child, id), SpecMap())
-  } else {
-    prove held_through(now, child, id).has((child, id))
-  }
+  if released == id { same_keys_same_size(held_through(now, child, id), SpecMap()) }
 }
 
 pub proof fn nothing_else_moves_any(was: State, now: State, child: Name, id: MessageId) {
@@ -56,7 +52,4 @@ pub proof fn nothing_else_moves_any(was: State, now: State, child: Name, id: Mes
 pub proof fn same_keys_same_size(rows: Rows, others: Rows) {
   require every key: (Name, MessageId) { rows.has(key) == others.has(key) }
   claim rows.size() == others.size()
-
-  pigeonhole(rows.keys(), key => key, others.keys())
-  pigeonhole(others.keys(), key => key, rows.keys())
 }
