@@ -4,6 +4,9 @@ with picture symbols. The child claims a turn, and the others see that a reply i
 is held from the child's screen, and released afterward at the child's pace. Relatives read the
 child's messages as symbols, or as words from the child's own vocabulary.
 
+Relatives can also read all of a child's words, even those that the child has never sent, and answer
+in that child's symbols. The child is told when a held message is for them.
+
 One broker serves one family, which may have several such children. Everything is saved on disk.
 
 ## Running it
@@ -20,6 +23,9 @@ in hex. That can't be measured, so it's up to you to make the token long enough.
 
 If a child's tablet is lost, replace its token, keep the child's line and restart the broker. A child
 who's left out of the file never gets what's sent meanwhile.
+
+An older broker's data opens as it is. But one from before `show` and `waiting` may refuse data that
+this one has written, so copy the data folder before you upgrade, with the broker stopped.
 
 Tokens and messages cross the network as they are, so anywhere but on a network that you trust, add
 `--certificate chain.pem --key key.pem`, which makes every device connect with TLS.
@@ -47,6 +53,30 @@ device sends, and `<` picks out some of what it gets.
     mia > next
     mia < message 4 2 2027-01-07T17:01:00.000Z mum - text Who fed the cat?
 
+## A conversation in pictures
+Mum looks up Mia's words and answers in them. Her answer waits behind Dad's message, but Mia is told
+that it's there.
+
+    mia > word p3 pizza
+    mia > word p5 yes
+    mia > pace 20
+    mia > send p3
+    mum < message 1 1 2027-01-08T17:00:00.000Z mia - words pizza
+    dad > say Who fed the cat?
+    mum > vocabulary mia
+    mum < word mia p3 pizza
+    mum < word mia p5 yes
+    mum < ok
+    mum > show mia 1 p5 p3
+    dad < message 3 3 2027-01-08T17:02:00.000Z mum 1 words:mia yes pizza
+    mia < waiting mia 1 2
+    mia > next
+    mia < message 2 2 2027-01-08T17:01:00.000Z dad - text Who fed the cat?
+    mia < waiting mia 1 1
+    mia > next
+    mia < message 3 3 2027-01-08T17:02:00.000Z mum 1 symbols:mia p5 p3
+    mia < waiting mia none
+
 ## The protocol
 A device begins with `hello TOKEN VIEW POSITION`. VIEW is `symbols` or `words`. POSITION is that of
 the last message it has, or 0. It gets `ok NAME child` or `ok NAME relative`, the messages that it
@@ -59,6 +89,9 @@ send `seen POSITION` after `ready`, with `seen 0` for an empty screen.
 |-|-|-|
 | relative | `say TEXT` | Sends a message |
 | relative | `urgent TEXT` | Sends one that's never held |
+| relative | `reply ID TEXT` | Sends one that answers any message, even an unfinished or held one |
+| relative | `show CHILD ANSWERS SYMBOL…` | Sends one in symbols that the child has words for. ANSWERS is an id or `-` |
+| relative | `alert CHILD ANSWERS SYMBOL…` | The same, but it's urgent, and a symbol needn't have a word |
 | child | `claim [ID]` | Takes a turn to answer that message or start a topic, or moves the open turn |
 | child | `draft [SYMBOL…]` | Saves the whole unfinished message in private, or erases it |
 | child | `share SYMBOL…` | Shows the family these symbols, marked as unfinished. The turn goes on |
@@ -69,10 +102,11 @@ send `seen POSITION` after `ready`, with `seen 0` for an empty screen.
 | child | `pace SECONDS`, `pace tap` | Brings all chatter at that pace, or (at first) releases only by `next` |
 | child | `seen POSITION` | Starts the pace. Send it whenever a message comes into the child's view |
 | child | `word SYMBOL TEXT`, `forget SYMBOL` | Sets or removes the child's word for a symbol |
+| anyone | `vocabulary CHILD` | Gets `word CHILD SYMBOL TEXT` for each word, in byte order of symbol, and then `ok`. A child may only ask for their own |
 | anyone | `ping` | Checks the connection |
 
 Each command gets `ok` or `error REASON`, in order, and `ok` means that any change is on disk. Between
-the replies, the broker pushes messages:
+the replies, and between the lines of a list, the broker pushes messages:
 
     KIND POSITION ID TIME AUTHOR ANSWERS FORM CONTENT
 
@@ -80,6 +114,8 @@ the replies, the broker pushes messages:
 - POSITION counts the messages that this member has been given. ID is the same for everyone.
 - ANSWERS is the id of the message that it answers, or `-`.
 - FORM is `text`, `symbols` or `words`. In words, a symbol that has none appears as `[SYMBOL]`.
+- For `show` and `alert`, AUTHOR is the relative, and FORM is `symbols:CHILD` or `words:CHILD`. The
+  words are those that the child had when it was sent.
 
 It also pushes a status line whenever that status changes. A device may be sent one again.
 
@@ -87,17 +123,25 @@ It also pushes a status line whenever that status changes. A device may be sent 
 |-|-|
 | `turn CHILD ID`, `turn CHILD new`, `turn CHILD none` | A reply is coming, a new topic is, or neither |
 | `held CHILD COUNT` | How many messages are held for that child |
+| `waiting CHILD COUNT PLACE`, `waiting CHILD none` | How many of those are *for* the child, and where the oldest stands among all that are held. Place 1 is next |
 | `pace …`, `draft …` | As in those commands. Only the child's own devices get these |
+
+A message is for a child if it's a `show` in their symbols, or anyone's answer to a message of theirs.
+One that was held by a broker from before `waiting` is for nobody.
 
 | Error | Meaning |
 |-|-|
 | `bad_argument` | An argument is missing, malformed, too long or has a control character |
-| `wrong_role` | That command is only for a child, or only for a relative |
+| `wrong_role` | That command is only for a child, or only for a relative, or a child asked for another's words |
+| `unknown_child` | That name isn't a child in the family file |
 | `unknown_message` | There's no such message, or it's still held from this child |
+| `unknown_symbol SYMBOL` | That's the first symbol in a `show` that the child has no word for |
 | `unknown_position` | This member hasn't been given that many messages |
 | `nothing_held` | `next` has nothing to release |
 | `not_saved`, `maybe_saved` | The disk is full or failing |
 | `bad_token`, `unknown_command`, `too_long`, `full`, `down` | The connection closes, as it does after any error in `hello` |
+
+If several of the first five apply, the first is given.
 
 After `maybe_saved` or a lost connection, catch up before sending a message again. It may be there
 already, since everyone is sent their own.
@@ -107,9 +151,9 @@ The limits are 4,000 bytes for a text, 200 symbols for a message, 64 bytes for a
 pushed can be up to 21 KB. A symbol is any id without a space.
 
 On a full disk, keep an urgent message to 1,000 bytes of text, or 10 symbols whose ids and words have
-up to 16 bytes each, or 4 symbols of any length. Those get through while the store's reserve lasts, in
-a family with up to four children. A longer one may get `error not_saved`, and then it has reached
-nobody, so send a shorter one.
+up to 16 bytes each, or 4 symbols of any length. `alert` has the same limit on its symbols. Those get
+through while the store's reserve lasts, in a family with up to four children. A longer one may get
+`error not_saved`, and then it has reached nobody, so send a shorter one.
 
 ## When chatter reaches a child
 Urgent messages and the child's own always appear at once. Everything else is chatter, and what's
@@ -158,9 +202,22 @@ that finish.
    shared one is marked. A device that has caught up is told of each child's turn, unless its own
    child has one.
 7. **Who is speaking.** A connection runs commands, and is pushed messages, only as the one member
-   that it signed in as. A line only becomes the command that it spells. A relative's message has
-   their name and exactly their text, and no message's line has a line feed in it. Reading the family
+   that it signed in as. A line only becomes the command that it spells. A relative's text has
+   their name and is exactly theirs, and no message's line has a line feed in it. Reading the family
    file and matching a token to a member are only tested.
+8. **Pace** is under 4.
+9. **Known symbols.** Unless it's urgent, a relative's message in a child's symbols has only those that
+   the child has a word for. The chat's rules refuse `reply`, `show` and `alert` exactly when one of
+   the reasons above applies. Which reason is given, and which symbol it names, are only tested.
+10. **A relative's symbols.** The message has exactly the symbols on the relative's line, in order,
+    each with the named child's word. The line that's pushed has one item for each, in order, with the
+    relative as AUTHOR and that child in FORM. A relative never posts in the form of a child's own.
+11. **Places.** As a message is held, it's marked just if it's for that child. A device that has
+    caught up is told the place of each child's oldest marked message, unless its own child has the
+    turn. A release takes the message at place 1 and moves the rest up by one, and nothing else moves
+    any. COUNT is only tested, and so is that a release leaves the other messages' marks alone.
+
+Only a relative or the child can start a list of that child's words. What's in it is only tested.
 
 Three more rules are proved of every change, and also checked as it's made, so that nothing is saved
 if one is broken. A message is never changed or removed, nor is anything on a screen, and a held
@@ -178,5 +235,6 @@ surviving crashes, races and a bad disk.
 | protocol, terms, refusal | Parse a line into a checked command |
 | commands, state | Carry it out as one change to the store |
 | screens, drafts, vocabulary | Turns, holding and pace; private drafts; each child's words |
+| listing | Send a child's words to a device that asked for them |
 | feed, messages | Work out what to push to each device |
-| privacy | Prove that drafts stay private |
+| privacy, places | Prove that drafts stay private, and that a held message comes at its place |
