@@ -144,6 +144,7 @@ test "a `show` that races with a change of words is refused, or has the word of 
     ]
     replies =
       simulate(only: [], () => tasks.map(requests, ((device, lines)) => send(device, lines)))
+    (mums, dads) = (replies[1] + late_reply("mum"), replies[2] + receive("dad"))
 
     var word = "pizza", shown = 0
     for line in hello("gran").filter(sent => sent.starts_with("message")) {
@@ -155,8 +156,9 @@ test "a `show` that races with a change of words is refused, or has the word of 
       }
     }
 
-    expect replies[1].count(line => line == "error unknown_symbol p3") == 3 - shown
-    expect replies[2].count(line => line == "word mia p4 pasta") == 1
+    expect mums.count(line => line == "ok") == shown
+    expect mums.count(line => line == "error unknown_symbol p3") == 3 - shown
+    expect dads.count(line => line == "word mia p4 pasta") == 1
   })
 }
 
