@@ -1,7 +1,10 @@
 # Notes
 
 ## Open questions
-None.
+- Should an `alert` quote a message that's still held from the child? The ticket for quotes asks for
+  one before every answer, but that would show her chatter during her turn, ahead of her pace and out
+  of order, against rules 3, 4 and 8. So for now she gets the alert at once, without its quote.
+  Everyone else gets the quote, and so does a device of hers that's sent the alert after the release.
 
 ## Rules that must always hold
 1. Nobody sees my unfinished message unless I choose to share it.
@@ -18,6 +21,8 @@ None.
 10. A relative's symbols arrive in their order, with nothing added or dropped, and never pass for
     something that I said.
 11. When I'm told that something is waiting for me at place N, it's the Nth message to be released.
+12. A quote is exactly the message that's being answered, and never passes for a new message or for
+    someone else's.
 
 ## Other rules
 - A turn never runs out. If a child walks away, chatter stays held until they come back.
@@ -46,7 +51,8 @@ None.
 - A member may use several devices at once, and the family file may give each its own token.
 - The family file is read at startup, so removing a token takes a restart. A new relative can read the
   whole history, and a new child's screen starts empty. The file is read twice, so it can't be a pipe.
-- A child who's left out of the family file doesn't get what's sent meanwhile.
+- A child who's left out of the family file doesn't get what's sent meanwhile. An answer to such a
+  message, or to one from before she joined, still comes with its quote.
 - Drafts, words and held messages belong to a name, so a name must never be given to someone else.
   After a member's role changes, their devices have to start again from position 0.
 - Messages are kept forever, with no quota. An erased draft may stay in the data folder for a day.
