@@ -4,7 +4,8 @@
 - Should an `alert` quote a message that's still held from the child? The ticket for quotes asks for
   one before every answer, but that would show her chatter during her turn, ahead of her pace and out
   of order, against rules 3, 4 and 8. So for now she gets the alert at once, without its quote.
-  Everyone else gets the quote, and so does a device of hers that's sent the alert after the release.
+  Anyone who it isn't held from gets the quote, as does a device of hers that catches up after the
+  release.
 
 ## Rules that must always hold
 1. Nobody sees my unfinished message unless I choose to share it.

@@ -12,7 +12,8 @@ test "a reply is tied to any message, even one that's unfinished, or held and so
     expect receive("mia") == []
     expect hello("mia/tablet", 1)
       == ["ok mia child", "turn mia new", "pace tap", "draft p3 p4", "ready"]
-    expect send("mia", "next") == ["ok", "message 2 2 mum 1 text Go  on"]
+    expect send("mia", "next")
+      == ["ok", "quote unfinished 1 mia symbols p3", "message 2 2 mum 1 text Go  on"]
   })
 }
 
@@ -37,7 +38,7 @@ test "`show` says whose symbols it's in, and keeps the words that they had" {
     expect hello("dad/again").filter(line => line.starts_with("message")) == dads
     expect send("dad/again", "show mia 3 p3 p4") == ["error unknown_symbol p4"]
     expect send("dad/again", "show mia 3 p3\t p3")
-      == ["ok", "message 4 4 dad 3 words:mia toast toast"]
+      == ["ok", "quote message 3 mia words pizza", "message 4 4 dad 3 words:mia toast toast"]
   })
 }
 
@@ -47,8 +48,10 @@ test "an alert arrives at once, even with no word, and changes no turn, draft or
     for line in ["claim 1", "draft p4"] { run("mia", line) }
     run("dad", "say a")
     run("mum", "alert mia 1 p3 p9")
-    expect receive("mia") == ["urgent 2 3 mum 1 symbols:mia p3 p9"]
-    expect receive("dad") == ["urgent 3 3 mum 1 words:mia pizza [p9]"]
+    expect receive("mia")
+      == ["quote message 1 mum text Dinner soon", "urgent 2 3 mum 1 symbols:mia p3 p9"]
+    expect receive("dad")
+      == ["quote message 1 mum text Dinner soon", "urgent 3 3 mum 1 words:mia pizza [p9]"]
 
     expect hello("dad/phone", 3).filter(line => line.contains("mia"))
       == ["turn mia 1", "held mia 1", "waiting mia none"]

@@ -45,7 +45,8 @@ test "a child can share part of a draft, which is marked as unfinished, and keep
     expect receive("mum") == ["turn mia 1"]
 
     run("mia", "share me sad")
-    expect receive("mum") == ["unfinished 2 2 mia 1 words [me] [sad]"]
+    expect receive("mum")
+      == ["quote message 1 mum text How was school?", "unfinished 2 2 mia 1 words [me] [sad]"]
     run("mia", "draft me sad because loud")
     expect receive("mum") == []
     expect hello("mia/tablet", 2)

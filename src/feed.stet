@@ -1,7 +1,7 @@
 // Works out what to push to a device, by comparing the saved State with what it has been sent. So
 // there's no outbox to overflow, and a device that was away catches up the way a live one keeps up.
 import ./family { Member }
-import ./messages { View }
+import ./messages { Message, View }
 import ./screens { Screens, Turn, Waiting }
 import ./state { Messages, State }
 import ./terms { MessageId, Name }
@@ -11,8 +11,16 @@ const max_batch_size = 50
 // What one connection has been sent: the messages through `position`, and the lines in `status`.
 pub data Feed { member: Member, view: View, position: Size, status: List<Text> = [] }
 
-// The lines to push, and the Feed's position and status once they've been sent.
-pub data Update { lines: List<Text>, position: Size, status: List<Text> }
+// A message's line, and the quote that goes straight before it. They're never sent apart.
+pub data Delivery { quote: Text?, line: Text }
+
+// The messages and then the status lines to push, and the Feed's position and status after that.
+pub data Update {
+  deliveries: List<Delivery>,
+  status_changes: List<Text>,
+  position: Size,
+  status: List<Text>,
+}
 
 pub fn Feed.has_news(self, state: State, children: Set<Name>) -> Bool {
   // A device that's missing a message is never left waiting.
@@ -22,22 +30,20 @@ pub fn Feed.has_news(self, state: State, children: Set<Name>) -> Bool {
 }
 
 pub fn Feed.next_update(self, state: State, children: Set<Name>) -> Update {
-  spec sent = result.position - @position
-
   // The position moves on by just the messages that are sent, and any other line is a status.
-  claim 0 <= sent <= result.lines.size
-  claim every i, line in result.lines {
-    if i < sent {
-      @is_line_at(state.messages, state.screens, @position + i + 1, line)
-    } else {
-      is_status_line(line)
-    }
+  claim result.position == @position + result.deliveries.size
+  claim every i, delivery in result.deliveries {
+    @is_delivery_at(state.messages, state.screens, @position + i + 1, delivery)
   }
+
+  claim every line in result.status_changes { is_status_line(line) }
 
   // A device that's behind gets closer, and is told nothing else, such as `ready`, until it has
   // caught up.
   claim result.position <= @message_count(state)
-  claim if result.position < @message_count(state) { sent > 0 and result.lines.size == sent }
+  claim if result.position < @message_count(state) {
+    result.deliveries.size > 0 and result.status_changes.size == 0
+  }
 
   // One that has caught up is told whose reply is coming and what's waiting, unless it has the turn
   // itself or knows.
@@ -49,15 +55,15 @@ pub fn Feed.next_update(self, state: State, children: Set<Name>) -> Update {
     }
   }
 
-  claim every line in result.status { @status.has(line) or result.lines.has(line) }
+  claim every line in result.status { @status.has(line) or result.status_changes.has(line) }
 
   last = @last_position(state)
   end = min(last, @position + max_batch_size)
-  lines = @message_lines(state.messages, state.screens, end)
+  deliveries = @deliveries(state.messages, state.screens, end)
 
   // The status waits for the messages, so that `ready` means that the device has them all.
   status = if end == last { current_status(state, @member, children) } else { @status }
-  Update { lines: lines + changed_lines(@status, status), position: end, status }
+  Update { deliveries, status_changes: changed_lines(@status, status), position: end, status }
 }
 
 // ## Messages
@@ -80,12 +86,12 @@ fn Feed.message_at(self, screens: Screens, position: Int) -> MessageId {
   screens.shown.get((@member.name, position)) else panic("a screen has no gaps")
 }
 
-spec fn Feed.is_line_at(
+spec fn Feed.is_delivery_at(
   self,
   messages: Messages,
   screens: Screens,
   position: Int,
-  line: Text,
+  delivery: Delivery,
 ) -> Bool {
   if position < 1 or position > Int.max_value() { return false }
   expected = if @member.is_child {
@@ -96,25 +102,37 @@ spec fn Feed.is_line_at(
 
   expected is some(id)
     and messages.row(id) is some(message)
-    and line == message.line(position, id, @view)
+    and delivery.line == message.line(position, id, @view)
 }
 
-fn Feed.message_lines(self, messages: Messages, screens: Screens, end: Int) -> List<Text> {
+fn Feed.deliveries(self, messages: Messages, screens: Screens, end: Int) -> List<Delivery> {
   require @position <= end
 
   // The device gets the message at each position, in order, and nothing else.
   claim result.size == end - @position
-  claim every i, line in result { @is_line_at(messages, screens, @position + i + 1, line) }
+  claim every i, delivery in result {
+    @is_delivery_at(messages, screens, @position + i + 1, delivery)
+  }
 
-  var lines = List<Text>()
+  var deliveries = List<Delivery>()
   for done in 0..end - @position {
     position = @position + done + 1
     id = @message_at(screens, position)
     message = messages.get(id) else panic("messages are numbered without gaps")
-    lines.push(message.line(position, id, @view))
+    quote = @quote_for(messages, screens, message)
+    deliveries.push(Delivery { quote, line: message.line(position, id, @view) })
   }
 
-  lines
+  deliveries
+}
+
+fn Feed.quote_for(self, messages: Messages, screens: Screens, answer: Message) -> Text? {
+  id = try answer.answers
+
+  // An alert can overtake the message that it answers, and mustn't bring held chatter with it.
+  if @member.is_child and screens.held.has((@member.name, id)) { return none }
+  answered = messages.get(id) else panic("only a saved message can be answered")
+  answered.quote(id, @view)
 }
 
 // ## Status

@@ -16,11 +16,17 @@ test "a child's screen stays still during their turn, and then chatter comes one
     wait(1h)
     expect receive("mia") == []
 
-    expect send("mia", "send pizza")[..2] == ["ok", "message 2 4 mia 1 words [pizza]"]
+    expect send("mia", "send pizza")[..3]
+      == ["ok", "quote message 1 mum text Pizza or pasta?", "message 2 4 mia 1 words [pizza]"]
     wait(1h)
     expect receive("mia") == []
     expect send("mia", "next") == ["ok", "message 3 2 mum - text Who fed the cat?", "held mia 1"]
-    expect send("mia", "next") == ["ok", "message 4 3 leo 2 words [me]", "held mia 0"]
+    expect send("mia", "next") == [
+      "ok",
+      "quote message 2 mum text Who fed the cat?",
+      "message 4 3 leo 2 words [me]",
+      "held mia 0",
+    ]
     expect send("mia", "next") == ["error nothing_held"]
 
     run("mum", "say Pizza it is")

@@ -24,25 +24,38 @@ pub fn Message.borrows_from(self, child: Name) -> Bool {
 pub type View = symbols | words
 
 pub fn Message.line(self, position: Int, id: MessageId, view: View) -> Text {
-  // After its header, the line has a relative's exact text, or the child's items in their order.
-  // It says whose they are, unless they're the author's.
-  claim result
-    == @header(position, id) + " " + match @body {
-      :text(text) => "text ".bytes + text
-      :signs(signs) => view.name.bytes + " " + signs.map(sign => item(sign, view)).join(" ")
-      :borrowed(child, signs) => {
-        view.name.bytes + ":" + child + " " + signs.map(sign => item(sign, view)).join(" ")
-      }
-    }
+  claim result == @header(position, id) + " " + @exact_content(view)
 
-  content = match @body {
+  answers = if @answers is some(earlier) { "{Int(earlier)}" } else { "-" }
+  "{@kind.name} {position} {Int(id)} {time.format(@sent_at)} {@author} {answers} {@content(view)}"
+}
+
+// The line that goes before an answer to this message.
+pub fn Message.quote(self, id: MessageId, view: View) -> Text {
+  "quote {@kind.name} {Int(id)} {@author} {@content(view)}"
+}
+
+// FORM and CONTENT, which end both the message's own line and its quote.
+fn Message.content(self, view: View) -> Text {
+  claim result == @exact_content(view)
+
+  match @body {
     :text(text) => "text {text}"
     :signs(signs) => "{view.name} {render(signs, view).join(" ")}"
     :borrowed(child, signs) => "{view.name}:{child} {render(signs, view).join(" ")}"
   }
+}
 
-  answers = if @answers is some(earlier) { "{Int(earlier)}" } else { "-" }
-  "{@kind.name} {position} {Int(id)} {time.format(@sent_at)} {@author} {answers} {content}"
+// A relative's exact text, or the child's items in their order. It says whose they are, unless
+// they're the author's.
+spec fn Message.exact_content(self, view: View) -> [u8] {
+  match @body {
+    :text(text) => "text ".bytes + text
+    :signs(signs) => view.name.bytes + " " + signs.map(sign => item(sign, view)).join(" ")
+    :borrowed(child, signs) => {
+      view.name.bytes + ":" + child + " " + signs.map(sign => item(sign, view)).join(" ")
+    }
+  }
 }
 
 spec fn Message.header(self, position: Int, id: MessageId) -> [u8] {

@@ -137,7 +137,12 @@ fn Device.push_news(edit self, edit connection: listener.Connection, family: Fam
   claim @feed.member == old @feed.member
 
   update = store.read_state(database.state(), state => @feed.next_update(state, family.children))
-  for line in update.lines { connection.send("{line}\n") }
+  for delivery in update.deliveries {
+    if delivery.quote is some(quote) { connection.send("{quote}\n") }
+    connection.send("{delivery.line}\n")
+  }
+
+  for line in update.status_changes { connection.send("{line}\n") }
   @feed.position = update.position
   @feed.status = update.status
 

@@ -13,7 +13,11 @@ test "the others see that a reply is coming, and it arrives tied to the message 
 
     run("mum", "say Did anyone feed the cat?")
     run("mia", "send pizza")
-    expect receive("mum") == ["message 3 3 mia 1 words [pizza]", "turn mia none"]
+    expect receive("mum") == [
+      "quote message 1 mum text Pizza or pasta?",
+      "message 3 3 mia 1 words [pizza]",
+      "turn mia none",
+    ]
   })
 }
 
@@ -45,7 +49,11 @@ test "a turn outlasts a lost connection, a power failure and a month" {
     expect hello("gran").has("turn mia 1")
     expect hello("mia/again").has("turn mia 1")
     run("mia/again", "send pasta")
-    expect receive("gran") == ["message 2 2 mia 1 words [pasta]", "turn mia none"]
+    expect receive("gran") == [
+      "quote message 1 mum text Pizza or pasta?",
+      "message 2 2 mia 1 words [pasta]",
+      "turn mia none",
+    ]
   })
 }
 

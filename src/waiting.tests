@@ -21,8 +21,10 @@ test "after her turn, a child is told what's waiting for her, and it comes close
       ("4 4 mum 1 text Pizza it is", 1, "1 1"),
       ("5 5 mum - symbols:mia p10", 0, "none"),
     ] {
+      var opening: List<Text> = ["ok"]
+      if message.starts_with("4 ") { opening.push("quote message 1 mia symbols p3") }
       expect send("mia", "next")
-        == ["ok", "message {message}", "held mia {held}", "waiting mia {waiting}"]
+        == opening + ["message {message}", "held mia {held}", "waiting mia {waiting}"]
     }
   })
 }
