@@ -6,6 +6,7 @@ import ./screens { Screens, Turn, Waiting }
 import ./state { Messages, State }
 import ./terms { MessageId, Name }
 
+// A batch ends once it has this many lines. Quotes count, since one can be as long as a message.
 const max_batch_size = 50
 
 // What one connection has been sent: the messages through `position`, and the lines in `status`.
@@ -58,8 +59,8 @@ pub fn Feed.next_update(self, state: State, children: Set<Name>) -> Update {
   claim every line in result.status { @status.has(line) or result.status_changes.has(line) }
 
   last = @last_position(state)
-  end = min(last, @position + max_batch_size)
-  deliveries = @deliveries(state.messages, state.screens, end)
+  deliveries = @next_batch(state.messages, state.screens, last)
+  end = @position + deliveries.size
 
   // The status waits for the messages, so that `ready` means that the device has them all.
   status = if end == last { current_status(state, @member, children) } else { @status }
@@ -105,21 +106,22 @@ spec fn Feed.is_delivery_at(
     and delivery.line == message.line(position, id, @view)
 }
 
-fn Feed.deliveries(self, messages: Messages, screens: Screens, end: Int) -> List<Delivery> {
-  require @position <= end
+fn Feed.next_batch(self, messages: Messages, screens: Screens, last: Int) -> List<Delivery> {
+  require @position <= last
 
   // The device gets the message at each position, in order, and nothing else.
-  claim result.size == end - @position
+  claim min(1, last - @position) <= result.size <= last - @position
   claim every i, delivery in result {
     @is_delivery_at(messages, screens, @position + i + 1, delivery)
   }
 
-  var deliveries = List<Delivery>()
-  for done in 0..end - @position {
-    position = @position + done + 1
+  var deliveries = List<Delivery>(), line_count = 0
+  while @position + deliveries.size < last and line_count < max_batch_size {
+    position = @position + deliveries.size + 1
     id = @message_at(screens, position)
     message = messages.get(id) else panic("messages are numbered without gaps")
     quote = @quote_for(messages, screens, message)
+    line_count += if quote is none { 1 } else { 2 }
     deliveries.push(Delivery { quote, line: message.line(position, id, @view) })
   }
 

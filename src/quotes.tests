@@ -142,3 +142,22 @@ test "a new child gets a quote from before she joined, and a former child one th
     expect chat(hello("mia/grown", 1)) == [quote, "message 2 2 mum 1 text Two"]
   })
 }
+
+test "a long catch-up has each quote straight before its answer, wherever a batch ends" {
+  with_broker(() => {
+    join(["mum"])
+    run("mum", "say 1")
+    var expected: List<Text> = ["message 1 1 mum - text 1"]
+    for id in 2..=120 {
+      run("mum", "reply {id - 1} {id}")
+      expected.push("quote message {id - 1} mum text {id - 1}")
+      expected.push("message {id} {id} mum {id - 1} text {id}")
+    }
+
+    for device in ["dad", "mia"] {
+      lines = hello(device)
+      expect lines[1..=expected.size] == expected and chat(lines) == expected
+      expect lines.last() == "ready"
+    }
+  })
+}

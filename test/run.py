@@ -43,6 +43,7 @@ class Device:
         self.socket = tls.wrap_socket(connect(), server_hostname="localhost") if tls else connect()
         self.reader = self.socket.makefile(encoding="utf-8")
         self.messages = []  # Each is (kind, id, content).
+        self.quotes = {}  # The quote that came straight before each answer, by the answer's id.
         self.words = []  # Each is a `word` line.
         self.waiting = None  # The latest `waiting` line.
         self.socket.sendall(f"hello {token(name)} {view} {position}\n".encode())
@@ -51,6 +52,11 @@ class Device:
     def read_until(self, first_word):
         while True:
             words = self.reader.readline().rstrip("\n").split(" ", 7)
+            if words[0] == "quote":
+                quote = " ".join(words)
+                words = self.reader.readline().rstrip("\n").split(" ", 7)
+                assert words[0] in ("message", "urgent", "unfinished"), words
+                self.quotes[int(words[2])] = quote
             assert words[0] not in ("", "error"), words
             if words[0] in ("message", "urgent", "unfinished"):
                 self.messages.append((words[0], int(words[2]), words[7]))
@@ -132,6 +138,22 @@ def the_longest_sentences_reach_many_devices():
         assert [content for _, _, content in mum.messages] == [" ".join(words)] * 2 + [LONGEST_TEXT]
         mia.read_until("urgent")
         assert mia.messages[121:] == [("message", 122, sentence), ("urgent", 123, sentence)]
+
+
+def the_longest_quotes_are_never_shortened():
+    symbols = [f"{number:s>64}" for number in range(200)]
+    words = [f"{number:w>100}" for number in range(200)]
+    with broker("--data", "quotes"):
+        mia = Device("mia", "symbols")
+        mia.run(*[f"word {symbol} {word}" for symbol, word in zip(symbols, words)])
+        mia.run(f"send {' '.join(symbols)}")
+        Device("mum").run(*[f"show mia 1 {' '.join(symbols)}"] * 120)
+
+        for name, view, items in [("dad", "words", words), ("mia", "symbols", symbols)]:
+            device, content = Device(name, view), " ".join(items)
+            assert device.messages == [("message", id, content) for id in range(1, 122)]
+            quote = f"quote message 1 mia {view} {content}"
+            assert device.quotes == {id: quote for id in range(2, 122)}
 
 
 def a_long_list_and_a_long_backlog_hold_up_nobody():
@@ -218,6 +240,7 @@ with open("family.txt", "w") as file:
 a_long_backlog_survives_a_kill()
 a_child_with_a_pace_is_not_flooded_on_return()
 the_longest_sentences_reach_many_devices()
+the_longest_quotes_are_never_shortened()
 a_long_list_and_a_long_backlog_hold_up_nobody()
 a_half_closed_connection_sends_only_its_whole_lines()
 a_half_closed_connection_still_catches_up()
