@@ -162,6 +162,37 @@ test "a `show` that races with a change of words is refused, or has the word of 
   })
 }
 
+test "when everyone answers at once, each answer comes straight after its own quote" {
+  with_broker(() => {
+    join(["mia", "mum", "dad"])
+    for line in ["say One", "say Two"] { run("mum", line) }
+    run("mia", "claim 1")
+
+    requests: List<(Text, Text)> = [
+      ("mia", "share yes\nclaim 2\nsend no"),
+      ("mum", "reply 2 Well\nping\nalert mia 1 come"),
+      ("dad", "reply 1 Good\nping\nreply 2 Fine"),
+    ]
+    replies =
+      simulate(only: [], () => tasks.map(requests, ((device, lines)) => send(device, lines)))
+
+    for (reply, device) in [(replies[1], "mum"), (replies[2], "dad")] {
+      lines = reply + late_reply(device)
+      var answer_count = 0
+      for i, line in lines {
+        ["message" | "urgent" | "unfinished", _, _, _, answers, ..] =
+          line.split(' ').list()[..] else continue
+        if answers == "-" { continue }
+        text = if answers == "1" { "One" } else { "Two" }
+        expect lines[i - 1] == "quote message {answers} mum text {text}"
+        answer_count += 1
+      }
+
+      expect answer_count == 6 and lines.count(line => line.starts_with("quote")) == 6
+    }
+  })
+}
+
 test "whatever fails, the place that's given is where the message for the child is" {
   set_time_limit(120s)
   with_words(() => {

@@ -1,5 +1,5 @@
 // Runs generated conversations on both the broker and a plain model of the spec, and compares every
-// message that each device gets. The model calls none of the broker's code.
+// message and quote that each device gets. The model calls none of the broker's code.
 import server/scenarios { close, power_loss, start, wait }
 import ./devices { hello, receive, send, with_broker }
 
@@ -35,7 +35,7 @@ type Action =
 type Actions = List<Action> where it.size <= 30
 
 // `rest` is the end of the message's line, from its author on.
-data Said { id: Int, kind: Text, rest: Text }
+data Said { id: Int, kind: Text, rest: Text, quote: Text? }
 
 data Seat {
   turn: Text? = none,  // The id of the message being answered, or "-".
@@ -47,14 +47,23 @@ data Seat {
 
 data Model { said: List<Said> = [], seats: List<Seat> = [Seat {}, Seat {}] }
 
+fn Said.as_quote(self) -> Text {
+  var fields = @rest.split(' ').list()
+  _ = fields.remove(1)  // A quote doesn't say what that message answered.
+  "quote {@kind} {@id} {fields.join(" ")}"
+}
+
 fn Model.post(edit self, kind: Str, author: Str, content: Str) {
-  said = Said { id: @said.size + 1, kind, rest: "{author} {content}" }
+  answers = content.cut(' ').0.to_int()
+  quote = answers.map(id => @said[id - 1].as_quote())
+  said = Said { id: @said.size + 1, kind, rest: "{author} {content}", quote }
   @said.push(said)
   for child in Child.all {
     edit seat = @seats[Int(child)]
     is_free = seat.turn is none and not seat.has_pace and seat.held.is_empty()
     if is_free or kind == "urgent" or author == child.name {
-      seat.screen.push(said)
+      overtakes_question = seat.held.any(held => held.id == answers)
+      seat.screen.push(if overtakes_question { Said { ..said, quote: none } } else { said })
     } else {
       seat.held.push(said)
     }
@@ -177,7 +186,13 @@ fn Model.act(edit self, action: Action, step: Int) -> (Text, Text) {
 }
 
 fn lines_of(screen: [Said]) -> List<Text> {
-  List.filled_by(screen.size, i => "{screen[i].kind} {i + 1} {screen[i].id} {screen[i].rest}")
+  var lines = List<Text>()
+  for i, said in screen {
+    if said.quote is some(quote) { lines.push(quote) }
+    lines.push("{said.kind} {i + 1} {said.id} {said.rest}")
+  }
+
+  lines
 }
 
 // Every line that each device has been sent.
@@ -192,8 +207,20 @@ fn Transcripts.starting(self, device: Str, starts: [Str]) -> List<Text> {
   lines.filter(line => starts.any(prefix => line.starts_with(prefix)))
 }
 
-fn Transcripts.messages(self, device: Str) -> List<Text> {
-  @starting(device, ["message ", "urgent ", "unfinished "])
+const kinds: List<Str> = ["message ", "urgent ", "unfinished "]
+
+fn Transcripts.messages(self, device: Str) -> List<Text> { @starting(device, kinds) }
+
+// The messages, each quote, and whatever line came straight after a quote.
+fn Transcripts.chat(self, device: Str) -> List<Text> {
+  var chat = List<Text>(), follows_quote = false
+  for line in @starting(device, [""]) {
+    is_quote = line.starts_with("quote ")
+    if is_quote or follows_quote or kinds.any(kind => line.starts_with(kind)) { chat.push(line) }
+    follows_quote = is_quote
+  }
+
+  chat
 }
 
 const everyone: [Str] = ["mum", "mia", "leo"]
@@ -206,11 +233,11 @@ fn Transcripts.connect_everyone(edit self) {
 }
 
 fn expect_agreement(model: Model, transcripts: Transcripts) {
-  expect transcripts.messages("mum") == lines_of(model.said)
+  expect transcripts.chat("mum") == lines_of(model.said)
   expect transcripts.starting("mum", ["draft"]) == []
   for child in Child.all {
     seat = model.seats[Int(child)]
-    expect transcripts.messages(child.name) == lines_of(seat.screen)
+    expect transcripts.chat(child.name) == lines_of(seat.screen)
 
     turn = if seat.turn == "-" { "new" } else { seat.turn else "none" }
     expect transcripts.starting("mum", ["turn {child.name}"]).last() == "turn {child.name} {turn}"
