@@ -87,6 +87,17 @@ fn Feed.message_at(self, screens: Screens, position: Int) -> MessageId {
   screens.shown.get((@member.name, position)) else panic("a screen has no gaps")
 }
 
+spec fn Feed.id_at(self, screens: Screens, position: Int) -> MessageId? {
+  if position < 1 or position > Int.max_value() { return none }
+  if @member.is_child { screens.shown.row((@member.name, position)) } else { MessageId(position) }
+}
+
+// An answer has a quote of the message that it answers, unless that's held from this member.
+spec fn Feed.quoted_id(self, screens: Screens, message: Message) -> MessageId? {
+  id = try message.answers
+  if @member.is_child and screens.is_held(@member.name, id) { none } else { id }
+}
+
 spec fn Feed.is_delivery_at(
   self,
   messages: Messages,
@@ -95,15 +106,26 @@ spec fn Feed.is_delivery_at(
   delivery: Delivery,
 ) -> Bool {
   if position < 1 or position > Int.max_value() { return false }
-  expected = if @member.is_child {
-    screens.shown.row((@member.name, position))
-  } else {
-    some(MessageId(position))
-  }
-
-  expected is some(id)
+  @id_at(screens, position) is some(id)
     and messages.row(id) is some(message)
     and delivery.line == message.line(position, id, @view)
+    and match @quoted_id(screens, message) {
+      none => delivery.quote is none
+      some(quoted) => {
+        messages.row(quoted) is some(answered)
+          and delivery.quote is some(quote)
+          and quote == answered.quote(quoted, @view)
+      }
+    }
+}
+
+// How many lines the device's next `count` messages take, with their quotes.
+spec fn Feed.lines_for(self, messages: Messages, screens: Screens, count: Int) -> Int {
+  if count <= 0 { return 0 }
+  has_quote = @id_at(screens, @position + count) is some(id)
+    and messages.row(id) is some(message)
+    and @quoted_id(screens, message) is not none
+  @lines_for(messages, screens, count - 1) + if has_quote { 2 } else { 1 }
 }
 
 fn Feed.next_batch(self, messages: Messages, screens: Screens, last: Int) -> List<Delivery> {
@@ -115,8 +137,15 @@ fn Feed.next_batch(self, messages: Messages, screens: Screens, last: Int) -> Lis
     @is_delivery_at(messages, screens, @position + i + 1, delivery)
   }
 
+  // The batch ends as soon as it's full, and no sooner. So its size can't depend on a draft.
+  claim every count in 0..result.size { @lines_for(messages, screens, count) < max_batch_size }
+  claim @position + result.size == last
+    or @lines_for(messages, screens, result.size) >= max_batch_size
+
   var deliveries = List<Delivery>(), line_count = 0
   while @position + deliveries.size < last and line_count < max_batch_size {
+    invariant line_count == @lines_for(messages, screens, deliveries.size)
+
     position = @position + deliveries.size + 1
     id = @message_at(screens, position)
     message = messages.get(id) else panic("messages are numbered without gaps")

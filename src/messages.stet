@@ -32,6 +32,8 @@ pub fn Message.line(self, position: Int, id: MessageId, view: View) -> Text {
 
 // The line that goes before an answer to this message.
 pub fn Message.quote(self, id: MessageId, view: View) -> Text {
+  claim result == @quote_fields(id).join(" ") + " " + @exact_content(view)
+
   "quote {@kind.name} {Int(id)} {@author} {@content(view)}"
 }
 
@@ -73,6 +75,10 @@ spec fn Message.fields(self, position: Int, id: MessageId) -> List<List<u8>> {
   ]
 }
 
+spec fn Message.quote_fields(self, id: MessageId) -> List<List<u8>> {
+  ["quote", @kind.name.bytes, signed_decimal(Int(id)), @author.bytes]
+}
+
 spec fn item(sign: Sign, view: View) -> [u8] {
   if view is :symbols { return sign.symbol }
   if sign.word is some(word) { word } else { "[".bytes + sign.symbol + "]" }
@@ -107,6 +113,28 @@ pub proof fn is_always_one_line(message: Message, position: Int, id: MessageId, 
 
   terms.has_no_line_feed(message.author)
   prove not message.header(position, id).has('\n')
+  content_has_no_line_feed(message, view)
+}
+
+// Nor can anything end a quote. Its first word marks it as one, which no message's does, and a
+// device that splits it at its spaces finds the quoted message's own kind, id and author.
+pub proof fn quote_reads_back(message: Message, position: Int, id: MessageId, view: View) {
+  spec fields = message.quote(id, view).parts(' ')
+
+  claim not message.quote(id, view).has('\n')
+  claim fields.size > 4 and fields[0] == "quote" and fields[1] == message.kind.name
+  claim fields[2] == signed_decimal(Int(id)) and fields[3] == message.author
+  claim not message.line(position, id, view).starts_with("quote")
+
+  terms.has_no_line_feed(message.author)
+  content_has_no_line_feed(message, view)
+  split_undoes_join(message.quote_fields(id))
+  parts_join(message.quote_fields(id).join(" "), ' ', message.exact_content(view))
+}
+
+proof fn content_has_no_line_feed(message: Message, view: View) {
+  claim not message.exact_content(view).has('\n')
+
   match message.body {
     :text(text) => terms.has_no_line_feed(text)
     :signs(signs) | :borrowed(_, signs) => {

@@ -26,7 +26,13 @@ pub fn pushes_ignore_other_drafts(
     (feed.next_update(state, children), feed.has_news(state, children), feed.last_position(state))
 
   // These steps keep the search short.
-  prove after.0.position == before.0.position and after.2 == before.2
+  prove after.2 == before.2
+  prove after.0.position == before.0.position
+  prove every i, delivery in after.0.deliveries {
+    delivery.line == before.0.deliveries[i].line and delivery.quote == before.0.deliveries[i].quote
+  }
+
+  prove after.0.deliveries == before.0.deliveries
   prove if has_same_own_draft { after.0.status == before.0.status }
   prove if has_same_own_draft { after.1 == before.1 }
   proof_only(not has_same_own_draft or after == before)
