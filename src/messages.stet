@@ -112,7 +112,6 @@ pub proof fn is_always_one_line(message: Message, position: Int, id: MessageId, 
   claim not message.line(position, id, view).has('\n')
 
   terms.has_no_line_feed(message.author)
-  prove not message.header(position, id).has('\n')
   content_has_no_line_feed(message, view)
 }
 
@@ -126,10 +125,7 @@ pub proof fn quote_reads_back(message: Message, position: Int, id: MessageId, vi
   claim fields[2] == signed_decimal(Int(id)) and fields[3] == message.author
   claim not message.line(position, id, view).starts_with("quote")
 
-  terms.has_no_line_feed(message.author)
   content_has_no_line_feed(message, view)
-  split_undoes_join(message.quote_fields(id))
-  parts_join(message.quote_fields(id).join(" "), ' ', message.exact_content(view))
 }
 
 proof fn content_has_no_line_feed(message: Message, view: View) {
@@ -139,12 +135,7 @@ proof fn content_has_no_line_feed(message: Message, view: View) {
     :text(text) => terms.has_no_line_feed(text)
     :signs(signs) | :borrowed(_, signs) => {
       if message.body is :borrowed(child, _) { terms.has_no_line_feed(child) }
-      prove every sign in signs { not item(sign, view).has('\n') } by {
-        terms.has_no_line_feed(sign.symbol)
-        if sign.word is some(word) { terms.has_no_line_feed(word) }
-      }
-
-      join_adds_only_spaces(signs.map(sign => item(sign, view)))
+      prove every sign in signs { not item(sign, view).has('\n') }
     }
   }
 }
@@ -187,11 +178,4 @@ proof fn split_undoes_join(items: [[u8]]) {
   claim items.join(" ").parts(' ') == items
 
   if items.size > 1 { split_undoes_join(items[..items.size - 1]) }
-}
-
-proof fn join_adds_only_spaces(items: [[u8]]) {
-  require every each in items { not each.has('\n') }
-  claim not items.join(" ").has('\n')
-
-  if items.size > 1 { join_adds_only_spaces(items[..items.size - 1]) }
 }
