@@ -5,7 +5,8 @@ is held from the child's screen, and released afterward at the child's pace. Rel
 child's messages as symbols, or as words from the child's own vocabulary.
 
 Relatives can also read all of a child's words, even those that the child has never sent, and answer
-in that child's symbols. The child is told when a held message is for them.
+in that child's symbols. The child is told when a held message is for them. Since answers come late,
+each is sent with a quote of the message that it's for.
 
 One broker serves one family, which may have several such children. Everything is saved on disk.
 
@@ -48,6 +49,7 @@ device sends, and `<` picks out some of what it gets.
     mum > urgent Taxi is here in 5 minutes
     mia < urgent 2 3 2027-01-07T17:02:00.000Z mum - text Taxi is here in 5 minutes
     mia > send p7 p12
+    mum < quote message 1 mum text Pizza or pasta?
     mum < message 4 4 2027-01-07T17:04:00.000Z mia 1 words me want pizza
     mum < turn mia none
     mia > next
@@ -68,12 +70,14 @@ that it's there.
     mum < word mia p5 yes
     mum < ok
     mum > show mia 1 p5 p3
+    dad < quote message 1 mia words pizza
     dad < message 3 3 2027-01-08T17:02:00.000Z mum 1 words:mia yes pizza
     mia < waiting mia 1 2
     mia > next
     mia < message 2 2 2027-01-08T17:01:00.000Z dad - text Who fed the cat?
     mia < waiting mia 1 1
     mia > next
+    mia < quote message 1 mia symbols p3
     mia < message 3 3 2027-01-08T17:02:00.000Z mum 1 symbols:mia p5 p3
     mia < waiting mia none
 
@@ -116,6 +120,16 @@ the replies, and between the lines of a list, the broker pushes messages:
 - FORM is `text`, `symbols` or `words`. In words, a symbol that has none appears as `[SYMBOL]`.
 - For `show` and `alert`, AUTHOR is the relative, and FORM is `symbols:CHILD` or `words:CHILD`. The
   words are those that the child had when it was sent.
+
+Straight before a message that has an id in ANSWERS, it pushes the message that's answered:
+
+    quote KIND ID AUTHOR FORM CONTENT
+
+- The fields are as in that message's own line for this device's view, and are never shortened.
+- Only that one message is quoted, even if it's an answer itself.
+- A quote isn't a new message. It has no position, and isn't counted in any status.
+- A child isn't sent a quote of a message that's still held from them. An `alert` can answer such a
+  message, and then it comes at once with no quote.
 
 It also pushes a status line whenever that status changes. A device may be sent one again.
 
@@ -184,7 +198,7 @@ that finish.
    own word, which only they can change. The line that's pushed has one item for each symbol, in the
    same order, in either view.
 3. **A still screen.** During a turn, a child's screen only gains urgent messages, their own, and
-   those that they ask for by `next`.
+   those that they ask for by `next`. Any of those may come with a quote, but never of a held message.
 4. **Holding,** which covers rule 8 too. Chatter is held exactly when the child has the turn or a pace
    in seconds, or something is already held.
    - Only the child's own `next` or timer releases anything, and then just the oldest message. If
@@ -216,6 +230,11 @@ that finish.
     caught up is told the place of each child's oldest marked message, unless its own child has the
     turn. A release takes the message at place 1 and moves the rest up by one, and nothing else moves
     any. COUNT is only tested, and so is that a release leaves the other messages' marks alone.
+12. **Quotes.** An answer's line is paired with a quote that has the answered message's kind, id and
+    author, and the same FORM and CONTENT as its own line. There's none if that message is held from
+    the device's child, or if the message isn't an answer. A quote has no line feed, starts with a
+    word that no message's line starts with, and doesn't move a position. That it's written straight
+    before its answer is only tested.
 
 Only a relative or the child can start a list of that child's words. What's in it is only tested.
 
