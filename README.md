@@ -185,56 +185,64 @@ message is released by `next`, or as soon as all of these are so:
 Changing the pace leaves what's held in place.
 
 ## What's proved
-The numbers are those of the rules in NOTES.md. The proofs run from the line that a device sends to
-the lines that are chosen to push. They take the store library at its word, and are about calls
-that finish.
-1. **Drafts.** Nobody else's draft, or whether they have one, makes any difference to what a device
-   is pushed or when it's woken. No draft makes any difference to whether the chat's rules refuse a
-   command, to the reason, or to the messages, screens, turns and words that it saves. Saving or
-   erasing one changes nothing else. Wording the reply is only tested. Nothing covers how long a
-   reply takes, or the room that a draft takes on the disk.
-2. **Symbols.** A child posts only by `send`, `share` or `urgent`, and the chat's rules never refuse
-   those. The message has exactly the symbols on the child's line, in order, each with that child's
-   own word, which only they can change. The line that's pushed has one item for each symbol, in the
-   same order, in either view.
+The numbers are those of the rules in NOTES.md. The proofs cover what a command does once it's run,
+and which lines are chosen for a device. They take the store library at its word, and are about calls
+that finish. All of the rules share these gaps:
+- That every command is run, that the chosen lines are sent, and that a connection keeps track of
+  what it has sent are only tested.
+- "Refused" means by the chat's rules. A full or failing disk can stop any message, even an urgent one.
+- A child's "screen" is the broker's saved list of what they've been given. A device that's behind
+  may still be catching up on it during a turn.
+
+Within those limits, these are proved:
+1. **Drafts.** Nobody else's draft, or whether they have one, makes any difference to the lines that
+   are chosen for a device. No draft affects whether or why a command is refused, or the messages,
+   screens, turns and words that it saves. Saving or erasing one changes nothing else. Nothing covers
+   how long a reply takes, or the room that a draft takes on the disk.
+2. **Symbols.** A child posts only by `send`, `share` or `urgent`, and those are never refused if
+   they're well formed. The message has exactly the symbols on the child's line, in order, each with
+   that child's own word, which only they can change. The line that's pushed has one item for each
+   symbol, in the same order, in either view.
 3. **A still screen.** During a turn, a child's screen only gains urgent messages, their own, and
    those that they ask for by `next`. Any of those may come with a quote, but never of a held message.
-4. **Holding,** which covers rule 8 too. Chatter is held exactly when the child has the turn or a pace
-   in seconds, or something is already held.
+4. **Holding.** Chatter is held exactly when the child has the turn or a pace in seconds, or something
+   is already held.
    - Only the child's own `next` or timer releases anything, and then just the oldest message. If
-     anything is held, the chat's rules never refuse `next`. Only the child sets their pace.
-   - A device's timer only releases a message if the child has no turn, that device has named the
-     screen's last position in a `seen`, and the timer has counted a full pace. That this `seen` was
-     the device's latest, that the time is counted rightly and that the timer fires are only tested.
+     anything is held, `next` is never refused.
    - After any history that began with an empty chat, no held message has been lost, no screen has a
      message twice, and each has its chatter in the order that it was sent.
-   - A device's position moves on by just the messages that it's given, which are the next ones for
-     its member. One that's behind always has news, and each update brings it closer.
-5. **Urgent messages** go straight onto every child's screen, and the chat's rules never refuse one.
+   - The messages that are chosen for a device are the next ones after its position, with none
+     skipped. If it's behind, at least one is chosen.
+5. **Urgent messages** go straight onto every child's screen. A well-formed `urgent` is never refused,
+   but an `alert` is if it names a child or a message that doesn't exist.
 6. **Turns.** `claim` records the message that was asked for, and only the child's own `claim`,
-   `send` or `pass` moves or ends a turn. A reply is tied to the message that the turn is for, and a
-   shared one is marked. A device that has caught up is told of each child's turn, unless its own
-   child has one.
+   `send` or `pass` moves or ends a turn. A `send` or `share` is tied to the message that the turn is
+   for, and a `share` is marked as unfinished. A device that has caught up is told of each child's
+   turn, unless its own child has one.
 7. **Who is speaking.** A connection runs commands, and is pushed messages, only as the one member
-   that it signed in as. A line only becomes the command that it spells. A relative's text has
-   their name and is exactly theirs, and no message's line has a line feed in it. Reading the family
-   file and matching a token to a member are only tested.
-8. **Pace** is under 4.
+   that it signed in as. A line is never taken for a different command. A relative's text has their
+   name and is exactly theirs, and no message's line has a line feed in it. Reading the family file
+   and matching a token to a member are only tested.
+8. **Pace.** Only the child sets their pace. A device's timer only releases a message if the child has
+   no turn, that device has named the screen's last position in a `seen`, and the timer has counted a
+   full pace. That this `seen` was the device's latest, that the time is counted rightly and that the
+   timer fires are only tested.
 9. **Known symbols.** Unless it's urgent, a relative's message in a child's symbols has only those that
-   the child has a word for. The chat's rules refuse `reply`, `show` and `alert` exactly when one of
-   the reasons above applies. Which reason is given, and which symbol it names, are only tested.
+   the child has a word for. A relative's well-formed `reply`, `show` or `alert` is refused exactly
+   when it names a child or a message that doesn't exist, or it's a `show` with a symbol that has no
+   word. Which reason is given, and which symbol it names, are only tested.
 10. **A relative's symbols.** The message has exactly the symbols on the relative's line, in order,
     each with the named child's word. The line that's pushed has one item for each, in order, with the
     relative as AUTHOR and that child in FORM. A relative never posts in the form of a child's own.
-11. **Places.** As a message is held, it's marked just if it's for that child. A device that has
-    caught up is told the place of each child's oldest marked message, unless its own child has the
-    turn. A release takes the message at place 1 and moves the rest up by one, and nothing else moves
-    any. COUNT is only tested, and so is that a release leaves the other messages' marks alone.
+11. **Places.** When a message is held, it's marked as waiting exactly if it's for that child. A device
+    that has caught up is told the place of each child's oldest marked message, unless its own child
+    has the turn. A release takes the message at place 1 and moves the rest up by one, and nothing else
+    moves any. COUNT is only tested, and so is that a mark stays as it is until its message is released.
 12. **Quotes.** An answer's line is paired with a quote that has the answered message's kind, id and
-    author, and the same FORM and CONTENT as its own line. There's none if that message is held from
-    the device's child, or if the message isn't an answer. A quote has no line feed, starts with a
-    word that no message's line starts with, and doesn't move a position. That it's written straight
-    before its answer is only tested.
+    author, and the same FORM and CONTENT as that message's own line. There's none if that message is
+    held from the device's child, and none for a message that isn't an answer. A quote has no line
+    feed, starts with a word that no message's line starts with, and isn't counted in a position. That
+    it's written straight before its answer is only tested.
 
 Only a relative or the child can start a list of that child's words. What's in it is only tested.
 
@@ -242,9 +250,9 @@ Three more rules are proved of every change, and also checked as it's made, so t
 if one is broken. A message is never changed or removed, nor is anything on a screen, and a held
 message only leaves for the screen.
 
-The rest is only tested: reading `hello` and `seen`; TLS; what the `held`, `pace` and `draft` lines say;
-waking for a change of status; reading and writing the connection; using a full disk's reserve; and
-surviving crashes, races and a bad disk.
+The rest is only tested: reading `hello` and `seen`; the wording of `ok` and `error`; TLS; what the
+`held`, `pace` and `draft` lines say; pushing a status as soon as it changes; using a full disk's
+reserve; and surviving crashes, races and a bad disk.
 
 ## The code
 | In src/ | |
