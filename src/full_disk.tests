@@ -64,6 +64,24 @@ test "on a full disk, a child can still take what's waiting for her" {
   })
 }
 
+test "on a full disk, a child can slow her pace" {
+  with_broker(() => {
+    join(["mia", "mum"])
+    run("mia", "pace 30")
+    for line in ["say One", "say Two"] { run("mum", line) }
+    set_free_bytes(0)
+    for line in ["pace 60", "seen 0"] { run("mia", line) }
+    wait(31s)
+    expect receive("mia") == []
+    wait(30s)
+    expect receive("mia") == ["message 1 1 mum - text One", "held mia 1"]
+
+    power_loss()
+    start([])
+    expect hello("mia/again").has("pace 60")
+  })
+}
+
 test "chatter is taken again once the disk has room" {
   with_full_disk(() => {
     run("mum", "urgent Come here")
