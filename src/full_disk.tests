@@ -4,6 +4,7 @@ import server/scenarios { main_host, power_loss, start, wait }
 import ./devices { hello, join, receive, run, send, with_broker }
 import ./main
 import ./protocol
+import ./terms { Pace }
 
 with scenarios
 
@@ -79,6 +80,36 @@ test "on a full disk, a child can slow her pace" {
     power_loss()
     start([])
     expect hello("mia/again").has("pace 60")
+  })
+}
+
+// Each way that a child has to say when her held messages come.
+type Control = pace(Pace?) | pass | next
+type Controls = List<Control> where it.size <= 6
+
+test "on a full disk, a child keeps control of when her messages come" (controls: Controls) {
+  set_time_limit(120s)
+  with_broker(() => {
+    join(["mia", "mum"])
+    run("mia", "claim")
+    for _ in controls { run("mum", "say Hello") }
+    set_free_bytes(0)
+
+    var pace = "pace tap"
+    for control in controls {
+      if control is :pace(chosen) {
+        pace = if chosen is some(seconds) { "pace {seconds}" } else { "pace tap" }
+        run("mia", pace)
+      } else {
+        run("mia", control.name)
+      }
+    }
+
+    power_loss()
+    start([])
+    screen = hello("mia/again")
+    expect screen.has(pace) and screen.has("turn mia none") == controls.has(:pass)
+    expect screen.count(line => line.starts_with("message")) == controls.count(it => it is :next)
   })
 }
 
