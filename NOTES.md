@@ -58,8 +58,8 @@
   After a member's role changes, their devices have to start again from position 0.
 - Messages are kept forever, with no quota. An erased draft may stay in the data folder for a day.
 - A full disk may refuse `claim`, `draft` and `share`, which leaves the reserve for urgent messages.
-- When the disk is full, `pass`, releases and urgent messages within README.md's limit may use the
-  store's reserve. A `send` that ends a turn or erases a draft may get through too.
+- When the disk is full, `pass`, `pace`, releases and urgent messages within README.md's limit may use
+  the store's reserve. A `send` that ends a turn or erases a draft may get through too.
 - A longer urgent message may be refused then, because the store only lets a change of about 2 KB use
   its reserve, and has no setting for that. The longest message is over 30 KB with its words. Saving
   it in pieces, or removing some padding in the same change, would go round the store's protection of

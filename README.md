@@ -167,7 +167,8 @@ pushed can be up to 21 KB. A symbol is any id without a space.
 On a full disk, keep an urgent message to 1,000 bytes of text, or 10 symbols whose ids and words have
 up to 16 bytes each, or 4 symbols of any length. `alert` has the same limit on its symbols. Those get
 through while the store's reserve lasts, in a family with up to four children. A longer one may get
-`error not_saved`, and then it has reached nobody, so send a shorter one.
+`error not_saved`, and then it has reached nobody, so send a shorter one. A child's `pace`, `pass`
+and `next` also get through while the reserve lasts.
 
 ## When chatter reaches a child
 Urgent messages and the child's own always appear at once. Everything else is chatter, and what's

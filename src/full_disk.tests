@@ -190,8 +190,9 @@ test "the sender of an urgent message that's too long for the reserve is told, a
   })
 }
 
-// Today the store lets these two through unasked, since each removes a row. It only promises that
-// for most removals.
-test "`pass` and `next` ask for the reserve" {
-  expect protocol.parse(each("pass", "next"), true) is :command(command) and command.is_essential()
+// Today the store lets these through unasked, since each removes a row. It only promises that for
+// most removals.
+test "`pass`, `next` and `pace tap` ask for the reserve" {
+  expect protocol.parse(each("pass", "next", "pace tap"), true) is :command(command)
+    and command.is_essential()
 }

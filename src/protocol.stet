@@ -36,7 +36,7 @@ pub type ChildCommand =
 
 // Whether the command may use the store's reserve when the disk is full or memory is short.
 pub fn Command.is_essential(self) -> Bool {
-  self is :relative(:urgent(_) | :alert(_)) | :child(:urgent(_) | :pass | :next)
+  self is :relative(:urgent(_) | :alert(_)) | :child(:urgent(_) | :pass | :next | :set_pace(_))
 }
 
 pub fn parse_hello(line: [u8]) -> Hello {
