@@ -1,5 +1,5 @@
 // Helpers for tests that run the real main on a simulated network, disk and clock.
-import server/scenarios { write_bytes }
+import server/scenarios { start, write_bytes, write_file }
 import ./main
 
 const family_file = """
@@ -26,6 +26,13 @@ pub fn with_words(scene: fn()) {
     run("leo", "word p3 bath")
     scene()
   })
+}
+
+// Restarts the broker, with these members left out of the family file.
+pub fn restart_without(names: [Str]) {
+  kept = family_file.lines().filter(line => not names.has(line.cut(' ').0))
+  write_file("family.txt", "{kept.join("\n")}\n")
+  start([])
 }
 
 // A device is named after its owner, as in "mia" or "mia/phone". Returns what it's sent.

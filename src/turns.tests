@@ -1,6 +1,6 @@
 // Claiming a turn, and what the others see of it.
 import server/scenarios { close, day, move_clock, power_loss, start, wait }
-import ./devices { hello, join, receive, run, send, with_broker }
+import ./devices { hello, join, receive, restart_without, run, send, with_broker }
 
 with scenarios
 
@@ -73,5 +73,41 @@ test "a turn can't be tied to a message that doesn't exist" {
     expect send("mia", each("claim 0", "claim 1")) == ["error unknown_message"]
     expect send("mia", each("claim x", "claim 99999999999999999999", "pass 1"))
       == ["error bad_argument"]
+  })
+}
+
+test "a child can't claim a message from before she joined, but can claim an answer to it" {
+  with_broker(() => {
+    restart_without(["mia"])
+    join(["mum"])
+    run("mum", "say Adults only: surprise party")
+    restart_without([])
+    join(["mia", "dad"])
+    expect send("mia", "claim 1") == ["error unknown_message"]
+    expect hello("gran").has("turn mia none")
+
+    run("dad", "reply 1 Good")
+    expect receive("mia")
+      == ["quote message 1 mum text Adults only: surprise party", "message 1 2 dad 1 text Good"]
+    expect send("mia", "claim 2") == ["ok", "turn mia 2"]
+    expect send("mia", "claim 1") == ["error unknown_message"]
+    expect hello("mia/again").has("turn mia 2")
+  })
+}
+
+test "a child can't claim a message that was sent while she was left out" {
+  with_broker(() => {
+    join(["mum"])
+    run("mum", "say One")
+    restart_without(["mia"])
+    join(["mum/second"])
+    run("mum/second", "say Two")
+    restart_without([])
+    join(["mum/third"])
+    run("mum/third", "say Three")
+
+    join(["mia"])
+    for id in [1, 3] { expect send("mia", "claim {id}") == ["ok", "turn mia {id}"] }
+    expect send("mia", "claim 2") == ["error unknown_message"]
   })
 }
