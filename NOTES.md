@@ -24,6 +24,7 @@
 11. When I'm told that something is waiting for me at place N, it's the Nth message to be released.
 12. A quote is exactly the message that's being answered, and never passes for a new message or for
     someone else's.
+13. As a child, I can only claim a message that I've been given.
 
 ## Other rules
 - A turn never runs out. If a child walks away, chatter stays held until they come back.

@@ -1,7 +1,7 @@
 // Runs generated conversations on both the broker and a plain model of the spec, and compares every
 // message and quote that each device gets. The model calls none of the broker's code.
 import server/scenarios { close, power_loss, start, wait }
-import ./devices { hello, receive, send, with_broker }
+import ./devices { hello, receive, restart_without, send, with_broker }
 
 with scenarios
 
@@ -15,10 +15,12 @@ type Target = Int where 1 <= it <= 4
 type Action =
   | say
   | say_urgently
+  | say_while_left_out(Child)
   | reply(Target)
   | show(Child, Target?, Pictures)
   | alert(Child, Target?, Pictures)
   | claim_latest(Child)
+  | claim_any(Child, Target)
   | pass(Child)
   | next(Child)
   | set_slow_pace(Child)
@@ -53,12 +55,13 @@ fn Said.as_quote(self) -> Text {
   "quote {@kind} {@id} {fields.join(" ")}"
 }
 
-fn Model.post(edit self, kind: Str, author: Str, content: Str) {
+fn Model.post(edit self, kind: Str, author: Str, content: Str, left_out: Child? = none) {
   answers = content.cut(' ').0.to_int()
   quote = answers.map(id => @said[id - 1].as_quote())
   said = Said { id: @said.size + 1, kind, rest: "{author} {content}", quote }
   @said.push(said)
   for child in Child.all {
+    if left_out == child { continue }
     edit seat = @seats[Int(child)]
     is_free = seat.turn is none and not seat.has_pace and seat.held.is_empty()
     if is_free or kind == "urgent" or author == child.name {
@@ -118,6 +121,10 @@ fn Model.act(edit self, action: Action, step: Int) -> (Text, Text) {
       @post("urgent", "mum", "- text help {step}")
       ("mum", "urgent help {step}")
     }
+    :say_while_left_out(child) => {
+      @post("message", "mum", "- text surprise {step}", left_out: child)
+      ("mum", "say surprise {step}")
+    }
     :reply(id) => {
       if id <= @said.size { @post("message", "mum", "{id} text yes {step}") }
       ("mum", "reply {id} yes {step}")
@@ -134,6 +141,11 @@ fn Model.act(edit self, action: Action, step: Int) -> (Text, Text) {
       edit seat = @seats[Int(child)]
       id = if seat.screen.last() is some(said) { "{said.id}" } else { "" }
       seat.turn = if id == "" { "-" } else { id }
+      (child.name, "claim {id}")
+    }
+    :claim_any(child, id) => {
+      edit seat = @seats[Int(child)]
+      if seat.screen.any(said => said.id == id) { seat.turn = "{id}" }
       (child.name, "claim {id}")
     }
     :pass(child) => {
@@ -225,11 +237,24 @@ fn Transcripts.chat(self, device: Str) -> List<Text> {
 
 const everyone: [Str] = ["mum", "mia", "leo"]
 
+fn Transcripts.connect(edit self, device: Str) {
+  position = @messages(device).size
+  @add(device, hello(device, position))
+}
+
 fn Transcripts.connect_everyone(edit self) {
-  for device in everyone {
-    position = @messages(device).size
-    @add(device, hello(device, position))
-  }
+  for device in everyone { @connect(device) }
+}
+
+// Sends the line to a broker whose family file doesn't have this child, and then puts them back.
+fn Transcripts.send_without(edit self, child: Child, sender: Str, line: Str) {
+  for device in everyone { close(device) }
+  restart_without([child.name])
+  @connect(sender)
+  @add(sender, send(sender, line))
+  close(sender)
+  restart_without([])
+  @connect_everyone()
 }
 
 fn expect_agreement(model: Model, transcripts: Transcripts) {
@@ -264,7 +289,12 @@ fn compare_with_model(actions: [Action]) {
       }
 
       (sender, line) = model.act(action, step)
-      transcripts.add(sender, send(sender, line))
+      if action is :say_while_left_out(child) {
+        transcripts.send_without(child, sender, line)
+      } else {
+        transcripts.add(sender, send(sender, line))
+      }
+
       if action is :read_for_a_while(_) {
         wait(5s)
         transcripts.add(sender, send(sender, "pace tap"))

@@ -70,6 +70,10 @@ pub spec fn Screens.is_held(self, child: Name, id: MessageId) -> Bool {
   @held.row((child, id)) is not none
 }
 
+pub spec fn Screens.is_shown(self, child: Name, id: MessageId) -> Bool {
+  any position: Int { @shown.row((child, position)) == some(id) }
+}
+
 pub spec fn Screens.is_waiting(self, child: Name, id: MessageId) -> Bool {
   @held.row((child, id)) is some(held) and held.is_for_child
 }
@@ -162,7 +166,12 @@ pub spec fn Screens.has_released_one(self, was: Screens, child: Name) -> Bool {
 
 // ## Turns and paces
 
-pub fn Screens.claim_turn(edit self, child: Name, turn: Turn) { @turns.put(child, turn) }
+pub fn Screens.claim_turn(edit self, child: Name, turn: Turn) {
+  // The child's answer will come back with a quote, so it has to be for a message that they have.
+  proved require if turn.answers is some(id) { @is_shown(child, id) }
+
+  @turns.put(child, turn)
+}
 
 // What was held stays held, for the child to take at their own pace.
 pub fn Screens.end_turn(edit self, child: Name) { @turns.remove(child) }
