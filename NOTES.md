@@ -54,7 +54,8 @@
 - The family file is read at startup, so removing a token takes a restart. A new relative can read the
   whole history, and a new child's screen starts empty. The file is read twice, so it can't be a pipe.
 - A child who's left out of the family file doesn't get what's sent meanwhile. An answer to such a
-  message, or to one from before she joined, still comes with its quote.
+  message, or to one from before she joined, still comes with its quote, and she may claim that answer.
+- A turn that an older broker saved stays open, even if its message isn't on the child's screen.
 - Drafts, words and held messages belong to a name, so a name must never be given to someone else.
   After a member's role changes, their devices have to start again from position 0.
 - Messages are kept forever, with no quota. An erased draft may stay in the data folder for a day.

@@ -96,7 +96,7 @@ send `seen POSITION` after `ready`, with `seen 0` for an empty screen.
 | relative | `reply ID TEXT` | Sends one that answers any message, even an unfinished or held one |
 | relative | `show CHILD ANSWERS SYMBOL…` | Sends one in symbols that the child has words for. ANSWERS is an id or `-` |
 | relative | `alert CHILD ANSWERS SYMBOL…` | The same, but it's urgent, and a symbol needn't have a word |
-| child | `claim [ID]` | Takes a turn to answer that message or start a topic, or moves the open turn |
+| child | `claim [ID]` | Takes a turn to answer a message on the child's own screen or start a topic, or moves the open turn |
 | child | `draft [SYMBOL…]` | Saves the whole unfinished message in private, or erases it |
 | child | `share SYMBOL…` | Shows the family these symbols, marked as unfinished. The turn goes on |
 | child | `send SYMBOL…` | Sends these symbols, erases the draft and ends the turn, if there is one |
@@ -148,7 +148,7 @@ One that was held by a broker from before `waiting` is for nobody.
 | `bad_argument` | An argument is missing, malformed, too long or has a control character |
 | `wrong_role` | That command is only for a child, or only for a relative, or a child asked for another's words |
 | `unknown_child` | That name isn't a child in the family file |
-| `unknown_message` | There's no such message, or it's still held from this child |
+| `unknown_message` | There's no such message, or it isn't on the screen of the child who claims it |
 | `unknown_symbol SYMBOL` | That's the first symbol in a `show` that the child has no word for |
 | `unknown_position` | This member hasn't been given that many messages |
 | `nothing_held` | `next` has nothing to release |

@@ -1,6 +1,7 @@
 // Carries out a member's commands. Each one edits a copy of the State, which is discarded if the
 // command is refused.
 import ./family { Member }
+import ./lookup { Lookup }
 import ./messages { Body, Kind, Message, Sign }
 import ./protocol { ChildCommand, Command, Pictures, RelativeCommand }
 import ./refusal { Refusal }
@@ -9,8 +10,9 @@ import ./state { State }
 import ./terms { MessageId, Name, Sentence, Symbol }
 import ./vocabulary { Vocabulary }
 
-// Who sent a command and when, and the children that any message has to reach.
-pub data Context { sender: Member, now: Moment, children: Set<Name> }
+// Who sent a command and when, the children that any message has to reach, and what's known of the
+// message that it names.
+pub data Context { sender: Member, now: Moment, children: Set<Name>, lookup: Lookup }
 
 pub fn run(edit state: State, context: Context, command: Command) {
   // Saving or erasing a draft changes nothing but the drafts.
@@ -142,12 +144,13 @@ pub fn run(edit state: State, context: Context, command: Command) {
     }
   }
 
-  // A child can always claim a turn, for a new topic or for any message that isn't held from them.
+  // A child can always claim a turn, for a new topic or for a message that was found on their
+  // screen.
   claim if context.sender.is_child and command is :child(:claim_turn(answers)) {
     succeeds
       == (answers is not some(id)
-        or ((old state).messages.row(id) is not none
-          and not (old state).screens.is_held(context.sender.name, id)))
+        or (context.lookup.position is some(position)
+          and (old state).screens.shown.row((context.sender.name, position)) == some(id)))
   }
 
   // A child's urgent message is marked as one, and isn't taken for the answer that their turn is
@@ -268,7 +271,7 @@ fn run_for_child(edit state: State, context: Context, command: ChildCommand) {
     :define(symbol, word) => state.vocabulary.define(child, symbol, word)
     :forget(symbol) => state.vocabulary.forget(child, symbol)
     :claim_turn(answers) => {
-      if answers is some(id) and not can_answer(state, child, id) { fail Refusal.unknown_message }
+      if answers is some(id) and not can_claim(state, context, id) { fail Refusal.unknown_message }
       state.screens.claim_turn(child, Turn { answers })
     }
     :pass => state.screens.end_turn(child)
@@ -286,8 +289,9 @@ fn run_for_child(edit state: State, context: Context, command: ChildCommand) {
   }
 }
 
-fn can_answer(state: State, child: Name, id: MessageId) -> Bool {
-  state.messages.has(id) and not state.screens.held.has((child, id))
+fn can_claim(state: State, context: Context, id: MessageId) -> Bool {
+  position = context.lookup.position else return false
+  state.screens.shown.get((context.sender.name, position)) == some(id)
 }
 
 // An urgent message interrupts the child's turn, so it isn't the answer that the turn is for.

@@ -216,6 +216,21 @@ pub fn Screens.waiting(self, child: Name) -> Waiting? {
 
 pub fn Screens.last_position(self, child: Name) -> Int { @shown.count_under(child) }
 
+// Where this message is on the child's screen, if it's between those two positions.
+pub fn Screens.find(self, child: Name, id: MessageId, first: Int, last: Int) -> Int? {
+  claim if result is some(position) {
+    @shown.row((child, position)) == some(id)
+  } else {
+    every position in first..=last { @shown.row((child, position)) != some(id) }
+  }
+
+  for position in reverse first..last + 1 {
+    if @shown.get((child, position)) == some(id) { return position }
+  }
+
+  none
+}
+
 // With a pace, all chatter is held, even if it's already due, so that only the timer decides when.
 // Without one, new chatter still waits after the turn has ended, for as long as older chatter does.
 fn Screens.must_hold(self, child: Name, message: Message) -> Bool {

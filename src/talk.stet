@@ -11,6 +11,7 @@ import ./commands
 import ./family { Family, Member }
 import ./feed { Feed }
 import ./listing { Listing }
+import ./lookup { look_up }
 import ./protocol { Command }
 import ./refusal { Refusal }
 import ./screens { Screens }
@@ -252,9 +253,16 @@ fn Device.respond(edit self, line: [u8], family: Family) -> Text? {
 }
 
 fn save(family: Family, member: Member, command: Command) {
+  found = look_up(member.name, command)
   database.change(rules.no_caller(), (state, tx) => {
     if command.is_essential() { tx.allow_when_full() }
-    context = commands.Context { sender: member, now: tx.now, children: family.children }
+    context = commands.Context {
+      sender: member,
+      now: tx.now,
+      children: family.children,
+      lookup: found,
+    }
+
     commands.run(edit state, context, command)
   })
 }

@@ -181,6 +181,13 @@ def a_long_list_and_a_long_backlog_hold_up_nobody():
         assert mia.messages == mum.messages[20_001:] == [("urgent", 20_002, "Taxi")]
 
 
+def a_child_can_claim_anything_on_a_long_screen():
+    count = 1100
+    with broker("--data", "claims"):
+        Device("mum").run(*["say Hello"] * count)
+        Device("mia").run(*[f"claim {id}" for id in range(1, count + 1)])
+
+
 def a_half_closed_connection_sends_only_its_whole_lines():
     with broker("--data", "cut"):
         mia = Device("mia")
@@ -242,6 +249,7 @@ a_child_with_a_pace_is_not_flooded_on_return()
 the_longest_sentences_reach_many_devices()
 the_longest_quotes_are_never_shortened()
 a_long_list_and_a_long_backlog_hold_up_nobody()
+a_child_can_claim_anything_on_a_long_screen()
 a_half_closed_connection_sends_only_its_whole_lines()
 a_half_closed_connection_still_catches_up()
 with_a_certificate_devices_need_tls()
