@@ -4,6 +4,7 @@
 The test runner starts this in an empty folder, with PROGRAM and PORT set.
 """
 import contextlib
+import glob
 import itertools
 import os
 import socket
@@ -42,7 +43,7 @@ class Device:
     def __init__(self, name, view="words", position=0, tls=None):
         self.socket = tls.wrap_socket(connect(), server_hostname="localhost") if tls else connect()
         self.reader = self.socket.makefile(encoding="utf-8")
-        self.messages = []  # Each is (kind, id, content).
+        self.messages = []  # Each is (kind, id, content), or ("lost", position).
         self.quotes = {}  # The quote that came straight before each answer, by the answer's id.
         self.words = []  # Each is a `word` line.
         self.waiting = None  # The latest `waiting` line.
@@ -60,6 +61,8 @@ class Device:
             assert words[0] not in ("", "error"), words
             if words[0] in ("message", "urgent", "unfinished"):
                 self.messages.append((words[0], int(words[2]), words[7]))
+            elif words[0] == "lost":
+                self.messages.append(("lost", int(words[1])))
             elif words[0] == "word":
                 self.words.append(" ".join(words))
             elif words[0] == "waiting":
@@ -188,6 +191,43 @@ def a_child_can_claim_anything_on_a_long_screen():
         Device("mia").run(*[f"claim {id}" for id in range(1, count + 1)])
 
 
+def flip_middle_bit(path):
+    with open(path, "r+b") as file:
+        contents = bytearray(file.read())
+        contents[len(contents) // 2] ^= 1
+        file.seek(0)
+        file.write(contents)
+
+
+def a_damaged_message_keeps_no_other_from_anyone():
+    said = [("message", id, os.urandom(1900).hex()) for id in range(1, 8001)]
+    with broker("--data", "damaged") as process:
+        Device("mia").run("claim")
+        Device("mum").run(*[f"say {text}" for _, _, text in said])
+        process.terminate()
+        assert process.wait(30) == 0
+
+    table = max(glob.glob("damaged/store/*.table"), key=os.path.getsize)
+    flip_middle_bit(table)
+    with broker("--data", "damaged"):
+        dad, mia = Device("dad"), Device("mia")
+        [lost] = [message[1] for message in dad.messages if message[0] == "lost"]
+        readable = said[: lost - 1] + [("lost", lost)] + said[lost:]
+        assert dad.messages == readable
+
+        mia.run(*["next"] * (lost + 1))
+        dad.run("urgent Taxi")
+        mia.read_until("urgent")
+        assert mia.messages == readable[: lost + 1] + [("urgent", 8001, "Taxi")]
+
+    with broker("--data", "damaged"):
+        assert Device("mia", position=lost - 1).messages == mia.messages[lost - 1 :]
+
+    flip_middle_bit(table)
+    with broker("--data", "damaged"):
+        assert Device("dad", position=lost - 1).messages[0] == said[lost - 1]
+
+
 def a_half_closed_connection_sends_only_its_whole_lines():
     with broker("--data", "cut"):
         mia = Device("mia")
@@ -250,6 +290,7 @@ the_longest_sentences_reach_many_devices()
 the_longest_quotes_are_never_shortened()
 a_long_list_and_a_long_backlog_hold_up_nobody()
 a_child_can_claim_anything_on_a_long_screen()
+a_damaged_message_keeps_no_other_from_anyone()
 a_half_closed_connection_sends_only_its_whole_lines()
 a_half_closed_connection_still_catches_up()
 with_a_certificate_devices_need_tls()

@@ -1,0 +1,139 @@
+// A bit that has gone bad in the saved data. The store stops each read of it with a panic, which a
+// test has to allow. test/run.py has the same at full size.
+import random
+import sim
+import server/scenarios {
+  close, day, main_host, read_file_bytes, send_sigterm, start, wait, write_file,
+}
+import ./devices { hello, join, receive, run, send, with_broker }
+
+with scenarios
+
+// Random letters are saved as they are, and this many have a block of the file to themselves.
+fn text(id: Int) -> Text {
+  var rng = random.new(u64(id)), letters = ""
+  for _ in 0..1_500 { letters.push(u8(97 + rng.below(26))) }
+  letters
+}
+
+fn said(id: Int) -> Text { "message {id} {id} mum - text {text(id)}" }
+
+// Leaves out replies and status lines.
+fn chat(lines: [Text]) -> List<Text> {
+  lines.filter(line => line.cut(' ').0 is "quote" | "message" | "urgent" | "unfinished" | "lost")
+}
+
+fn table_file() -> Text {
+  names = main_host().edit_disk(disk => disk.files.keys())
+  names.first_where(name => name.ends_with(".table")) else panic("there's no table file yet")
+}
+
+// Within a day, the store has moved the messages from its journal to a table file.
+fn stop_after_a_day() {
+  wait(day, jumps: 10)
+  send_sigterm()
+}
+
+fn flip_bit_in(id: Int) {
+  name = table_file()
+  main_host().edit_disk(disk => {
+    edit bytes = disk.files.get(name) else panic("the file was just listed")
+    at = bytes.find_bytes(text(id)[100..116]) else panic("the message isn't in the file")
+    bytes[at] ^= 1
+  })
+}
+
+// Mia has the turn, and Leo has one for message 3. Mum has said five things and answered that one,
+// and it's now damaged. The scene is given the file as it was before.
+fn with_damage(scene: fn([u8])) {
+  sim.allow_panics(1_000)
+  with_broker(() => {
+    join(["mia", "mum"])
+    run("mia", "claim")
+    for id in 1..=5 { run("mum", "say {text(id)}") }
+    run("mum", "reply 3 Yes")
+    join(["leo"])
+    run("leo", "claim 3")
+    stop_after_a_day()
+    for device in ["mia", "leo", "mum"] { close(device) }
+
+    intact = read_file_bytes(table_file()) else panic("the file was just listed")
+    flip_bit_in(3)
+    start([])
+    scene(intact)
+  })
+}
+
+test "a damaged message is released in its place as `lost`, and everything after it arrives" {
+  with_damage(_ => {
+    join(["mia", "mum"])
+    released: List<Text> = [said(1), said(2), "lost 3", said(4)]
+    for line in released { expect send("mia", "next") == ["ok", line] }
+    run("mum", "urgent Taxi")
+    expect receive("mia") == ["urgent 5 7 mum - text Taxi"]
+
+    dads = hello("dad")
+    expect chat(dads)
+      == released + [said(5), "message 6 6 mum 3 text Yes", "urgent 7 7 mum - text Taxi"]
+    expect dads.last() == "ready"
+
+    start([])
+    expect chat(hello("mia/again", 2)) == ["lost 3", said(4), "urgent 5 7 mum - text Taxi"]
+    expect chat(hello("mia/later", 3))[0] == said(4)
+  })
+}
+
+test "a command that names a damaged message is refused, and the connection stays open" {
+  with_damage(_ => {
+    join(["dad", "leo"])
+    commands: List<(Text, Text)> = [
+      ("dad", "reply 3 No"),
+      ("dad", "alert mia 3 p5"),
+      ("dad", "show mia 3 p5"),
+      ("leo", "claim 3"),
+    ]
+    for (device, line) in commands {
+      expect send(device, "{line}\nping") == ["error unknown_message", "ok"]
+    }
+
+    expect send("dad", "claim 3\nalert zoe 3 p5") == ["error wrong_role", "error unknown_child"]
+  })
+}
+
+test "a child can finish her answer to a message that was damaged during her turn" {
+  with_damage(_ => {
+    join(["dad", "leo"])
+    for line in ["share p1", "send p1 p2"] { run("leo", line) }
+    expect chat(receive("dad"))
+      == ["unfinished 7 7 leo 3 words [p1]", "message 8 8 leo 3 words [p1] [p2]"]
+  })
+}
+
+test "`lost` takes its turn in the pace, and has to be seen like a message" {
+  with_damage(_ => {
+    join(["mia"])
+    for line in ["next", "next", "pace 30", "pass", "seen 2"] { run("mia", line) }
+    wait(29s)
+    expect receive("mia") == []
+    wait(5m)
+    expect receive("mia") == ["lost 3", "held mia 3"]
+
+    run("mia", "seen 3")
+    wait(29s)
+    expect receive("mia") == []
+    wait(2s)
+    expect chat(receive("mia")) == [said(4)]
+  })
+}
+
+test "a message and its quote are back once the file is mended" {
+  with_damage(intact => {
+    answer = "message 6 6 mum 3 text Yes"
+    expect chat(hello("dad", 2)) == ["lost 3", said(4), said(5), answer]
+    send_sigterm()
+    write_file(table_file(), intact)
+    start([])
+    expect chat(hello("dad/again", 2))
+      == [said(3), said(4), said(5), "quote message 3 mum text {text(3)}", answer]
+  })
+}
