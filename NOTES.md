@@ -25,6 +25,7 @@
 12. A quote is exactly the message that's being answered, and never passes for a new message or for
     someone else's.
 13. As a child, I can only claim a message that I've been given.
+14. A message that can't be read never keeps a readable one from me, and I'm told where it was.
 
 ## Other rules
 - A turn never runs out. If a child walks away, chatter stays held until they come back.

@@ -3,9 +3,9 @@
 import random
 import sim
 import server/scenarios {
-  close, day, main_host, read_file_bytes, send_sigterm, start, wait, write_file,
+  close, day, main_host, read_file_bytes, send_sigterm, set_disk_fault, start, wait, write_file,
 }
-import ./devices { hello, join, receive, run, send, with_broker }
+import ./devices { hello, join, receive, restart_without, run, send, with_broker }
 
 with scenarios
 
@@ -135,5 +135,156 @@ test "a message and its quote are back once the file is mended" {
     start([])
     expect chat(hello("dad/again", 2))
       == [said(3), said(4), said(5), "quote message 3 mum text {text(3)}", answer]
+  })
+}
+
+// An urgent message overtakes what's held, so that Mia's positions aren't the ids.
+type Sent = say | urgent | reply(back: Distance)
+type Distance = Int where 1 <= it <= 3
+
+data Saved { sent: Sent, is_damaged: Bool }
+
+type History = List<Saved> where it.size <= 8
+
+// What a device has to get, if these are the ids at its positions.
+fn expected_chat(history: [Saved], ids: [Int]) -> List<Text> {
+  var lines = List<Text>()
+  for i, id in ids {
+    saved = history[id - 1]
+    if saved.is_damaged {
+      lines.push("lost {i + 1}")
+    } else if saved.sent is :reply(back) {
+      (question, answered) = (id - back, history[id - back - 1])
+      if not answered.is_damaged {
+        lines.push("quote {answered.kind()} {question} mum text {text(question)}")
+      }
+
+      lines.push("message {i + 1} {id} mum {question} text {text(id)}")
+    } else {
+      lines.push("{saved.kind()} {i + 1} {id} mum - text {text(id)}")
+    }
+  }
+
+  lines
+}
+
+fn Saved.kind(self) -> Text {
+  if @sent is :urgent { "urgent" } else { "message" }
+}
+
+test "whichever messages are damaged, everyone gets the rest and is told where those were" (
+  drawn: History,
+) {
+  set_time_limit(120s)
+  sim.allow_panics(1_000)
+
+  // The store reads the first and last messages' blocks as it starts, so those have to be intact.
+  intact = Saved { sent: :say, is_damaged: false }
+  history = List.filled(3, intact) + drawn + [intact]
+  ids = List.filled_by(history.size, i => i + 1)
+  with_broker(() => {
+    join(["mia/before", "mum"])
+    run("mia/before", "claim")
+    for id in ids {
+      verb = match history[id - 1].sent {
+        :say => "say"
+        :urgent => "urgent"
+        :reply(back) => "reply {id - back}"
+      }
+
+      run("mum", "{verb} {text(id)}")
+    }
+
+    stop_after_a_day()
+    for id in ids.filter(it => history[it - 1].is_damaged) { flip_bit_in(id) }
+    start([])
+
+    for device in ["dad", "leo"] {
+      lines = hello(device) + late_lines(device)
+      expect chat(lines) == expected_chat(history, ids) and lines.last() == "ready"
+    }
+
+    var mias = hello("mia") + late_lines("mia")
+    for _ in ids { mias += send("mia", "next") }
+    expect chat(mias)
+      == expected_chat(history, ids.sorted_by(id => history[id - 1].sent is not :urgent))
+
+    for id in ids {
+      reply = if history[id - 1].is_damaged { "error unknown_message" } else { "ok" }
+      expect send("mia", "claim {id}").has(reply) and send("dad", "alert mia {id} p5").has(reply)
+    }
+  })
+}
+
+// A simulated read takes a while, and each damaged row is read several times.
+fn late_lines(device: Str) -> List<Text> {
+  wait(10s)
+  receive(device)
+}
+
+test "damage to the record of a child's screen only costs her those positions" {
+  set_time_limit(120s)
+  sim.allow_panics(1_000)
+  with_broker(() => {
+    restart_without(["leo"])
+    join(["mum"])
+    for _ in 0..600 { run("mum", "say Hi") }
+    stop_after_a_day()
+    var bytes = read_file_bytes(table_file()) else panic("the file was just listed")
+    bytes[bytes.size * 2 / 3] ^= 1
+    write_file(table_file(), bytes)
+    start([])
+
+    messages = chat(hello("dad") + late_lines("dad"))
+    screen = chat(hello("mia") + late_lines("mia"))
+    expect messages == List.filled_by(600, i => "message {i + 1} {i + 1} mum - text Hi")
+    expect screen.size == 600 and 0 < screen.count(line => line.starts_with("lost")) < 150
+    for i, line in screen { expect line == messages[i] or line == "lost {i + 1}" }
+    for id in [1, 600] {
+      expect send("mia", "claim {id}") + late_lines("mia") == ["ok", "turn mia {id}"]
+    }
+  })
+}
+
+test "a disk that's slow or failing for a while never makes a message lost or unknown" {
+  sim.allow_panics(1_000)
+  with_broker(() => {
+    join(["mum"])
+    for id in 1..=5 { run("mum", "say {text(id)}") }
+    stop_after_a_day()
+    start([])
+    expect hello("gran", 5).has("ready")
+
+    if each(true, false) {
+      set_disk_fault(:stalled(table_file()))
+    } else {
+      main_host().edit_disk(disk => { disk.failing_calls = List.filled(1_000, 0) })
+    }
+
+    (dads, grans) = (hello("dad"), send("gran", "reply 3 No"))
+    wait(2m)
+    set_disk_fault(:ok)
+    main_host().edit_disk(disk => { disk.failing_calls = [] })
+    expect dads + late_lines("dad") == ["ok dad relative", "error down"]
+    expect grans + late_lines("gran") == ["error not_saved"]
+
+    expect chat(hello("dad/again")) == List.filled_by(5, i => said(i + 1))
+    run("gran", "reply 3 No")
+  })
+}
+
+test "however briefly the disk fails, only the damaged message is lost" {
+  set_time_limit(120s)
+  with_damage(_ => {
+    expect hello("gran", 6).has("ready")
+
+    // Some calls work, and then one or more in a row fail.
+    outage = [each(0..8)] + List.filled(each(0, 1, 4), 0)
+    main_host().edit_disk(disk => { disk.failing_calls = outage })
+    var lines = hello("dad") + late_lines("dad")
+    main_host().edit_disk(disk => { disk.failing_calls = [] })
+    if lines == ["ok dad relative", "error down"] { lines = hello("dad/again") }
+    expect chat(lines)
+      == [said(1), said(2), "lost 3", said(4), said(5), "message 6 6 mum 3 text Yes"]
   })
 }
