@@ -60,6 +60,9 @@
 - Drafts, words and held messages belong to a name, so a name must never be given to someone else.
   After a member's role changes, their devices have to start again from position 0.
 - Messages are kept forever, with no quota. An erased draft may stay in the data folder for a day.
+- A turn for a message that's since been damaged stays, and the answer is still tied to that id. A new
+  answer to a damaged message isn't *for* its author, who can't be known.
+- A message that comes as `lost` still counts in `held` and `waiting` until it's released.
 - A full disk may refuse `claim`, `draft` and `share`, which leaves the reserve for urgent messages.
 - When the disk is full, `pass`, `pace`, releases and urgent messages within README.md's limit may use
   the store's reserve. A `send` that ends a turn or erases a draft may get through too.

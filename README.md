@@ -131,6 +131,15 @@ Straight before a message that has an id in ANSWERS, it pushes the message that'
 - A child isn't sent a quote of a message that's still held from them. An `alert` can answer such a
   message, and then it comes at once with no quote.
 
+In place of a message that's damaged on the disk, it pushes this, and goes on:
+
+    lost POSITION
+
+- It counts as that position for `hello`, `seen` and the pace. If it's held, it's released in its place.
+- An answer to a damaged message comes with no quote.
+- A disk that's only slow or failing doesn't give `lost`. The device gets `error down`, and should sign
+  in again at its position.
+
 It also pushes a status line whenever that status changes. A device may be sent one again.
 
 | Status | Meaning |
@@ -148,7 +157,7 @@ One that was held by a broker from before `waiting` is for nobody.
 | `bad_argument` | An argument is missing, malformed, too long or has a control character |
 | `wrong_role` | That command is only for a child, or only for a relative, or a child asked for another's words |
 | `unknown_child` | That name isn't a child in the family file |
-| `unknown_message` | There's no such message, or it isn't on the screen of the child who claims it |
+| `unknown_message` | There's no such message, it's damaged, or it isn't on the screen of the child who claims it |
 | `unknown_symbol SYMBOL` | That's the first symbol in a `show` that the child has no word for |
 | `unknown_position` | This member hasn't been given that many messages |
 | `nothing_held` | `next` has nothing to release |

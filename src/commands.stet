@@ -104,7 +104,7 @@ pub fn run(edit state: State, context: Context, command: Command) {
     :child(:claim_turn(_) | :next) => fails or context.sender.is_child
     :child(_) => succeeds == context.sender.is_child
     :relative(:reply(id, _)) => {
-      succeeds == (not context.sender.is_child and (old state).messages.row(id) is not none)
+      succeeds == (not context.sender.is_child and is_readable(old state, context, id))
     }
     :relative(:show(pictures)) => {
       succeeds
@@ -245,7 +245,11 @@ spec fn are_signs_of(
 spec fn can_address(state: State, context: Context, pictures: Pictures) -> Bool {
   not context.sender.is_child
     and context.children.has(pictures.child)
-    and (pictures.answers is not some(id) or state.messages.row(id) is not none)
+    and (pictures.answers is not some(id) or is_readable(state, context, id))
+}
+
+spec fn is_readable(state: State, context: Context, id: MessageId) -> Bool {
+  state.messages.row(id) is not none and context.lookup.damaged != id
 }
 
 spec fn has_words(vocabulary: Vocabulary, pictures: Pictures) -> Bool {
@@ -257,7 +261,7 @@ fn run_for_relative(edit state: State, context: Context, command: RelativeComman
     :say(text) => post(edit state, context, :message, none, :text(text))
     :urgent(text) => post(edit state, context, :urgent, none, :text(text))
     :reply(id, text) => {
-      if not state.messages.has(id) { fail Refusal.unknown_message }
+      if not can_answer(state, context, id) { fail Refusal.unknown_message }
       post(edit state, context, :message, id, :text(text))
     }
     :show(pictures) => post_pictures(edit state, context, :message, pictures)
@@ -289,6 +293,10 @@ fn run_for_child(edit state: State, context: Context, command: ChildCommand) {
   }
 }
 
+fn can_answer(state: State, context: Context, id: MessageId) -> Bool {
+  context.lookup.damaged != id and state.messages.has(id)
+}
+
 fn can_claim(state: State, context: Context, id: MessageId) -> Bool {
   position = context.lookup.position else return false
   state.screens.shown.get((context.sender.name, position)) == some(id)
@@ -304,7 +312,7 @@ fn post_sentence(edit state: State, context: Context, kind: Kind, sentence: Sent
 fn post_pictures(edit state: State, context: Context, kind: Kind, pictures: Pictures) {
   Pictures { child, answers, sentence } = pictures
   if not context.children.has(child) { fail Refusal.unknown_child }
-  if answers is some(id) and not state.messages.has(id) { fail Refusal.unknown_message }
+  if answers is some(id) and not can_answer(state, context, id) { fail Refusal.unknown_message }
 
   // An emergency can't wait for a word.
   signs = state.vocabulary.signs(child, sentence)
@@ -317,5 +325,5 @@ fn post_pictures(edit state: State, context: Context, kind: Kind, pictures: Pict
 
 fn post(edit state: State, context: Context, kind: Kind, answers: MessageId?, body: Body) {
   message = Message { kind, author: context.sender.name, sent_at: context.now, answers, body }
-  state.post(context.children, message)
+  state.post(context.children, message, context.lookup.damaged)
 }

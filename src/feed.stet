@@ -15,6 +15,9 @@ pub data Feed { member: Member, view: View, position: Size, status: List<Text> =
 // A message's line, and the quote that goes straight before it. They're never sent apart.
 pub data Delivery { quote: Text?, line: Text }
 
+// What can't be read: the messages at these positions, and the ones that these ids would quote.
+pub data Damage { positions: Set<Int> = Set(), quotes: Set<MessageId> = Set() }
+
 // The messages and then the status lines to push, and the Feed's position and status after that.
 pub data Update {
   deliveries: List<Delivery>,
@@ -30,11 +33,11 @@ pub fn Feed.has_news(self, state: State, children: Set<Name>) -> Bool {
   @position < @last_position(state) or @status != current_status(state, @member, children)
 }
 
-pub fn Feed.next_update(self, state: State, children: Set<Name>) -> Update {
+pub fn Feed.next_update(self, state: State, children: Set<Name>, damage: Damage) -> Update {
   // The position moves on by just the messages that are sent, and any other line is a status.
   claim result.position == @position + result.deliveries.size
   claim every i, delivery in result.deliveries {
-    @is_delivery_at(state.messages, state.screens, @position + i + 1, delivery)
+    @is_delivery_at(state.messages, state.screens, damage, @position + i + 1, delivery)
   }
 
   claim every line in result.status_changes { is_status_line(line) }
@@ -59,7 +62,7 @@ pub fn Feed.next_update(self, state: State, children: Set<Name>) -> Update {
   claim every line in result.status { @status.has(line) or result.status_changes.has(line) }
 
   last = @last_position(state)
-  deliveries = @next_batch(state.messages, state.screens, last)
+  deliveries = @next_batch(state.messages, state.screens, damage, last)
   end = @position + deliveries.size
 
   // The status waits for the messages, so that `ready` means that the device has them all.
@@ -82,7 +85,12 @@ spec fn Feed.message_count(self, state: State) -> Int {
   }
 }
 
-fn Feed.message_at(self, screens: Screens, position: Int) -> MessageId {
+// The furthest position that the next batch can reach.
+pub fn Feed.batch_limit(self, state: State) -> Int {
+  min(@position + max_batch_size, @last_position(state))
+}
+
+pub fn Feed.message_at(self, screens: Screens, position: Int) -> MessageId {
   if not @member.is_child { return MessageId(position) }
   screens.shown.get((@member.name, position)) else panic("a screen has no gaps")
 }
@@ -92,9 +100,11 @@ spec fn Feed.id_at(self, screens: Screens, position: Int) -> MessageId? {
   if @member.is_child { screens.shown.row((@member.name, position)) } else { MessageId(position) }
 }
 
-// An answer has a quote of the message that it answers, unless that's held from this member.
-spec fn Feed.quoted_id(self, screens: Screens, message: Message) -> MessageId? {
+// An answer has a quote of the message that it answers, unless that's damaged or held from this
+// member.
+spec fn Feed.quoted_id(self, screens: Screens, damage: Damage, message: Message) -> MessageId? {
   id = try message.answers
+  if damage.quotes.has(id) { return none }
   if @member.is_child and screens.is_held(@member.name, id) { none } else { id }
 }
 
@@ -102,14 +112,19 @@ spec fn Feed.is_delivery_at(
   self,
   messages: Messages,
   screens: Screens,
+  damage: Damage,
   position: Int,
   delivery: Delivery,
 ) -> Bool {
   if position < 1 or position > Int.max_value() { return false }
+  if damage.positions.has(position) {
+    return delivery.line == "lost ".bytes + signed_decimal(position) and delivery.quote is none
+  }
+
   @id_at(screens, position) is some(id)
     and messages.row(id) is some(message)
     and delivery.line == message.line(position, id, @view)
-    and match @quoted_id(screens, message) {
+    and match @quoted_id(screens, damage, message) {
       none => delivery.quote is none
       some(quoted) => {
         messages.row(quoted) is some(answered)
@@ -120,45 +135,79 @@ spec fn Feed.is_delivery_at(
 }
 
 // How many lines the device's next `count` messages take, with their quotes.
-spec fn Feed.lines_for(self, messages: Messages, screens: Screens, count: Int) -> Int {
+spec fn Feed.lines_for(
+  self,
+  messages: Messages,
+  screens: Screens,
+  damage: Damage,
+  count: Int,
+) -> Int {
   if count <= 0 { return 0 }
   has_quote = @id_at(screens, @position + count) is some(id)
+    and not damage.positions.has(@position + count)
     and messages.row(id) is some(message)
-    and @quoted_id(screens, message) is not none
-  @lines_for(messages, screens, count - 1) + if has_quote { 2 } else { 1 }
+    and @quoted_id(screens, damage, message) is not none
+  @lines_for(messages, screens, damage, count - 1) + if has_quote { 2 } else { 1 }
 }
 
-fn Feed.next_batch(self, messages: Messages, screens: Screens, last: Int) -> List<Delivery> {
+fn Feed.next_batch(
+  self,
+  messages: Messages,
+  screens: Screens,
+  damage: Damage,
+  last: Int,
+) -> List<Delivery> {
   require @position <= last
 
   // The device gets the message at each position, in order, and nothing else.
   claim min(1, last - @position) <= result.size <= last - @position
   claim every i, delivery in result {
-    @is_delivery_at(messages, screens, @position + i + 1, delivery)
+    @is_delivery_at(messages, screens, damage, @position + i + 1, delivery)
   }
 
   // The batch ends as soon as it's full, and no sooner. So its size can't depend on a draft.
-  claim every count in 0..result.size { @lines_for(messages, screens, count) < max_batch_size }
+  claim every count in 0..result.size {
+    @lines_for(messages, screens, damage, count) < max_batch_size
+  }
+
   claim @position + result.size == last
-    or @lines_for(messages, screens, result.size) >= max_batch_size
+    or @lines_for(messages, screens, damage, result.size) >= max_batch_size
 
   var deliveries = List<Delivery>(), line_count = 0
   while @position + deliveries.size < last and line_count < max_batch_size {
-    invariant line_count == @lines_for(messages, screens, deliveries.size)
+    invariant line_count == @lines_for(messages, screens, damage, deliveries.size)
 
-    position = @position + deliveries.size + 1
-    id = @message_at(screens, position)
-    message = messages.get(id) else panic("messages are numbered without gaps")
-    quote = @quote_for(messages, screens, message)
-    line_count += if quote is none { 1 } else { 2 }
-    deliveries.push(Delivery { quote, line: message.line(position, id, @view) })
+    delivery = @delivery_at(messages, screens, damage, @position + deliveries.size + 1)
+    line_count += if delivery.quote is none { 1 } else { 2 }
+    deliveries.push(delivery)
   }
 
   deliveries
 }
 
-fn Feed.quote_for(self, messages: Messages, screens: Screens, answer: Message) -> Text? {
+fn Feed.delivery_at(
+  self,
+  messages: Messages,
+  screens: Screens,
+  damage: Damage,
+  position: Int,
+) -> Delivery {
+  if damage.positions.has(position) { return Delivery { quote: none, line: "lost {position}" } }
+  id = @message_at(screens, position)
+  message = messages.get(id) else panic("messages are numbered without gaps")
+  quote = @quote_for(messages, screens, damage, message)
+  Delivery { quote, line: message.line(position, id, @view) }
+}
+
+fn Feed.quote_for(
+  self,
+  messages: Messages,
+  screens: Screens,
+  damage: Damage,
+  answer: Message,
+) -> Text? {
   id = try answer.answers
+  if damage.quotes.has(id) { return none }
 
   // An alert can overtake the message that it answers, and mustn't bring held chatter with it.
   if @member.is_child and screens.held.has((@member.name, id)) { return none }

@@ -15,5 +15,5 @@ test "quotes count toward the size of a batch" {
   for _ in 0..60 { state.post(Set(), Message { ..message, answers }) }
 
   feed = Feed { member: Member { name: "dad", is_child: false }, view: :words, position: 1 }
-  expect feed.next_update(state, Set()).deliveries.size == expected
+  expect feed.next_update(state, Set(), Damage {}).deliveries.size == expected
 }

@@ -1,32 +1,63 @@
-// Looks up the message that a command names, before the command's change begins. Every other change
-// waits for that one, so a long search inside it would hold up urgent messages.
+// Looks up the message that a command refers to, before the command's change begins. Inside it, a
+// long search would hold up every other change, and a damaged row would end the connection.
 import server/store
+import ./damage { is_damaged, read_unless_damaged }
 import ./protocol { Command }
-import ./state { database }
+import ./state { State, database }
 import ./terms { MessageId, Name }
 
 // Other connections are served between one batch of a search and the next.
 const max_batch_size = 500
 
-// `position` is where the message that a child claims is on their screen, if it's there.
-pub data Lookup { position: Int? = none }
-
-pub fn look_up(sender: Name, command: Command) -> Lookup {
-  :child(:claim_turn(some(id))) = command else return Lookup {}
-  Lookup { position: find_on_screen(sender, id) }
+pub data Lookup {
+  damaged: MessageId? = none,  // its id, if it or its place on the screen can't be read
+  position: Int? = none,  // where it is on the screen of the child who claims it, if it's there
 }
 
-// Starts with the newest, which a child is likeliest to answer. An index would add to each urgent
-// message's change, which has to fit in the reserve of a full disk.
-fn find_on_screen(child: Name, id: MessageId) -> Int? {
-  var last = store.read_state(database.state(), state => state.screens.last_position(child))
-  while last > 0 {
-    batch = (max(last - max_batch_size + 1, 1), last)
-    found =
-      store.read_state(database.state(), state => state.screens.find(child, id, batch.0, batch.1))
-    if found is not none { return found }
-    last = batch.0 - 1
+pub fn look_up(data: Path, sender: Name, command: Command) -> Lookup {
+  chat = database.state()
+  found = search(chat, sender, command)
+  if found.damaged is none { return found }
+  damage.confirm(data, () => search(chat, sender, command))
+}
+
+fn search(chat: Frozen<State>, sender: Name, command: Command) -> Lookup {
+  id = referred_to(chat, sender, command) else return Lookup {}
+  if is_damaged(chat, id) { return Lookup { damaged: id } }
+  if command is not :child(:claim_turn(_)) { return Lookup {} }
+  last = store.read_state(chat, state => state.screens.last_position(sender))
+  find_on_screen(chat, sender, id, 1, last)
+}
+
+fn referred_to(state: State, sender: Name, command: Command) -> MessageId? {
+  match command {
+    :relative(:reply(id, _)) => id
+    :relative(:show(pictures) | :alert(pictures)) => pictures.answers
+    :child(:claim_turn(answers)) => answers
+    :child(:send(_) | :share(_)) => state.screens.turns.get(sender)?.answers
+    else => none
+  }
+}
+
+// Starts with the newest, which a child is likeliest to answer, and halves a range that's too long
+// or has damage in it. An index would add to each urgent message's change, which has to fit in the
+// reserve of a full disk.
+fn find_on_screen(
+  chat: Frozen<State>,
+  child: Name,
+  id: MessageId,
+  first: Int,
+  last: Int,
+) -> Lookup {
+  if last - first < max_batch_size {
+    outcome = read_unless_damaged(chat, state => state.screens.find(child, id, first, last))
+    if outcome is some(position) { return Lookup { position } }
+    if first >= last { return Lookup { damaged: id } }
   }
 
-  none
+  middle = (first + last) / 2
+  newer = find_on_screen(chat, child, id, middle + 1, last)
+  if newer.position is not none { return newer }
+  older = find_on_screen(chat, child, id, first, middle)
+  if older == Lookup {} { newer } else { older }
 }

@@ -62,7 +62,7 @@ fn load_identity(options: Options) -> tls.Identity? {
   }
 }
 
-fn run_listener(address: net.Address, members: Family, identity: tls.Identity?) {
+fn run_listener(address: net.Address, members: Family, identity: tls.Identity?, data: Path) {
   has_listened = listener.serve(
     address.host,
     address.port,
@@ -73,7 +73,7 @@ fn run_listener(address: net.Address, members: Family, identity: tls.Identity?) 
         connection.start_tls(socket => Tls.accept(socket, ours, [], none) is :secured)
       }
 
-      talk.handle_connection(edit connection, members)
+      talk.handle_connection(edit connection, members, data)
     },
     talk.send_goodbye,
   )
@@ -89,6 +89,6 @@ fn main() {
   identity = load_identity(options)
   data: Path = options.data?.path() else "data"
   with saved_state.Store = saved_state_disk.open_in(database, data), Attention = LastSeen() {
-    database.upkeep().run(() => run_listener(options.listen, members, identity))
+    database.upkeep().run(() => run_listener(options.listen, members, identity, data))
   }
 }

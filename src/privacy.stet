@@ -2,7 +2,7 @@
 // function does the same thing with two sets of drafts, and compares. Nothing calls them.
 import ./commands { Context }
 import ./drafts { Drafts }
-import ./feed { Feed }
+import ./feed { Damage, Feed }
 import ./protocol { Command }
 import ./refusal { Refusal }
 import ./state { State }
@@ -15,15 +15,22 @@ pub fn pushes_ignore_other_drafts(
   take other_drafts: Drafts,
   feed: Feed,
   children: Set<Name>,
+  damage: Damage,
 ) -> ProofOnly<Bool> fails nothing {
   claim result
 
   spec has_same_own_draft = state.drafts.of(feed.member.name) == other_drafts.of(feed.member.name)
-  before =
-    (feed.next_update(state, children), feed.has_news(state, children), feed.last_position(state))
+  before = (
+    feed.next_update(state, children, damage),
+    feed.has_news(state, children),
+    feed.last_position(state),
+  )
   state.drafts = other_drafts
-  after =
-    (feed.next_update(state, children), feed.has_news(state, children), feed.last_position(state))
+  after = (
+    feed.next_update(state, children, damage),
+    feed.has_news(state, children),
+    feed.last_position(state),
+  )
 
   // These steps keep the search short.
   prove after.2 == before.2

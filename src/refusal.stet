@@ -8,7 +8,7 @@ pub type Refusal =
   | wrong_role  // The command is for the other role, or a child asked for another's words.
   | unknown_child
   | nothing_held
-  | unknown_message         // There's no such message, or it isn't on the child's screen.
+  | unknown_message         // It's missing or damaged, or isn't on the child's screen.
   | unknown_symbol(Symbol)  // The child has no word for it.
   | unknown_position        // The device says that it has more messages than there are.
 

@@ -107,15 +107,22 @@ pub spec fn State.has_posted_one(self, was: State) -> Bool {
     and @messages.differs_only_at(was.messages, @newest_id())
 }
 
-spec fn State.is_for(self, child: Name, message: Message) -> Bool {
+spec fn State.is_for(self, child: Name, message: Message, damaged: MessageId?) -> Bool {
   (message.body is :borrowed(owner, _) and owner == child)
     or (message.answers is some(id)
+      and damaged != id
       and @messages.row(id) is some(answered)
       and answered.author == child)
 }
 
 // Adds a message to the conversation, and puts it on each child's screen or holds it for them.
-pub fn State.post(edit self, children: Set<Name>, take message: Message) {
+// `damaged` is a message that mustn't be read, so an answer to it isn't known to be for its author.
+pub fn State.post(
+  edit self,
+  children: Set<Name>,
+  take message: Message,
+  damaged: MessageId? = none,
+) {
   claim if (old self).is_valid() { @is_valid() }
   claim @has_posted_one(old self) and @messages.row(@newest_id()) == some(message)
   claim identical(@screens.turns, old @screens.turns)
@@ -142,12 +149,12 @@ pub fn State.post(edit self, children: Set<Name>, take message: Message) {
   // Where it's held, it counts as waiting just if it's for that child.
   claim every child: Name {
     if (old self).is_valid() and @screens.is_held(child, @newest_id()) {
-      @screens.is_waiting(child, @newest_id()) == (old self).is_for(child, message)
+      @screens.is_waiting(child, @newest_id()) == (old self).is_for(child, message, damaged)
     }
   }
 
   id = MessageId(@messages.size() + 1)
-  answered = @author_answered_by(message)
+  answered = if message.answers == damaged { none } else { @author_answered_by(message) }
   for child in children {
     // The children that are done have the message, and the others' screens are as they were.
     invariant every other: Name {
@@ -160,7 +167,7 @@ pub fn State.post(edit self, children: Set<Name>, take message: Message) {
 
     invariant every other: Name {
       if @screens.is_held(other, id) and not (old @screens).is_held(other, id) {
-        @screens.is_waiting(other, id) == (old self).is_for(other, message)
+        @screens.is_waiting(other, id) == (old self).is_for(other, message, damaged)
       }
     }
 

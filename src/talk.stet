@@ -8,8 +8,9 @@ import server/saved_state
 import server/store
 import ./attention { Attention }
 import ./commands
+import ./damage
 import ./family { Family, Member }
-import ./feed { Feed }
+import ./feed { Damage, Feed }
 import ./listing { Listing }
 import ./lookup { look_up }
 import ./protocol { Command }
@@ -30,13 +31,14 @@ pub const options: listener.Options = listener.Options {
 // one it has no timer, since a tablet in a bag can connect too.
 type Device {
   feed: Feed,
+  data: Path,  // The folder that holds the chat.
   seen: Size? = none,
   release_failed_at: MonotonicTime? = none,
   listing: Listing? = none,  // The rest of the reply to its `vocabulary`.
 }
 
-pub fn handle_connection(edit connection: listener.Connection, family: Family) {
-  serve_device(edit connection, family) catch e {
+pub fn handle_connection(edit connection: listener.Connection, family: Family, data: Path) {
+  serve_device(edit connection, family, data) catch e {
     match e {
       listener.EndReason(reason) => fail reason
       Refusal(reason) => connection.send("{reason.line()}\n")
@@ -48,14 +50,14 @@ pub fn handle_connection(edit connection: listener.Connection, family: Family) {
   }
 }
 
-fn serve_device(edit connection: listener.Connection, family: Family) {
+fn serve_device(edit connection: listener.Connection, family: Family, data: Path) {
   // A connection only ever speaks as the member whose token it gave, and to all of the children.
   claim before commands.run(_, context, _) {
     is_signed_in_as(context.sender) and context.children == family.children
   }
 
   // It's only sent what's for that member, and its timer only releases that member's messages.
-  claim before Feed.next_update(reader, _, _) { is_signed_in_as(reader.member) }
+  claim before Feed.next_update(reader, _, _, _) { is_signed_in_as(reader.member) }
   claim before Screens.release_if_due(_, child, _, _) {
     any Family.identify(_, _, _) returned some(member) { member.name == child }
   }
@@ -70,7 +72,7 @@ fn serve_device(edit connection: listener.Connection, family: Family) {
 
   claim Family.identify.calls.size <= 1
 
-  var device = Device { feed: sign_in(edit connection, family) }
+  var device = Device { feed: sign_in(edit connection, family), data }
 
   // A child may take any time. TCP keepalive drops a dead device.
   connection.idle_timeout = forever
@@ -137,7 +139,14 @@ fn sign_in(edit connection: listener.Connection, family: Family) -> Feed {
 fn Device.push_news(edit self, edit connection: listener.Connection, family: Family) {
   claim @feed.member == old @feed.member
 
-  update = store.read_state(database.state(), state => @feed.next_update(state, family.children))
+  chat = database.state()
+  update = damage.read_unless_damaged(chat, state => {
+    @feed.next_update(state, family.children, Damage {})
+  }) else {
+    found = damage.confirm(@data, () => damage.find_ahead_of(chat, @feed))
+    store.read_state(chat, state => @feed.next_update(state, family.children, found))
+  }
+
   for delivery in update.deliveries {
     if delivery.quote is some(quote) { connection.send("{quote}\n") }
     connection.send("{delivery.line}\n")
@@ -236,7 +245,7 @@ fn Device.respond(edit self, line: [u8], family: Family) -> Text? {
         @listing = listing.start(@feed.member, family.children, child)
         return none
       }
-      :command(command) => save(family, @feed.member, command)
+      :command(command) => save(@data, family, @feed.member, command)
     }
 
     "ok"
@@ -252,8 +261,8 @@ fn Device.respond(edit self, line: [u8], family: Family) -> Text? {
   }
 }
 
-fn save(family: Family, member: Member, command: Command) {
-  found = look_up(member.name, command)
+fn save(data: Path, family: Family, member: Member, command: Command) {
+  found = look_up(data, member.name, command)
   database.change(rules.no_caller(), (state, tx) => {
     if command.is_essential() { tx.allow_when_full() }
     context = commands.Context {
