@@ -7,6 +7,7 @@ import contextlib
 import glob
 import itertools
 import os
+import resource
 import socket
 import ssl
 import subprocess
@@ -24,9 +25,13 @@ def token(name):
 
 
 @contextlib.contextmanager
-def broker(*flags):
+def broker(*flags, max_files=None):
+    def limit_files():
+        if max_files:
+            resource.setrlimit(resource.RLIMIT_NOFILE, (max_files, max_files))
+
     command = [PROGRAM, "--listen", f"127.0.0.1:{PORT}", "--family", "family.txt", *flags]
-    process = subprocess.Popen(command, stdout=subprocess.PIPE, text=True)
+    process = subprocess.Popen(command, stdout=subprocess.PIPE, text=True, preexec_fn=limit_files)
     try:
         assert process.stdout.readline().startswith("listening on")
         yield process
@@ -228,6 +233,19 @@ def a_damaged_message_keeps_no_other_from_anyone():
         assert Device("dad", position=lost - 1).messages[0] == said[lost - 1]
 
 
+def one_member_cannot_take_every_slot():
+    with broker("--data", "slots", max_files=256):  # That leaves 96 slots.
+        mum = Device("mum")
+        dads = [Device("dad") for _ in range(200)]
+        for device in dads[:192]:
+            assert device.reader.read() == "error replaced\n"
+
+        Device("mia").run("urgent help")
+        for device in [mum, *dads[192:]]:
+            device.read_until("urgent")
+            device.run()
+
+
 def a_half_closed_connection_sends_only_its_whole_lines():
     with broker("--data", "cut"):
         mia = Device("mia")
@@ -291,6 +309,7 @@ the_longest_quotes_are_never_shortened()
 a_long_list_and_a_long_backlog_hold_up_nobody()
 a_child_can_claim_anything_on_a_long_screen()
 a_damaged_message_keeps_no_other_from_anyone()
+one_member_cannot_take_every_slot()
 a_half_closed_connection_sends_only_its_whole_lines()
 a_half_closed_connection_still_catches_up()
 with_a_certificate_devices_need_tls()
