@@ -26,6 +26,7 @@
     someone else's.
 13. As a child, I can only claim a message that I've been given.
 14. A message that can't be read never keeps a readable one from me, and I'm told where it was.
+15. No one member's signed-in devices can keep mine out.
 
 ## Other rules
 - A turn never runs out. If a child walks away, chatter stays held until they come back.

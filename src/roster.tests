@@ -1,5 +1,6 @@
 // How many connections a member may have, and which one gives way.
-import server/scenarios { write_bytes }
+import tasks
+import server/scenarios { close, wait, write_bytes }
 import ./devices { hello, join, receive, run, send, with_broker }
 import ./main
 
@@ -48,5 +49,67 @@ test "a child's tokens share the limit, and her turn, draft and held messages st
     expect hello("tablet") == ["ok mia child", "turn mia new", "pace tap", "draft p1 p2", "ready"]
     expect was_replaced("mia")
     expect send("tablet", "next") == ["ok", "message 1 1 mum - text One"]
+  })
+}
+
+type Owner = mia | dad
+type Count = Int where 1 <= it <= 9
+type Age = Int where 0 <= it < 8
+type Step = sign_in(Owner, Count) | be_refused(Owner) | hang_up(Owner, Age)
+type Steps = List<Step> where it.size <= 6
+
+test "whoever comes and goes, just each member's newest 8 connections stay open" (steps: Steps) {
+  set_time_limit(120s)
+  with_broker(() => {
+    var open = List.filled(2, List<Text>())
+    for number, step in steps {
+      match step {
+        :sign_in(owner, count) => {
+          for device in numbered("{owner.name}/{number}", count) {
+            join([device])
+            edit own = open[Int(owner)]
+            own.push(device)
+            if own.size > 8 { expect was_replaced(own.remove(0)) }
+          }
+        }
+        :be_refused(owner) =>
+          expect hello("{owner.name}/{number}", 99) == ["error unknown_position"]
+        :hang_up(owner, age) => {
+          if age < open[Int(owner)].size { close(open[Int(owner)].remove(age)) }
+        }
+      }
+
+      for device in open[0] + open[1] { expect is_open(device) }
+    }
+  })
+}
+
+test "when many sign in at once, each is let in, and 8 of each member's stay" {
+  set_time_limit(120s)
+  with_broker(() => {
+    all = numbered("dad", 20) + numbered("mum", 8)
+    replies = simulate(only: [], () => tasks.map(all, device => hello(device)))
+    wait(5s)
+
+    var staying = List<Text>()
+    for i, device in all {
+      expect replies[i][0] == "ok {device[..3]} relative"
+      if replies[i].last() != "error replaced" and not was_replaced(device) {
+        expect is_open(device)
+        staying.push(device[..3])
+      }
+    }
+
+    expect staying.size == 16 and staying.count(owner => owner == "mum") == 8
+  })
+}
+
+test "a connection that's replaced partway through a line is told, and that line isn't run" {
+  with_broker(() => {
+    join(["dad"])
+    _ = write_bytes("dad", "say Hel", 1s)
+    join(numbered("dad", 8))
+    expect was_replaced("dad")
+    expect hello("mum", 1) == ["error unknown_position"]
   })
 }

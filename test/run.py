@@ -246,6 +246,19 @@ def one_member_cannot_take_every_slot():
             device.run()
 
 
+def nor_can_devices_that_have_stopped_reading():
+    # The short backlog fits in a socket's buffers, and the long one leaves the broker's write stuck.
+    for count in (100, 2000):
+        with broker("--data", f"stuck-{count}", max_files=256), contextlib.ExitStack() as sockets:
+            Device("mum").run(*[f"say {LONGEST_TEXT}"] * count)
+            for _ in range(110):
+                dad = sockets.enter_context(connect())
+                dad.sendall(f"hello {token('dad')} words 0\n".encode())
+                assert dad.recv(16, socket.MSG_WAITALL) == b"ok dad relative\n"
+
+            Device("mia", position=count).run("urgent help")
+
+
 def a_half_closed_connection_sends_only_its_whole_lines():
     with broker("--data", "cut"):
         mia = Device("mia")
@@ -310,6 +323,7 @@ a_long_list_and_a_long_backlog_hold_up_nobody()
 a_child_can_claim_anything_on_a_long_screen()
 a_damaged_message_keeps_no_other_from_anyone()
 one_member_cannot_take_every_slot()
+nor_can_devices_that_have_stopped_reading()
 a_half_closed_connection_sends_only_its_whole_lines()
 a_half_closed_connection_still_catches_up()
 with_a_certificate_devices_need_tls()
