@@ -53,6 +53,10 @@
 - A release that's already being saved isn't called back by a later `seen` or a lost connection.
 - Time spent in a turn counts toward the pace, so `pass` can release a message at once.
 - A member may use several devices at once, and the family file may give each its own token.
+- A replaced connection finishes the command that it's running, and runs no more. If a write to it then
+  takes over half a second, it counts as having stopped reading.
+- While more than 8 of a member's replaced connections are still closing, that member's next `hello`
+  waits for its `ok`.
 - The family file is read at startup, so removing a token takes a restart. A new relative can read the
   whole history, and a new child's screen starts empty. The file is read twice, so it can't be a pipe.
 - A child who's left out of the family file doesn't get what's sent meanwhile. An answer to such a

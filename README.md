@@ -89,6 +89,11 @@ missed, every status line, and then `ready`.
 Connecting never counts as having seen a message. So if the child is looking, their device should
 send `seen POSITION` after `ready`, with `seen 0` for an empty screen.
 
+A member may have 8 signed-in connections, across all of their tokens. A ninth is let in, and the one
+that signed in earliest is sent `error replaced` and closed. If that one has stopped reading, it may be
+closed without the line, even partway through another. A refused `hello` closes no other connection.
+Turns, drafts and held messages stay, as after any lost connection.
+
 | Who | Command | What it does |
 |-|-|-|
 | relative | `say TEXT` | Sends a message |
@@ -162,7 +167,7 @@ One that was held by a broker from before `waiting` is for nobody.
 | `unknown_position` | This member hasn't been given that many messages |
 | `nothing_held` | `next` has nothing to release |
 | `not_saved`, `maybe_saved` | The disk is full or failing |
-| `bad_token`, `unknown_command`, `too_long`, `full`, `down` | The connection closes, as it does after any error in `hello` |
+| `bad_token`, `unknown_command`, `too_long`, `full`, `down`, `replaced` | The connection closes, as it does after any error in `hello` |
 
 If several of the first five apply, the first is given.
 

@@ -17,6 +17,7 @@ import ./drafts { Drafts }
 import ./family { Family }
 import ./feed { Feed }
 import ./privacy
+import ./roster { Connections, Roster }
 import ./screens { Screens }
 import ./state { database }
 import ./talk
@@ -88,7 +89,9 @@ fn main() {
   members = family.load(options.family.path())
   identity = load_identity(options)
   data: Path = options.data?.path() else "data"
-  with saved_state.Store = saved_state_disk.open_in(database, data), Attention = LastSeen() {
+  with saved_state.Store = saved_state_disk.open_in(database, data),
+      Attention = LastSeen(),
+      Roster = Connections() {
     database.upkeep().run(() => run_listener(options.listen, members, identity, data))
   }
 }

@@ -10,11 +10,12 @@ import ./attention { Attention }
 import ./commands
 import ./damage
 import ./family { Family, Member }
-import ./feed { Damage, Feed }
+import ./feed { Damage, Feed, Update }
 import ./listing { Listing }
 import ./lookup { look_up }
 import ./protocol { Command }
 import ./refusal { Refusal }
+import ./roster
 import ./screens { Screens }
 import ./state { database }
 
@@ -31,6 +32,7 @@ pub const options: listener.Options = listener.Options {
 // one it has no timer, since a tablet in a bag can connect too.
 type Device {
   feed: Feed,
+  entry: roster.Entry,
   data: Path,  // The folder that holds the chat.
   seen: Size? = none,
   release_failed_at: MonotonicTime? = none,
@@ -72,13 +74,17 @@ fn serve_device(edit connection: listener.Connection, family: Family, data: Path
 
   claim Family.identify.calls.size <= 1
 
-  var device = Device { feed: sign_in(edit connection, family), data }
+  feed = read_hello(edit connection, family)
+  Member { name, is_child } = feed.member
+  var device = Device { feed, entry: roster.enter(name), data }
+  device.send(edit connection, "ok {name} {if is_child { "child" } else { "relative" }}")
 
   // A child may take any time. TCP keepalive drops a dead device.
   connection.idle_timeout = forever
   loop {
     invariant if device.seen is some(position) { has_said_seen(position) }
 
+    if device.entry.is_replaced() { return device.dismiss(edit connection) }
     device.push_news(edit connection, family)
     time_left = device.time_until_release()
     if time_left <= 0s {
@@ -88,25 +94,31 @@ fn serve_device(edit connection: listener.Connection, family: Family, data: Path
 
     // Pushes and releases go on between a list's batches, but the next command waits for its `ok`.
     if device.listing is some(unsent) {
-      device.listing = send_words(edit connection, unsent)
+      device.listing = device.send_words(edit connection, unsent)
       continue
     }
 
     news = database.watch(state => device.feed.has_news(state, family.children))
+    device.entry.wake_when_replaced(news.key)
     connection.mark_idle()
     woken_by = connection.wait_for_more_input_or(
       news.key,
       time_left,
-      () => news.is_due(),
+      () => news.is_due() or device.entry.is_replaced(),
     ) catch :closed {
       // A device that has finished sending may still be reading.
       device.push_remaining_news(edit connection, family)
       fail listener.EndReason.closed
     }
 
-    if woken_by is not :input or is_line_unfinished(connection.buffered()) { continue }
+    if woken_by is not :input
+        or device.entry.is_replaced()
+        or is_line_unfinished(connection.buffered()) {
+      continue
+    }
+
     line = connection.read_line(max_line_size)
-    if device.respond(line, family) is some(reply) { connection.send("{reply}\n") }
+    if device.respond(line, family) is some(reply) { device.send(edit connection, reply) }
   }
 }
 
@@ -124,16 +136,36 @@ spec fn has_said_seen(position: Int) -> Bool {
   any protocol.parse(_, _) returned :seen(named) { named == position }
 }
 
-fn sign_in(edit connection: listener.Connection, family: Family) -> Feed {
+fn read_hello(edit connection: listener.Connection, family: Family) -> Feed {
   connection.mark_idle()
   hello = protocol.parse_hello(connection.read_line(max_line_size))
   member = family.identify(connection.socket, hello.token) else fail Refusal.bad_token
   feed = Feed { member, view: hello.view, position: hello.position }
   last = store.read_state(database.state(), state => feed.last_position(state))
   if feed.position > last { fail Refusal.unknown_position }
-
-  connection.send("ok {member.name} {if member.is_child { "child" } else { "relative" }}\n")
   feed
+}
+
+fn Device.send(self, edit connection: listener.Connection, lines: Str) {
+  @entry.limit_write(() => connection.send("{lines}\n"))
+}
+
+fn Device.dismiss(self, edit connection: listener.Connection) {
+  @entry.limit_write(() => {
+    connection.send("error replaced\n")
+    connection.flush()
+  })
+
+  // Left to the listener, a device that goes on sending would keep its slot for seconds.
+  Net.shutdown(connection.socket)
+  @entry.linger(() => discard_input(connection.socket))
+  Net.close(connection.socket)
+}
+
+// Closing a socket that has unread input resets it, which can lose its last line.
+fn discard_input(socket: net.Conn) {
+  var input = List<u8>()
+  while Net.read(socket, edit input, max_line_size) is :ok(_) { input.clear() }
 }
 
 fn Device.push_news(edit self, edit connection: listener.Connection, family: Family) {
@@ -147,14 +179,18 @@ fn Device.push_news(edit self, edit connection: listener.Connection, family: Fam
     store.read_state(chat, state => @feed.next_update(state, family.children, found))
   }
 
+  @entry.limit_write(() => send_update(edit connection, update))
+  @feed.position = update.position
+  @feed.status = update.status
+}
+
+fn send_update(edit connection: listener.Connection, update: Update) {
   for delivery in update.deliveries {
     if delivery.quote is some(quote) { connection.send("{quote}\n") }
     connection.send("{delivery.line}\n")
   }
 
   for line in update.status_changes { connection.send("{line}\n") }
-  @feed.position = update.position
-  @feed.status = update.status
 
   // Otherwise an urgent message could sit in the buffer while a run of commands is saved.
   connection.flush()
@@ -164,6 +200,7 @@ fn Device.push_remaining_news(edit self, edit connection: listener.Connection, f
   claim @feed.member == old @feed.member
 
   while store.read_state(database.state(), state => @feed.has_news(state, family.children)) {
+    if @entry.is_replaced() { return @dismiss(edit connection) }
     @push_news(edit connection, family)
   }
 
@@ -171,9 +208,9 @@ fn Device.push_remaining_news(edit self, edit connection: listener.Connection, f
 }
 
 // Sends the next batch of a list, and returns what's left of it.
-fn send_words(edit connection: listener.Connection, unsent: Listing) -> Listing? {
+fn Device.send_words(self, edit connection: listener.Connection, unsent: Listing) -> Listing? {
   batch = store.read_state(database.state(), state => unsent.next_batch(state.vocabulary))
-  connection.send("{batch.lines.join("\n")}\n")
+  @send(edit connection, batch.lines.join("\n"))
   batch.rest
 }
 

@@ -18,6 +18,7 @@ PROGRAM = os.environ["PROGRAM"]
 PORT = int(os.environ["PORT"])
 BACKLOG = int(os.environ.get("BACKLOG", 1000))
 LONGEST_TEXT = "t" * 4000
+COUSINS = [f"cousin{number}" for number in range(20)]
 
 
 def token(name):
@@ -130,7 +131,7 @@ def the_longest_sentences_reach_many_devices():
         mia = Device("mia", "symbols")
         mia.run(*[f"word {symbol} {word}" for symbol, word in zip(symbols, words)])
         sentence = " ".join(symbols)
-        listeners = [Device("mum") for _ in range(100)]
+        listeners = [Device(name) for name in COUSINS for _ in range(5)]
         mia.run(f"draft {sentence}", f"urgent {sentence}")
         for device in listeners:
             device.read_until("urgent")
@@ -259,6 +260,18 @@ def nor_can_devices_that_have_stopped_reading():
             Device("mia", position=count).run("urgent help")
 
 
+def nor_can_devices_that_go_on_sending():
+    with broker("--data", "chatty", max_files=256):
+        dads = []
+        for _ in range(200):
+            dads.append(Device("dad"))
+            for device in dads:
+                with contextlib.suppress(ConnectionError):
+                    device.socket.sendall(b"ping\n")
+
+        Device("mia").run("urgent help")
+
+
 def a_half_closed_connection_sends_only_its_whole_lines():
     with broker("--data", "cut"):
         mia = Device("mia")
@@ -314,6 +327,7 @@ def with_a_certificate_devices_need_tls():
 
 with open("family.txt", "w") as file:
     file.write(f"mia 1 {token('mia')}\nmum 0 {token('mum')}\ndad 0 {token('dad')}\n")
+    file.writelines(f"{name} 0 {token(name)}\n" for name in COUSINS)
 
 a_long_backlog_survives_a_kill()
 a_child_with_a_pace_is_not_flooded_on_return()
@@ -324,6 +338,7 @@ a_child_can_claim_anything_on_a_long_screen()
 a_damaged_message_keeps_no_other_from_anyone()
 one_member_cannot_take_every_slot()
 nor_can_devices_that_have_stopped_reading()
+nor_can_devices_that_go_on_sending()
 a_half_closed_connection_sends_only_its_whole_lines()
 a_half_closed_connection_still_catches_up()
 with_a_certificate_devices_need_tls()
