@@ -25,7 +25,9 @@ fn search(chat: Frozen<State>, sender: Name, command: Command) -> Lookup {
   id = referred_to(chat, sender, command) else return Lookup {}
   if is_damaged(chat, id) { return Lookup { damaged: id } }
   if command is not :child(:claim_turn(_)) { return Lookup {} }
-  last = store.read_state(chat, state => state.screens.last_position(sender))
+  (exists, last) =
+    store.read_state(chat, state => (state.messages.has(id), state.screens.last_position(sender)))
+  if not exists or chat.screens.held.has((sender, id)) { return Lookup {} }
   find_on_screen(chat, sender, id, 1, last)
 }
 
@@ -39,9 +41,9 @@ fn referred_to(state: State, sender: Name, command: Command) -> MessageId? {
   }
 }
 
-// Starts with the newest, which a child is likeliest to answer, and halves a range that's too long
-// or has damage in it. An index would add to each urgent message's change, which has to fit in the
-// reserve of a full disk.
+// Halves a range that's too long or has damage in it. A screen is only roughly in order of id, so
+// that just says which half to try first. An index would add to each urgent message's change, which
+// has to fit in the reserve of a full disk.
 fn find_on_screen(
   chat: Frozen<State>,
   child: Name,
@@ -49,6 +51,8 @@ fn find_on_screen(
   first: Int,
   last: Int,
 ) -> Lookup {
+  decreases last - first
+
   if last - first < max_batch_size {
     outcome = read_unless_damaged(chat, state => state.screens.find(child, id, first, last))
     if outcome is some(position) { return Lookup { position } }
@@ -56,8 +60,17 @@ fn find_on_screen(
   }
 
   middle = (first + last) / 2
-  newer = find_on_screen(chat, child, id, middle + 1, last)
-  if newer.position is not none { return newer }
-  older = find_on_screen(chat, child, id, first, middle)
-  if older == Lookup {} { newer } else { older }
+  older = (first, middle)
+  newer = (middle + 1, last)
+  at_middle = read_unless_damaged(chat, state => state.screens.shown.get((child, middle)))
+  is_likely_older = at_middle is some(some(other)) and Int(id) <= Int(other)
+
+  var found = Lookup {}
+  for half in if is_likely_older { [older, newer] } else { [newer, older] } {
+    in_half = find_on_screen(chat, child, id, half.0, half.1)
+    if in_half.position is not none { return in_half }
+    if in_half.damaged is not none { found = in_half }
+  }
+
+  found
 }

@@ -193,8 +193,9 @@ def a_long_list_and_a_long_backlog_hold_up_nobody():
 def a_child_can_claim_anything_on_a_long_screen():
     count = 1100
     with broker("--data", "claims"):
-        Device("mum").run(*["say Hello"] * count)
-        Device("mia").run(*[f"claim {id}" for id in range(1, count + 1)])
+        Device("mia").run("claim")
+        Device("mum").run(*["say Hello", "urgent Overtaking"] * count)
+        Device("mia").run(*["next"] * count, *[f"claim {id}" for id in range(1, 2 * count + 1)])
 
 
 def flip_middle_bit(path):
