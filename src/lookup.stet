@@ -28,7 +28,7 @@ fn search(chat: Frozen<State>, sender: Name, command: Command) -> Lookup {
   (exists, last) =
     store.read_state(chat, state => (state.messages.has(id), state.screens.last_position(sender)))
   if not exists or chat.screens.held.has((sender, id)) { return Lookup {} }
-  find_on_screen(chat, sender, id, 1, last)
+  find_on_screen(chat, sender, id, last)
 }
 
 fn referred_to(state: State, sender: Name, command: Command) -> MessageId? {
@@ -44,32 +44,27 @@ fn referred_to(state: State, sender: Name, command: Command) -> MessageId? {
 // Halves a range that's too long or has damage in it. A screen is only roughly in order of id, so
 // that just says which half to try first. An index would add to each urgent message's change, which
 // has to fit in the reserve of a full disk.
-fn find_on_screen(
-  chat: Frozen<State>,
-  child: Name,
-  id: MessageId,
-  first: Int,
-  last: Int,
-) -> Lookup {
-  decreases last - first
+fn find_on_screen(chat: Frozen<State>, child: Name, id: MessageId, screen_size: Int) -> Lookup {
+  var ranges: List<(Int, Int)> = [(1, screen_size)], found = Lookup {}
+  while ranges.pop() is some((first, last)) {
+    if last - first < max_batch_size {
+      match read_unless_damaged(chat, state => state.screens.find(child, id, first, last)) {
+        some(some(position)) => return Lookup { position }
+        some(none) => continue
+        none if first >= last => {
+          found.damaged = id
+          continue
+        }
+        none => {}
+      }
+    }
 
-  if last - first < max_batch_size {
-    outcome = read_unless_damaged(chat, state => state.screens.find(child, id, first, last))
-    if outcome is some(position) { return Lookup { position } }
-    if first >= last { return Lookup { damaged: id } }
-  }
-
-  middle = (first + last) / 2
-  older = (first, middle)
-  newer = (middle + 1, last)
-  at_middle = read_unless_damaged(chat, state => state.screens.shown.get((child, middle)))
-  is_likely_older = at_middle is some(some(other)) and Int(id) <= Int(other)
-
-  var found = Lookup {}
-  for half in if is_likely_older { [older, newer] } else { [newer, older] } {
-    in_half = find_on_screen(chat, child, id, half.0, half.1)
-    if in_half.position is not none { return in_half }
-    if in_half.damaged is not none { found = in_half }
+    middle = (first + last) / 2
+    older = (first, middle)
+    newer = (middle + 1, last)
+    at_middle = read_unless_damaged(chat, state => state.screens.shown.get((child, middle)))
+    is_likely_older = at_middle is some(some(other)) and Int(id) <= Int(other)
+    ranges.extend(if is_likely_older { [newer, older] } else { [older, newer] })
   }
 
   found
