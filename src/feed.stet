@@ -116,6 +116,8 @@ spec fn Feed.is_delivery_at(
   position: Int,
   delivery: Delivery,
 ) -> Bool {
+  opaque
+
   if position < 1 or position > Int.max_value() { return false }
   if damage.positions.has(position) {
     return delivery.line == "lost ".bytes + signed_decimal(position) and delivery.quote is none
@@ -132,6 +134,21 @@ spec fn Feed.is_delivery_at(
           and quote == answered.quote(quoted, @view)
       }
     }
+}
+
+// Nothing else has a say in what's sent at a position.
+pub proof fn has_one_delivery_at(
+  feed: Feed,
+  messages: Messages,
+  screens: Screens,
+  damage: Damage,
+  position: Int,
+  one: Delivery,
+  other: Delivery,
+) {
+  require feed.is_delivery_at(messages, screens, damage, position, one)
+  require feed.is_delivery_at(messages, screens, damage, position, other)
+  claim one.line == other.line and one.quote == other.quote
 }
 
 // How many lines the device's next `count` messages take, with their quotes.

@@ -2,7 +2,7 @@
 // function does the same thing with two sets of drafts, and compares. Nothing calls them.
 import ./commands { Context }
 import ./drafts { Drafts }
-import ./feed { Damage, Feed }
+import ./feed { Damage, Feed, has_one_delivery_at }
 import ./protocol { Command }
 import ./refusal { Refusal }
 import ./state { State }
@@ -37,6 +37,16 @@ pub fn pushes_ignore_other_drafts(
   prove after.0.position == before.0.position
   prove every i, delivery in after.0.deliveries {
     delivery.line == before.0.deliveries[i].line and delivery.quote == before.0.deliveries[i].quote
+  } by {
+    has_one_delivery_at(
+      feed,
+      state.messages,
+      state.screens,
+      damage,
+      feed.position + i + 1,
+      delivery,
+      before.0.deliveries[i],
+    )
   }
 
   prove after.0.deliveries == before.0.deliveries
