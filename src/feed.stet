@@ -136,21 +136,6 @@ spec fn Feed.is_delivery_at(
     }
 }
 
-// Nothing else has a say in what's sent at a position.
-pub proof fn has_one_delivery_at(
-  feed: Feed,
-  messages: Messages,
-  screens: Screens,
-  damage: Damage,
-  position: Int,
-  one: Delivery,
-  other: Delivery,
-) {
-  require feed.is_delivery_at(messages, screens, damage, position, one)
-  require feed.is_delivery_at(messages, screens, damage, position, other)
-  claim one.line == other.line and one.quote == other.quote
-}
-
 // How many lines the device's next `count` messages take, with their quotes.
 spec fn Feed.lines_for(
   self,

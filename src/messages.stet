@@ -134,7 +134,6 @@ proof fn content_has_no_line_feed(message: Message, view: View) {
   match message.body {
     :text(text) => terms.has_no_line_feed(text)
     :signs(signs) | :borrowed(_, signs) => {
-      if message.body is :borrowed(child, _) { terms.has_no_line_feed(child) }
       prove every sign in signs { not item(sign, view).has('\n') }
     }
   }

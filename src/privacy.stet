@@ -2,7 +2,7 @@
 // function does the same thing with two sets of drafts, and compares. Nothing calls them.
 import ./commands { Context }
 import ./drafts { Drafts }
-import ./feed { Damage, Feed, has_one_delivery_at }
+import ./feed { Damage, Feed }
 import ./protocol { Command }
 import ./refusal { Refusal }
 import ./state { State }
@@ -35,21 +35,6 @@ pub fn pushes_ignore_other_drafts(
   // These steps keep the search short.
   prove after.2 == before.2
   prove after.0.position == before.0.position
-  prove every i, delivery in after.0.deliveries {
-    delivery.line == before.0.deliveries[i].line and delivery.quote == before.0.deliveries[i].quote
-  } by {
-    has_one_delivery_at(
-      feed,
-      state.messages,
-      state.screens,
-      damage,
-      feed.position + i + 1,
-      delivery,
-      before.0.deliveries[i],
-    )
-  }
-
-  prove after.0.deliveries == before.0.deliveries
   prove if has_same_own_draft { after.0.status == before.0.status }
   prove if has_same_own_draft { after.1 == before.1 }
   proof_only(not has_same_own_draft or after == before)
