@@ -1,11 +1,10 @@
 # Notes
 
 ## Open questions
-- Should an `alert` quote a message that's still held from the child? The ticket for quotes asks for
-  one before every answer, but that would show her chatter during her turn, ahead of her pace and out
-  of order, against rules 3, 4 and 8. So for now she gets the alert at once, without its quote.
-  Anyone who it isn't held from gets the quote, as does a device of hers that catches up after the
-  release.
+- How long may a disk fail before that's no longer "briefly"? A bad sector gives the same error as a
+  passing fault, and the ticket gives no time. So for now a disk's error never gives `lost`, and a
+  device gets `error down` there until the file is put back from a copy. That falls short of rule 14,
+  and README.md lists it with the damage that's too bad to get past.
 
 ## Rules that must always hold
 1. Nobody sees my unfinished message unless I choose to share it.
@@ -29,6 +28,8 @@
 15. No one member's signed-in devices can keep mine out.
 
 ## Other rules
+- An `alert` that came with no quote of a held message has one on a device that catches up after the
+  release.
 - A turn never runs out. If a child walks away, chatter stays held until they come back.
 - Anyone may mark a message urgent, however often, and there's no quota.
 - The broker never turns text into symbols. It arrives as text, for the device to show or speak.
@@ -63,10 +64,8 @@
   message, or to one from before she joined, still comes with its quote, and she may claim that answer.
 - A turn that an older broker saved stays open, even if its message isn't on the child's screen.
 - Drafts, words and held messages belong to a name, so a name must never be given to someone else.
-  After a member's role changes, their devices have to start again from position 0.
 - Messages are kept forever, with no quota. An erased draft may stay in the data folder for a day.
-- A turn for a message that's since been damaged stays, and the answer is still tied to that id. A new
-  answer to a damaged message isn't *for* its author, who can't be known.
+- A turn for a message that's since been damaged stays, and the answer is still tied to that id.
 - A message that comes as `lost` still counts in `held` and `waiting` until it's released.
 - A full disk may refuse `claim`, `draft` and `share`, which leaves the reserve for urgent messages.
 - When the disk is full, `pass`, `pace`, releases and urgent messages within README.md's limit may use

@@ -31,6 +31,45 @@ this one has written, so copy the data folder before you upgrade, with the broke
 Tokens and messages cross the network as they are, so anywhere but on a network that you trust, add
 `--certificate chain.pem --key key.pem`, which makes every device connect with TLS.
 
+### Keeping copies of the data
+Copy the whole data folder regularly, such as every night, to another disk. Stop the broker first, and
+start it again afterward. Keep older copies too, since damage only shows once it's read, and by then
+the newest copy may have it. A copy holds every message and draft, so keep it as private as the data.
+
+    cp -a data "/backups/chat-$(date +%F)"
+
+To restore one, stop the broker, put the copy in the folder's place, and start it again. Everything
+that was saved since that copy is gone.
+
+    mv data data-damaged
+    cp -a /backups/chat-2027-01-08 data
+
+**After a restore, every device has to start again from position 0. So do a member's devices after
+their role changes.** Each should drop the messages that it has. The broker can't tell that a position
+is out of date. A device that keeps its old one gets `error unknown_position` if that's past the end.
+Otherwise it gets `ready` with no warning, and never gets the messages that are now at or before that
+position, even urgent ones.
+
+### If the data is damaged
+The broker goes past a damaged message, and devices get `lost` in its place. One bad bit spoils a block
+of a file, which holds one long message or some dozens of short ones. A block may instead record about
+a hundred positions of a child's screen. Those are then `lost` to that child, who can't claim them.
+
+Some damage is too bad to get past:
+- If it's in the journal, a file's index or another block that's read at startup, the broker exits with
+  status 4. In a short chat, that's much of the data.
+- If it's in the block where a child's screen begins or ends, that child gets `error down`. Nobody can
+  send then, and a connection that tries is reset.
+- While the disk gives an error for any part of a `.table` file, the broker can't tell what's really
+  lost. A device that reaches an unreadable message gets `error down`, however long that lasts.
+- A damaged file can't be merged with newer ones, so **saving may stop later,** even of urgent messages.
+  A restart doesn't help.
+
+So don't leave it. The log names the damaged file. If a copy has a good `store/*.table` file of the
+same name, stop the broker and put back just that file. Nothing is lost then and positions stay as they
+are, but a device has to sign in at an earlier one to get what it was told was `lost`. Otherwise,
+restore a whole copy.
+
 ## A conversation
 Devices send and receive lines of UTF-8, so any line-based TCP client will do. Here `>` is what a
 device sends, and `<` picks out some of what it gets.
@@ -87,7 +126,8 @@ the last message it has, or 0. It gets `ok NAME child` or `ok NAME relative`, th
 missed, every status line, and then `ready`.
 
 Connecting never counts as having seen a message. So if the child is looking, their device should
-send `seen POSITION` after `ready`, with `seen 0` for an empty screen.
+send `seen POSITION` after `ready`, with `seen 0` for an empty screen. A relative's `seen` is allowed,
+and does nothing.
 
 A member may have 8 signed-in connections, across all of their tokens. A ninth is let in, and the one
 that signed in earliest is sent `error replaced` and closed. If that one has stopped reading, it may be
@@ -155,7 +195,8 @@ It also pushes a status line whenever that status changes. A device may be sent 
 | `pace …`, `draft …` | As in those commands. Only the child's own devices get these |
 
 A message is for a child if it's a `show` in their symbols, or anyone's answer to a message of theirs.
-One that was held by a broker from before `waiting` is for nobody.
+One that was held by a broker from before `waiting` is for nobody. An answer to a message that's
+already damaged isn't for that message's author, who can't be known.
 
 | Error | Meaning |
 |-|-|
@@ -206,6 +247,8 @@ that finish. All of the rules share these gaps:
 - That every command is run, that the chosen lines are sent, and that a connection keeps track of
   what it has sent are only tested.
 - "Refused" means by the chat's rules. A full or failing disk can stop any message, even an urgent one.
+- They take it as given which messages are damaged. Finding that out, and telling it from a failing
+  disk, are only tested.
 - A child's "screen" is the broker's saved list of what they've been given. A device that's behind
   may still be catching up on it during a turn.
 
@@ -227,9 +270,9 @@ Within those limits, these are proved:
    - After any history that began with an empty chat, no held message has been lost, no screen has a
      message twice, and each has its chatter in the order that it was sent.
    - The messages that are chosen for a device are the next ones after its position, with none
-     skipped. If it's behind, at least one is chosen.
+     skipped, though a damaged one is only a `lost`. If it's behind, at least one is chosen.
 5. **Urgent messages** go straight onto every child's screen. A well-formed `urgent` is never refused,
-   but an `alert` is if it names a child or a message that doesn't exist.
+   but an `alert` is if it names a child or a message that doesn't exist, or a damaged message.
 6. **Turns.** `claim` records the message that was asked for, and only the child's own `claim`,
    `send` or `pass` moves or ends a turn. A `send` or `share` is tied to the message that the turn is
    for, and a `share` is marked as unfinished. A device that has caught up is told of each child's
@@ -244,8 +287,8 @@ Within those limits, these are proved:
    timer fires are only tested.
 9. **Known symbols.** Unless it's urgent, a relative's message in a child's symbols has only those that
    the child has a word for. A relative's well-formed `reply`, `show` or `alert` is refused exactly
-   when it names a child or a message that doesn't exist, or it's a `show` with a symbol that has no
-   word. Which reason is given, and which symbol it names, are only tested.
+   when it names a child or a message that doesn't exist, or a damaged message, or it's a `show` with a
+   symbol that has no word. Which reason is given, and which symbol it names, are only tested.
 10. **A relative's symbols.** The message has exactly the symbols on the relative's line, in order,
     each with the named child's word. The line that's pushed has one item for each, in order, with the
     relative as AUTHOR and that child in FORM. A relative never posts in the form of a child's own.
@@ -255,9 +298,17 @@ Within those limits, these are proved:
     moves any. COUNT is only tested, and so is that a mark stays as it is until its message is released.
 12. **Quotes.** An answer's line is paired with a quote that has the answered message's kind, id and
     author, and the same FORM and CONTENT as that message's own line. There's none if that message is
-    held from the device's child, and none for a message that isn't an answer. A quote has no line
-    feed, starts with a word that no message's line starts with, and isn't counted in a position. That
-    it's written straight before its answer is only tested.
+    damaged or held from the device's child, and none for a message that isn't an answer. A quote has no
+    line feed, starts with a word that no message's line starts with, and isn't counted in a position.
+    That it's written straight before its answer is only tested.
+13. **Claims.** A child can only claim a message that's on their own screen. A claim for a new topic is
+    never refused, nor is one for a message that was found there. Finding it is only tested, and so is
+    refusing a damaged one.
+14. **Damage.** A position that was found to be damaged gets `lost` and its number, and every other
+    gets its message. That nothing else is held up by the damage is only tested.
+15. **Connections.** The broker's list of a member's signed-in connections never has more than 8. Adding
+    a ninth takes just the earliest off it, and changes nobody else's list. That every connection is
+    listed, and that a replaced one is told, closed and frees its slot, are only tested.
 
 Only a relative or the child can start a list of that child's words. What's in it is only tested.
 
@@ -273,8 +324,10 @@ reserve; and surviving crashes, races and a bad disk.
 | In src/ | |
 |-|-|
 | main, family, talk | Start up, sign devices in and serve each connection |
+| roster | Limit each member's connections |
 | attention | Share the time of a child's last `seen` among their devices |
 | protocol, terms, refusal | Parse a line into a checked command |
+| lookup, damage | Look up the message that it refers to; find out which rows are damaged |
 | commands, state | Carry it out as one change to the store |
 | screens, drafts, vocabulary | Turns, holding and pace; private drafts; each child's words |
 | listing | Send a child's words to a device that asked for them |

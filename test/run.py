@@ -235,6 +235,18 @@ def a_damaged_message_keeps_no_other_from_anyone():
         assert Device("dad", position=lost - 1).messages[0] == said[lost - 1]
 
 
+def a_copy_of_the_data_can_be_restored():
+    for text, command in [("One", "cp -a kept copy"), ("Two", "mv kept old && cp -a copy kept")]:
+        with broker("--data", "kept"):
+            Device("mum").run(f"say {text}")
+        subprocess.run(command, shell=True, check=True)
+
+    with broker("--data", "kept"):
+        Device("mum").run("urgent Call me")
+        assert Device("dad").messages == [("message", 1, "One"), ("urgent", 2, "Call me")]
+        assert Device("dad", position=2).messages == []  # README.md warns of this.
+
+
 def one_member_cannot_take_every_slot():
     with broker("--data", "slots", max_files=256):  # That leaves 96 slots.
         mum = Device("mum")
@@ -337,6 +349,7 @@ the_longest_quotes_are_never_shortened()
 a_long_list_and_a_long_backlog_hold_up_nobody()
 a_child_can_claim_anything_on_a_long_screen()
 a_damaged_message_keeps_no_other_from_anyone()
+a_copy_of_the_data_can_be_restored()
 one_member_cannot_take_every_slot()
 nor_can_devices_that_have_stopped_reading()
 nor_can_devices_that_go_on_sending()
