@@ -263,14 +263,18 @@ Within those limits, these are proved:
    symbol, in the same order, in either view.
 3. **A still screen.** During a turn, a child's screen only gains urgent messages, their own, and
    those that they ask for by `next`. Any of those may come with a quote, but never of a held message.
-4. **Holding.** Chatter is held exactly when the child has the turn or a pace in seconds, or something
-   is already held.
+4. **Holding and pace.** Chatter is held exactly when the child has the turn or a pace in seconds, or
+   something is already held.
    - Only the child's own `next` or timer releases anything, and then just the oldest message. If
      anything is held, `next` is never refused.
    - After any history that began with an empty chat, no held message has been lost, no screen has a
      message twice, and each has its chatter in the order that it was sent.
    - The messages that are chosen for a device are the next ones after its position, with none
      skipped, though a damaged one is only a `lost`. If it's behind, at least one is chosen.
+   - Only the child sets their pace. A device's timer only releases a message if the child has no turn,
+     that device has named the screen's last position in a `seen`, and the timer has counted a full
+     pace. That this `seen` was the device's latest, that the time is counted rightly and that the timer
+     fires are only tested.
 5. **Urgent messages** go straight onto every child's screen. A well-formed `urgent` is never refused,
    but an `alert` is if it names a child or a message that doesn't exist, or a damaged message.
 6. **Turns.** `claim` records the message that was asked for, and only the child's own `claim`,
@@ -281,32 +285,29 @@ Within those limits, these are proved:
    that it signed in as. A line is never taken for a different command. A relative's text has their
    name and is exactly theirs, and no message's line has a line feed in it. Reading the family file
    and matching a token to a member are only tested.
-8. **Pace.** Only the child sets their pace. A device's timer only releases a message if the child has
-   no turn, that device has named the screen's last position in a `seen`, and the timer has counted a
-   full pace. That this `seen` was the device's latest, that the time is counted rightly and that the
-   timer fires are only tested.
-9. **Known symbols.** Unless it's urgent, a relative's message in a child's symbols has only those that
-   the child has a word for. A relative's well-formed `reply`, `show` or `alert` is refused exactly
-   when it names a child or a message that doesn't exist, or a damaged message, or it's a `show` with a
-   symbol that has no word. Which reason is given, and which symbol it names, are only tested.
-10. **A relative's symbols.** The message has exactly the symbols on the relative's line, in order,
-    each with the named child's word. The line that's pushed has one item for each, in order, with the
-    relative as AUTHOR and that child in FORM. A relative never posts in the form of a child's own.
-11. **Places.** When a message is held, it's marked as waiting exactly if it's for that child. A device
-    that has caught up is told the place of each child's oldest marked message, unless its own child
-    has the turn. A release takes the message at place 1 and moves the rest up by one, and nothing else
-    moves any. COUNT is only tested, and so is that a mark stays as it is until its message is released.
-12. **Quotes.** An answer's line is paired with a quote that has the answered message's kind, id and
+8. **A relative's symbols.** The message has exactly the symbols on the relative's line, in order,
+   each with the named child's word.
+   - The line that's pushed has one item for each, in order, with the relative as AUTHOR and that child
+     in FORM. A relative never posts in the form of a child's own.
+   - Unless it's urgent, it has only symbols that the child has a word for.
+   - A relative's well-formed `reply`, `show` or `alert` is refused exactly when it names a child or a
+     message that doesn't exist, or a damaged message, or it's a `show` with a symbol that has no word.
+     Which reason is given, and which symbol it names, are only tested.
+9. **Places.** When a message is held, it's marked as waiting exactly if it's for that child. A device
+   that has caught up is told the place of each child's oldest marked message, unless its own child
+   has the turn. A release takes the message at place 1 and moves the rest up by one, and nothing else
+   moves any. COUNT is only tested, and so is that a mark stays as it is until its message is released.
+10. **Quotes.** An answer's line is paired with a quote that has the answered message's kind, id and
     author, and the same FORM and CONTENT as that message's own line. There's none if that message is
     damaged or held from the device's child, and none for a message that isn't an answer. A quote has no
     line feed, starts with a word that no message's line starts with, and isn't counted in a position.
     That it's written straight before its answer is only tested.
-13. **Claims.** A child can only claim a message that's on their own screen. A claim for a new topic is
+11. **Claims.** A child can only claim a message that's on their own screen. A claim for a new topic is
     never refused, nor is one for a message that was found there. Finding it is only tested, and so is
     refusing a damaged one.
-14. **Damage.** A position that was found to be damaged gets `lost` and its number, and every other
+12. **Damage.** A position that was found to be damaged gets `lost` and its number, and every other
     gets its message. That nothing else is held up by the damage is only tested.
-15. **Connections.** The broker's list of a member's signed-in connections never has more than 8. Adding
+13. **Connections.** The broker's list of a member's signed-in connections never has more than 8. Adding
     a ninth takes just the earliest off it, and changes nobody else's list. That every connection is
     listed, and that a replaced one is told, closed and frees its slot, are only tested.
 
