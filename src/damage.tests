@@ -5,7 +5,7 @@ import sim
 import server/scenarios {
   close, day, main_host, read_file_bytes, send_sigterm, set_disk_fault, start, wait, write_file,
 }
-import ./devices { hello, join, receive, restart_without, run, send, with_broker }
+import ./devices { family_without, hello, join, receive, restart_with, run, send, with_broker }
 
 with scenarios
 
@@ -226,7 +226,7 @@ test "damage to the record of a child's screen only costs her those positions" {
   set_time_limit(120s)
   sim.allow_panics(1_000)
   with_broker(() => {
-    restart_without(["leo"])
+    restart_with(family_without("leo"))
     join(["mum"])
     for _ in 0..600 { run("mum", "say Hi") }
     stop_after_a_day()

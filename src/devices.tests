@@ -2,25 +2,52 @@
 import server/scenarios { start, write_bytes, write_file }
 import ./main
 
-const family_file = """
-  mia 1 token-of-mia-0123456789
-  leo 1 token-of-leo-0123456789
-  mum 0 token-of-mum-0123456789
-  dad 0 token-of-dad-0123456789
-  gran 0 token-of-gran-0123456789
-
-  """
+// ## Starting the broker
 
 pub const arguments: [Str] = ["--listen", "127.0.0.1:8090", "--family", "family.txt"]
 
-pub fn with_broker(scene: fn()) {
-  scenarios.run(main.main, settings: arguments, files: [("family.txt", family_file)], scene)
+// A line of the family file. Its token is the one that `hello` gives for a device of that name, or
+// of the name `token_of`.
+pub data Entry { name: Text, role: Int, token_of: Text? }
+
+pub fn child(name: Str, take token_of: Text? = none) -> Entry { Entry { name, role: 1, token_of } }
+
+pub fn relative(name: Str, take token_of: Text? = none) -> Entry {
+  Entry { name, role: 0, token_of }
 }
+
+pub const whole_family: List<Entry> = [
+  child("mia"),
+  child("leo"),
+  relative("mum"),
+  relative("dad"),
+  relative("gran"),
+]
+
+pub fn family_without(name: Str) -> List<Entry> { whole_family.filter(entry => entry.name != name) }
+
+pub fn family_file(family: [Entry]) -> Text {
+  family.map(it => "{it.name} {it.role} {token(it.token_of else it.name)}\n").join("")
+}
+
+fn token(owner: Str) -> Text { "token-of-{owner}-0123456789" }
+
+// The family file has exactly this text, and it's up to the scene to start the broker.
+pub fn with_family_file(file: Str, scene: fn()) {
+  files: List<(Str, [u8])> = [("family.txt", file)]
+  scenarios.run(main.main, autostart: false, settings: arguments, files: files, scene)
+}
+
+pub fn with_family(family: [Entry], scene: fn()) {
+  scenarios.run(main.main, settings: arguments, files: [("family.txt", family_file(family))], scene)
+}
+
+pub fn with_broker(scene: fn()) { with_family(whole_family, scene) }
 
 // Mia and Leo have a few words and read symbols. Mum and Dad read words.
 pub fn with_words(scene: fn()) {
   with_broker(() => {
-    for child in ["mia", "leo"] { expect hello(child, view: "symbols").has("ready") }
+    for device in ["mia", "leo"] { expect hello(device, view: "symbols").has("ready") }
     join(["mum", "dad"])
     for line in ["word p3 pizza", "word p4 pasta", "word p10 all done"] { run("mia", line) }
     run("leo", "word p3 bath")
@@ -28,17 +55,17 @@ pub fn with_words(scene: fn()) {
   })
 }
 
-// Restarts the broker, with these members left out of the family file.
-pub fn restart_without(names: [Str]) {
-  kept = family_file.lines().filter(line => not names.has(line.cut(' ').0))
-  write_file("family.txt", "{kept.join("\n")}\n")
+pub fn restart_with(family: [Entry]) {
+  write_file("family.txt", family_file(family))
   start([])
 }
+
+// ## Talking to it
 
 // A device is named after its owner, as in "mia" or "mia/phone". Returns what it's sent.
 pub fn hello(device: Str, position: Int = 0, view: Str = "words") -> List<Text> {
   (owner, _) = device.cut('/')
-  send(device, "hello token-of-{owner}-0123456789 {view} {position}")
+  send(device, "hello {token(owner)} {view} {position}")
 }
 
 pub fn join(devices: [Str]) {

@@ -2,15 +2,9 @@
 import codec
 import sha256
 import server/scenarios { checkpoint, start }
-import ./devices { send }
-import ./main
+import ./devices { send, with_family_file }
 
 with scenarios
-
-fn with_file(file: Str, scene: fn()) {
-  files: List<(Str, [u8])> = [("family.txt", file)]
-  scenarios.run(main.main, autostart: false, settings: devices.arguments, files: files, scene)
-}
 
 // The broker exits with 2 and names this line, and its output has none of the secrets.
 fn expect_refusal(line_number: Int, secrets: [Text]) {
@@ -22,15 +16,15 @@ fn expect_refusal(line_number: Int, secrets: [Text]) {
 }
 
 test "a token needs 16 bytes" {
-  with_file("mia 1 abcdefghijklmno\n", () => expect_refusal(1, ["abcdefghijklmno"]))
-  with_file("mia 1 abcdefghijklmnop\n", () => {
+  with_family_file("mia 1 abcdefghijklmno\n", () => expect_refusal(1, ["abcdefghijklmno"]))
+  with_family_file("mia 1 abcdefghijklmnop\n", () => {
     start([])
     expect send("mia", "hello abcdefghijklmnop words 0")[0] == "ok mia child"
   })
 }
 
 test "a line with another role is refused, though the same name has a good line" {
-  with_file("mia 1 abcdefghijklmnop\nmia 2 ponmlkjihgfedcba\n", () => {
+  with_family_file("mia 1 abcdefghijklmnop\nmia 2 ponmlkjihgfedcba\n", () => {
     expect_refusal(2, ["abcdefghijklmnop", "ponmlkjihgfedcba"])
   })
 }
@@ -71,7 +65,7 @@ test "the broker starts only if every line is good, and then each token has its 
 ) {
   tokens = List.filled_by(lines.size, i => lines[i].token(i))
   file = List.filled_by(lines.size, i => lines[i].written(tokens[i])).join("")
-  with_file(file, () => {
+  with_family_file(file, () => {
     if lines.find_where(line => line.is_bad()) is some(index) {
       return expect_refusal(index + 1, tokens)
     }
@@ -96,5 +90,5 @@ test "a token isn't shown when it's in the wrong place, or its line is cut short
     "mia 1 abcdefgh ijklmnop\n",
     "mia 1 abcdefgh",
   )
-  with_file("\u{feff}# Our family\n\n{line}", () => expect_refusal(3, ["abcdefgh"]))
+  with_family_file("\u{feff}# Our family\n\n{line}", () => expect_refusal(3, ["abcdefgh"]))
 }

@@ -1,8 +1,9 @@
 // A disk with no free space, where only the store's reserve is left. This differs from
 // `set_disk_fault(:full)`, which fails every write.
 import server/scenarios { main_host, power_loss, start, wait }
-import ./devices { hello, join, receive, run, send, with_broker }
-import ./main
+import ./devices {
+  Entry, child, hello, join, receive, relative, run, send, with_broker, with_family,
+}
 import ./protocol
 import ./terms { Pace }
 
@@ -134,18 +135,16 @@ test "the reserve takes many urgent messages of 1,000 bytes or 20 symbols" {
 }
 
 // Each child's screen adds to the change, and so does a long name.
-const large_family = """
-  {"m".repeat(64)} 1 token-of-mia-0123456789
-  {"l".repeat(64)} 1 token-of-leo-0123456789
-  {"a".repeat(64)} 1 token-of-ann-0123456789
-  {"b".repeat(64)} 1 token-of-ben-0123456789
-  {"u".repeat(64)} 0 token-of-mum-0123456789
-
-  """
+const large_family: List<Entry> = [
+  child("m".repeat(64), token_of: "mia"),
+  child("l".repeat(64), token_of: "leo"),
+  child("a".repeat(64), token_of: "ann"),
+  child("b".repeat(64), token_of: "ben"),
+  relative("u".repeat(64), token_of: "mum"),
+]
 
 test "an urgent message at README.md's limit for a full disk gets through, with four children" {
-  files: List<(Str, [u8])> = [("family.txt", large_family)]
-  scenarios.run(main.main, settings: devices.arguments, files: files, () => {
+  with_family(large_family, () => {
     (short, long) = ("s".repeat(16), "l".repeat(64))
     join(["mia", "mum"])
     for line in ["word {short} {short}", "word {long} {"w".repeat(100)}", "claim"] {
@@ -164,8 +163,8 @@ test "an urgent message at README.md's limit for a full disk gets through, with 
 
     power_loss()
     start([])
-    for child in ["mia/again", "ben"] {
-      expect hello(child).count(line => line.starts_with("urgent")) == 125
+    for device in ["mia/again", "ben"] {
+      expect hello(device).count(line => line.starts_with("urgent")) == 125
     }
   })
 }

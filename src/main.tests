@@ -1,6 +1,9 @@
 // Signing in, chatting and catching up.
 import server/scenarios { checkpoint, close, power_loss, send_sigterm, start, wait, write_bytes }
-import ./devices { hello, join, receive, run, send, with_broker }
+import ./devices {
+  child, family_file, hello, join, receive, relative, restart_with, run, send, with_broker,
+  with_family, with_family_file,
+}
 
 with scenarios
 
@@ -85,48 +88,30 @@ test "the broker doesn't start if a member's role is unclear" {
     "mia 2 token-0123456789abcdef\n",
     "mia 0 token-0123456789abcdef\nmia 1 another-0123456789\n",
   )
-  scenarios.run(
-    main,
-    autostart: false,
-    settings: devices.arguments,
-    files: [("family.txt", file)],
-    () => {
-      since = checkpoint()
-      start([])
-      expect since.exit_codes() == [2]
-      expect since.was_logged("needs one role")
-    },
-  )
+  with_family_file(file, () => {
+    since = checkpoint()
+    start([])
+    expect since.exit_codes() == [2]
+    expect since.was_logged("needs one role")
+  })
 }
 
 test "a certificate without its key doesn't fall back to plain TCP" {
-  scenarios.run(
-    main,
-    autostart: false,
-    settings: devices.arguments + ["--certificate", "chain.pem"],
-    files: [("family.txt", "mia 1 token-0123456789abcdef\n")],
-    () => {
-      since = checkpoint()
-      start([])
-      expect since.exit_codes() == [2]
-      expect since.was_logged("go together")
-    },
-  )
+  with_family_file(family_file([child("mia")]), () => {
+    since = checkpoint()
+    start((devices.arguments + ["--certificate", "chain.pem"]).map(argument => copy argument))
+    expect since.exit_codes() == [2]
+    expect since.was_logged("go together")
+  })
 }
 
 test "a change to the family takes effect at the next start" {
-  files: List<(Str, [u8])> = [
-    ("before.txt", "mia 1 token-of-mia-0123456789\nmum 0 token-of-mum-0123456789\n"),
-    ("after.txt", "mia 0 token-of-mia-0123456789\nleo 1 token-of-leo-0123456789\n"),
-  ]
-  scenarios.run(main, autostart: false, files: files, () => {
-    start(["--listen", "127.0.0.1:8090", "--family", "before.txt"])
+  with_family([child("mia"), relative("mum")], () => {
     join(["mia", "mum"])
     run("mia", "claim")
     run("mum", "say One")
-    send_sigterm()
 
-    start(["--listen", "127.0.0.1:8090", "--family", "after.txt"])
+    restart_with([relative("mia"), child("leo")])
     expect hello("mum/again") == ["error bad_token"]
     expect hello("mia/grown") == [
       "ok mia relative",
@@ -142,18 +127,11 @@ test "a change to the family takes effect at the next start" {
 }
 
 test "a child whose token is replaced misses nothing, unlike one who's left out for a while" {
-  others = "mum 0 token-of-mum-0123456789\n"
-  files: List<(Str, [u8])> = [
-    ("before.txt", "{others}mia 1 token-of-lost-0123456789\n"),
-    ("after.txt", "{others}mia 1 token-of-mia-0123456789\nleo 1 token-of-leo-0123456789\n"),
-  ]
-  scenarios.run(main, autostart: false, files: files, () => {
-    start(["--listen", "127.0.0.1:8090", "--family", "before.txt"])
+  with_family([relative("mum"), child("mia", token_of: "lost")], () => {
     join(["mum"])
     run("mum", "say One")
-    send_sigterm()
 
-    start(["--listen", "127.0.0.1:8090", "--family", "after.txt"])
+    restart_with([relative("mum"), child("mia"), child("leo")])
     expect hello("lost") == ["error bad_token"]
     expect hello("mia").has("message 1 1 mum - text One")
     expect hello("leo") == ["ok leo child"] + nobody_waiting[..6] + ["pace tap", "draft", "ready"]
@@ -194,22 +172,15 @@ test "a member can't sign in again as someone else on the same connection" {
 }
 
 test "the broker doesn't start if two members have the same token" {
-  scenarios.run(
-    main,
-    autostart: false,
-    settings: devices.arguments,
-    files: [("family.txt", "mia 1 token-0123456789abcdef\nmum 0 token-0123456789abcdef\n")],
-    () => {
-      since = checkpoint()
-      start([])
-      expect since.exit_codes() == [2]
-    },
-  )
+  with_family_file(family_file([child("mia"), relative("mum", token_of: "mia")]), () => {
+    since = checkpoint()
+    start([])
+    expect since.exit_codes() == [2]
+  })
 }
 
 test "each of a member's tokens signs them in under their own name and role" {
-  file = "mia 1 token-of-mia-0123456789\nmia 1 token-of-tablet-0123456789\n"
-  scenarios.run(main, settings: devices.arguments, files: [("family.txt", file)], () => {
+  with_family([child("mia"), child("mia", token_of: "tablet")], () => {
     for device in ["mia", "tablet"] { expect hello(device)[0] == "ok mia child" }
   })
 }

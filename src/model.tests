@@ -1,7 +1,7 @@
 // Runs generated conversations on both the broker and a plain model of the spec, and compares every
 // message and quote that each device gets. The model calls none of the broker's code.
 import server/scenarios { close, power_loss, start, wait }
-import ./devices { hello, receive, restart_without, send, with_broker }
+import ./devices { family_without, hello, receive, restart_with, send, whole_family, with_broker }
 
 with scenarios
 
@@ -249,11 +249,11 @@ fn Transcripts.connect_everyone(edit self) {
 // Sends the line to a broker whose family file doesn't have this child, and then puts them back.
 fn Transcripts.send_without(edit self, child: Child, sender: Str, line: Str) {
   for device in everyone { close(device) }
-  restart_without([child.name])
+  restart_with(family_without(child.name))
   @connect(sender)
   @add(sender, send(sender, line))
   close(sender)
-  restart_without([])
+  restart_with(whole_family)
   @connect_everyone()
 }
 

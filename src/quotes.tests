@@ -1,19 +1,11 @@
 // The quote that comes before an answer. The first five tests are the ticket's cases.
 import server/scenarios { power_loss, start, wait }
-import ./devices { hello, join, receive, run, send, with_broker }
-import ./main
+import ./devices {
+  child, hello, join, receive, relative, restart_with, run, send, with_broker, with_family,
+  with_words,
+}
 
 with scenarios
-
-// Mia and Leo read symbols, and Mum and Dad read words.
-fn with_family(scene: fn()) {
-  with_broker(() => {
-    for child in ["mia", "leo"] { expect hello(child, view: "symbols").has("ready") }
-    join(["mum", "dad"])
-    for line in ["word p3 pizza", "word p5 yes"] { run("mia", line) }
-    scene()
-  })
-}
 
 // Leaves out replies and status lines.
 fn chat(lines: [Text]) -> List<Text> {
@@ -21,7 +13,7 @@ fn chat(lines: [Text]) -> List<Text> {
 }
 
 test "a late answer comes with its question, and other messages have no quote" {
-  with_family(() => {
+  with_words(() => {
     expect chat(send("mum", "say Pizza or pasta?")) == ["message 1 1 mum - text Pizza or pasta?"]
     expect chat(send("mia", "claim 1")) == ["message 1 1 mum - text Pizza or pasta?"]
     run("dad", "say a")
@@ -34,23 +26,23 @@ test "a late answer comes with its question, and other messages have no quote" {
 }
 
 test "a quote is in the device's view, has the words that were sent, and goes back just one step" {
-  with_family(() => {
+  with_words(() => {
     for line in ["send p3", "word p3 toast"] { run("mia", line) }
     for device in ["dad", "leo"] { _ = receive(device) }
-    run("mum", "show mia 1 p5")
+    run("mum", "show mia 1 p4")
     expect chat(receive("dad"))
-      == ["quote message 1 mia words pizza", "message 2 2 mum 1 words:mia yes"]
+      == ["quote message 1 mia words pizza", "message 2 2 mum 1 words:mia pasta"]
     expect chat(receive("leo"))
-      == ["quote message 1 mia symbols p3", "message 2 2 mum 1 symbols:mia p5"]
+      == ["quote message 1 mia symbols p3", "message 2 2 mum 1 symbols:mia p4"]
 
     run("dad", "reply 2 Good")
     expect chat(receive("mum"))
-      == ["quote message 2 mum words:mia yes", "message 3 3 dad 2 text Good"]
+      == ["quote message 2 mum words:mia pasta", "message 3 3 dad 2 text Good"]
   })
 }
 
 test "an unfinished message is quoted as one, and has its own quote if it's an answer" {
-  with_family(() => {
+  with_words(() => {
     run("mia", "share p3 p9")
     _ = receive("dad")
     run("mum", "reply 1 Take your time")
@@ -64,16 +56,16 @@ test "an unfinished message is quoted as one, and has its own quote if it's an a
 }
 
 test "an alert quotes the urgent message that it answers" {
-  with_family(() => {
+  with_words(() => {
     run("mia", "urgent p3")
-    run("mum", "alert mia 1 p5")
+    run("mum", "alert mia 1 p4")
     expect chat(receive("mia"))
-      == ["quote urgent 1 mia symbols p3", "urgent 2 2 mum 1 symbols:mia p5"]
+      == ["quote urgent 1 mia symbols p3", "urgent 2 2 mum 1 symbols:mia p4"]
   })
 }
 
 test "a quote waits with its answer, has no position, and is sent to a device that's catching up" {
-  with_family(() => {
+  with_words(() => {
     for line in ["send p3", "pace 20"] { run("mia", line) }
     run("mum", "reply 1 Yes")
     expect chat(receive("mia")) == []
@@ -91,18 +83,18 @@ test "a quote waits with its answer, has no position, and is sent to a device th
 }
 
 test "an alert doesn't show a child the message that it answers while that's held from her" {
-  with_family(() => {
+  with_words(() => {
     holding = each("claim", "pace 20")
     run("mia", holding)
     for line in ["say One", "say Two"] { run("dad", line) }
     _ = receive("leo")
-    run("mum", "alert mia 2 p5")
+    run("mum", "alert mia 2 p4")
     wait(1m)
 
-    (quote, alert) = ("quote message 2 dad text Two", "urgent 1 3 mum 2 symbols:mia p5")
+    (quote, alert) = ("quote message 2 dad text Two", "urgent 1 3 mum 2 symbols:mia p4")
     expect chat(receive("mia")) == [alert]
     expect chat(hello("mia/early", view: "symbols")) == [alert]
-    expect chat(receive("leo")) == [quote, "urgent 3 3 mum 2 symbols:mia p5"]
+    expect chat(receive("leo")) == [quote, "urgent 3 3 mum 2 symbols:mia p4"]
 
     released: List<Text> = ["message 2 1 dad - text One", "message 3 2 dad - text Two"]
     for line in released { expect chat(send("mia", "next")) == [line] }
@@ -111,30 +103,24 @@ test "an alert doesn't show a child the message that it answers while that's hel
 }
 
 test "an alert quotes a message that the child already has, even during her turn" {
-  with_family(() => {
+  with_words(() => {
     run("dad", "say One")
     run("mia", "claim")
     run("dad", "say Two")
-    run("mum", "alert mia 1 p5")
+    run("mum", "alert mia 1 p4")
     expect chat(receive("mia"))
-      == ["quote message 1 dad text One", "urgent 2 3 mum 1 symbols:mia p5"]
+      == ["quote message 1 dad text One", "urgent 2 3 mum 1 symbols:mia p4"]
   })
 }
 
 test "a new child gets a quote from before she joined, and a former child one that was held" {
-  mum = "mum 0 token-of-mum-0123456789\n"
-  files: List<(Str, [u8])> = [
-    ("before.txt", "{mum}mia 1 token-of-mia-0123456789\n"),
-    ("after.txt", "{mum}mia 0 token-of-mia-0123456789\nleo 1 token-of-leo-0123456789\n"),
-  ]
-  scenarios.run(main.main, autostart: false, files: files, () => {
-    start(["--listen", "127.0.0.1:8090", "--family", "before.txt"])
+  with_family([relative("mum"), child("mia")], () => {
     join(["mia", "mum"])
     run("mia", "claim")
     run("mum", "say One")
     power_loss()
 
-    start(["--listen", "127.0.0.1:8090", "--family", "after.txt"])
+    restart_with([relative("mum"), relative("mia"), child("leo")])
     join(["mum/again"])
     run("mum/again", "reply 1 Two")
     quote = "quote message 1 mum text One"

@@ -1,8 +1,7 @@
 // How many connections a member may have, and which one gives way.
 import tasks
 import server/scenarios { close, wait, write_bytes }
-import ./devices { hello, join, receive, run, send, with_broker }
-import ./main
+import ./devices { child, hello, join, receive, relative, run, send, with_broker, with_family }
 
 with scenarios
 
@@ -33,13 +32,7 @@ test "a member who signs in again and again keeps the last 8, and locks nobody o
 }
 
 test "a child's tokens share the limit, and her turn, draft and held messages stay" {
-  file = """
-    mia 1 token-of-mia-0123456789
-    mia 1 token-of-tablet-0123456789
-    mum 0 token-of-mum-0123456789
-
-    """
-  scenarios.run(main.main, settings: devices.arguments, files: [("family.txt", file)], () => {
+  with_family([child("mia"), child("mia", token_of: "tablet"), relative("mum")], () => {
     join(["mia", "mum"])
     for line in ["claim", "draft p1 p2"] { run("mia", line) }
     run("mum", "say One")

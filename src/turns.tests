@@ -1,6 +1,8 @@
 // Claiming a turn, and what the others see of it.
 import server/scenarios { close, day, move_clock, power_loss, start, wait }
-import ./devices { hello, join, receive, restart_without, run, send, with_broker }
+import ./devices {
+  family_without, hello, join, receive, restart_with, run, send, whole_family, with_broker,
+}
 
 with scenarios
 
@@ -78,10 +80,10 @@ test "a turn can't be tied to a message that doesn't exist" {
 
 test "a child can't claim a message from before she joined, but can claim an answer to it" {
   with_broker(() => {
-    restart_without(["mia"])
+    restart_with(family_without("mia"))
     join(["mum"])
     run("mum", "say Adults only: surprise party")
-    restart_without([])
+    restart_with(whole_family)
     join(["mia", "dad"])
     expect send("mia", "claim 1") == ["error unknown_message"]
     expect hello("gran").has("turn mia none")
@@ -99,10 +101,10 @@ test "a child can't claim a message that was sent while she was left out" {
   with_broker(() => {
     join(["mum"])
     run("mum", "say One")
-    restart_without(["mia"])
+    restart_with(family_without("mia"))
     join(["mum/second"])
     run("mum/second", "say Two")
-    restart_without([])
+    restart_with(whole_family)
     join(["mum/third"])
     run("mum/third", "say Three")
 
