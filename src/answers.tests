@@ -1,6 +1,6 @@
 // A relative's answers, in text and in a child's own symbols.
-import server/scenarios { power_loss, start, wait }
-import ./devices { hello, receive, run, send, with_words }
+import server/scenarios { power_loss, start }
+import ./devices { chat, chat_after, hello, receive, run, send, with_words }
 
 with scenarios
 
@@ -29,13 +29,14 @@ test "`show` says whose symbols it's in, and keeps the words that they had" {
     dads: List<Text> = [
       "message 1 1 mum - words:mia pasta pizza pasta",
       "message 2 2 mum - words:leo bath",
+      "quote message 1 mum words:mia pasta pizza pasta",
       "message 3 3 mia 1 words pizza",
     ]
-    expect messages_for("dad") == dads
+    expect chat(receive("dad")) == dads
 
     power_loss()
     start([])
-    expect hello("dad/again").filter(line => line.starts_with("message")) == dads
+    expect chat(hello("dad/again")) == dads
     expect send("dad/again", "show mia 3 p3 p4") == ["error unknown_symbol p4"]
     expect send("dad/again", "show mia 3 p3\t p3")
       == ["ok", "quote message 3 mia words pizza", "message 4 4 dad 3 words:mia toast toast"]
@@ -66,19 +67,13 @@ test "an answer waits behind older chatter, and for the child's pace" {
     run("dad", "say Hello")
     (answer, content) = each(("reply 1 Yes", "text Yes"), ("show mia 1 p3", "symbols:mia p3"))
     run("mum", answer)
-    wait(1m)
-    expect messages_for("mia") == ["message 2 2 dad - text Hello"]
+    expect chat_after("mia", 1m) == ["message 2 2 dad - text Hello"]
 
     run("mia", "seen 2")
-    wait(19s)
-    expect messages_for("mia") == []
-    wait(1s)
-    expect messages_for("mia") == ["message 3 3 mum 1 {content}"]
+    expect chat_after("mia", 19s) == []
+    expect chat_after("mia", 1s)
+      == ["quote message 1 mia symbols p3", "message 3 3 mum 1 {content}"]
   })
-}
-
-fn messages_for(device: Str) -> List<Text> {
-  receive(device).filter(line => line.starts_with("message"))
 }
 
 const refusals: List<(Text, Text, Text)> = [

@@ -5,9 +5,15 @@ import sim
 import server/scenarios {
   close, day, main_host, read_file_bytes, send_sigterm, set_disk_fault, start, wait, write_file,
 }
-import ./devices { family_without, hello, join, receive, restart_with, run, send, with_broker }
+import ./devices {
+  chat, family_without, hello, join, only, receive, receive_after, restart_with, run, send,
+  with_broker,
+}
 
 with scenarios
+
+// A simulated read takes a while, and each damaged row is read several times.
+const slow_reads = 10s
 
 // Random letters are saved as they are, and this many have a block of the file to themselves.
 fn text(id: Int) -> Text {
@@ -17,11 +23,6 @@ fn text(id: Int) -> Text {
 }
 
 fn said(id: Int) -> Text { "message {id} {id} mum - text {text(id)}" }
-
-// Leaves out replies and status lines.
-fn chat(lines: [Text]) -> List<Text> {
-  lines.filter(line => line.cut(' ').0 is "quote" | "message" | "urgent" | "unfinished" | "lost")
-}
 
 fn table_file() -> Text {
   names = main_host().edit_disk(disk => disk.files.keys())
@@ -200,11 +201,11 @@ test "whichever messages are damaged, everyone gets the rest and is told where t
     start([])
 
     for device in ["dad", "leo"] {
-      lines = hello(device) + late_lines(device)
+      lines = hello(device) + receive_after(device, slow_reads)
       expect chat(lines) == expected_chat(history, ids) and lines.last() == "ready"
     }
 
-    var mias = hello("mia") + late_lines("mia")
+    var mias = hello("mia") + receive_after("mia", slow_reads)
     for _ in ids { mias += send("mia", "next") }
     expect chat(mias)
       == expected_chat(history, ids.sorted_by(id => history[id - 1].sent is not :urgent))
@@ -214,12 +215,6 @@ test "whichever messages are damaged, everyone gets the rest and is told where t
       expect send("mia", "claim {id}").has(reply) and send("dad", "alert mia {id} p5").has(reply)
     }
   })
-}
-
-// A simulated read takes a while, and each damaged row is read several times.
-fn late_lines(device: Str) -> List<Text> {
-  wait(10s)
-  receive(device)
 }
 
 test "damage to the record of a child's screen only costs her those positions" {
@@ -235,13 +230,13 @@ test "damage to the record of a child's screen only costs her those positions" {
     write_file(table_file(), bytes)
     start([])
 
-    messages = chat(hello("dad") + late_lines("dad"))
-    screen = chat(hello("mia") + late_lines("mia"))
+    messages = chat(hello("dad") + receive_after("dad", slow_reads))
+    screen = chat(hello("mia") + receive_after("mia", slow_reads))
     expect messages == List.filled_by(600, i => "message {i + 1} {i + 1} mum - text Hi")
-    expect screen.size == 600 and 0 < screen.count(line => line.starts_with("lost")) < 150
+    expect screen.size == 600 and 0 < only("lost", screen).size < 150
     for i, line in screen { expect line == messages[i] or line == "lost {i + 1}" }
     for id in [1, 600] {
-      expect send("mia", "claim {id}") + late_lines("mia") == ["ok", "turn mia {id}"]
+      expect send("mia", "claim {id}") + receive_after("mia", slow_reads) == ["ok", "turn mia {id}"]
     }
   })
 }
@@ -265,8 +260,8 @@ test "a disk that's slow or failing for a while never makes a message lost or un
     wait(2m)
     set_disk_fault(:ok)
     main_host().edit_disk(disk => { disk.failing_calls = [] })
-    expect dads + late_lines("dad") == ["ok dad relative", "error down"]
-    expect grans + late_lines("gran") == ["error not_saved"]
+    expect dads + receive_after("dad", slow_reads) == ["ok dad relative", "error down"]
+    expect grans + receive_after("gran", slow_reads) == ["error not_saved"]
 
     expect chat(hello("dad/again")) == List.filled_by(5, i => said(i + 1))
     run("gran", "reply 3 No")
@@ -281,7 +276,7 @@ test "however briefly the disk fails, only the damaged message is lost" {
     // Some calls work, and then one or more in a row fail.
     outage = [each(0..8)] + List.filled(each(0, 1, 4), 0)
     main_host().edit_disk(disk => { disk.failing_calls = outage })
-    var lines = hello("dad") + late_lines("dad")
+    var lines = hello("dad") + receive_after("dad", slow_reads)
     main_host().edit_disk(disk => { disk.failing_calls = [] })
     if lines == ["ok dad relative", "error down"] { lines = hello("dad/again") }
     expect chat(lines)

@@ -1,5 +1,5 @@
 // Helpers for tests that run the real main on a simulated network, disk and clock.
-import server/scenarios { start, write_bytes, write_file }
+import server/scenarios { start, wait, write_bytes, write_file }
 import ./main
 
 // ## Starting the broker
@@ -77,6 +77,11 @@ pub fn send(device: Str, line: Str) -> List<Text> { exchange(device, "{line}\n")
 
 pub fn receive(device: Str) -> List<Text> { exchange(device, "") }
 
+pub fn receive_after(device: Str, time: Duration) -> List<Text> {
+  wait(time)
+  receive(device)
+}
+
 // Sends a command that has to succeed, and ignores any pushes.
 pub fn run(device: Str, line: Str) { expect send(device, line).has("ok") }
 
@@ -86,4 +91,17 @@ fn exchange(device: Str, text: Str) -> List<Text> {
 
 fn without_time(line: Str) -> Text {
   line.split(' ').filter(word => not word.starts_with("2027-")).join(" ")
+}
+
+// ## Picking out lines
+
+// Leaves out replies and status lines.
+pub fn chat(lines: [Text]) -> List<Text> {
+  lines.filter(line => line.cut(' ').0 is "quote" | "message" | "urgent" | "unfinished" | "lost")
+}
+
+pub fn chat_after(device: Str, time: Duration) -> List<Text> { chat(receive_after(device, time)) }
+
+pub fn only(first_word: Str, lines: [Text]) -> List<Text> {
+  lines.filter(line => line.starts_with(first_word))
 }

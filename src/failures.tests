@@ -2,12 +2,15 @@
 // with another order of the broker's tasks or another fault.
 import tasks
 import server/scenarios { set_disk_fault, wait }
-import ./devices { hello, join, receive, run, send, with_broker, with_words }
+import ./devices { hello, join, only, receive, receive_after, run, send, with_broker, with_words }
 
 with scenarios
 
+// A slow save can outlast the faults, so its reply may come this much later.
+const slow_save = 30s
+
 fn ids(lines: [Text], kind: Str) -> List<Text> {
-  lines.filter(line => line.starts_with(kind)).filter_map(line => copy line.split(' ').get(2))
+  only(kind, lines).filter_map(line => copy line.split(' ').get(2))
 }
 
 // Takes everything that's held, and returns Mia's whole screen.
@@ -15,12 +18,6 @@ fn read_everything() -> List<Text> {
   join(["mia/reader"])
   while not send("mia/reader", "next").has("error nothing_held") {}
   hello("mia/screen")
-}
-
-// A slow save can outlast the faults. Waits for it, and returns what the device is sent meanwhile.
-fn late_reply(device: Str) -> List<Text> {
-  wait(30s)
-  receive(device)
 }
 
 test "when everyone acts at once, the child gets each message once and in order" {
@@ -75,7 +72,7 @@ test "whatever fails, chatter that's due at once is neither lost nor repeated" {
     join(["mia", "mum"])
     for line in ["pace 5", "seen 0"] { run("mia", line) }
     wait(10s)
-    reply = simulate(() => send("mum", "say One\nsay Two")) + late_reply("mum")
+    reply = simulate(() => send("mum", "say One\nsay Two")) + receive_after("mum", slow_save)
 
     sent = ids(hello("gran"), "message")
     expect sent.size >= reply.count(line => line == "ok")
@@ -109,7 +106,7 @@ test "whatever fails, a held message is neither lost nor repeated" {
     reply = simulate(() => {
       _ = send("mia", "next")
       send("mum", "say Two")
-    }) + late_reply("mum")
+    }) + receive_after("mum", slow_save)
 
     sent = ids(hello("gran"), "message")
     expect sent == ["1", "2"] or (sent == ["1"] and not reply.has("ok"))
@@ -122,7 +119,7 @@ test "whatever fails, a reply is either sent whole, or still private with its tu
     join(["mia", "mum"])
     run("mum", "say Pizza?")
     for line in ["claim 1", "draft yes please"] { run("mia", line) }
-    reply = simulate(() => send("mia", "send yes please")) + late_reply("mia")
+    reply = simulate(() => send("mia", "send yes please")) + receive_after("mia", slow_save)
 
     (grans, mias) = (hello("gran", 1), hello("mia/again", 1))
     if grans.any(line => line.contains("yes")) {
@@ -144,10 +141,10 @@ test "a `show` that races with a change of words is refused, or has the word of 
     ]
     replies =
       simulate(only: [], () => tasks.map(requests, ((device, lines)) => send(device, lines)))
-    (mums, dads) = (replies[1] + late_reply("mum"), replies[2] + receive("dad"))
+    (mums, dads) = (replies[1] + receive_after("mum", slow_save), replies[2] + receive("dad"))
 
     var word = "pizza", shown = 0
-    for line in hello("gran").filter(sent => sent.starts_with("message")) {
+    for line in only("message", hello("gran")) {
       if line.ends_with("[gone]") {
         word = "toast"
       } else {
@@ -177,7 +174,7 @@ test "when everyone answers at once, each answer comes straight after its own qu
       simulate(only: [], () => tasks.map(requests, ((device, lines)) => send(device, lines)))
 
     for (reply, device) in [(replies[1], "mum"), (replies[2], "dad")] {
-      lines = reply + late_reply(device)
+      lines = reply + receive_after(device, slow_save)
       var answer_count = 0
       for i, line in lines {
         ["message" | "urgent" | "unfinished", _, _, _, answers, ..] =
@@ -188,7 +185,7 @@ test "when everyone answers at once, each answer comes straight after its own qu
         answer_count += 1
       }
 
-      expect answer_count == 6 and lines.count(line => line.starts_with("quote")) == 6
+      expect answer_count == 6 and only("quote", lines).size == 6
     }
   })
 }
@@ -201,7 +198,7 @@ test "whatever fails, the place that's given is where the message for the child 
     reply = simulate(() => {
       _ = send("mia", "next")
       send("mum", "show mia - p3")
-    }) + late_reply("mum")
+    }) + receive_after("mum", slow_save)
 
     status = hello("gran")
     released = ids(hello("mia/early"), "message").size

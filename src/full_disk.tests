@@ -2,7 +2,7 @@
 // `set_disk_fault(:full)`, which fails every write.
 import server/scenarios { main_host, power_loss, start, wait }
 import ./devices {
-  Entry, child, hello, join, receive, relative, run, send, with_broker, with_family,
+  Entry, child, hello, join, only, receive, relative, run, send, with_broker, with_family,
 }
 import ./protocol
 import ./terms { Pace }
@@ -110,7 +110,7 @@ test "on a full disk, a child keeps control of when her messages come" (controls
     start([])
     screen = hello("mia/again")
     expect screen.has(pace) and screen.has("turn mia none") == controls.has(:pass)
-    expect screen.count(line => line.starts_with("message")) == controls.count(it => it is :next)
+    expect only("message", screen).size == controls.count(it => it is :next)
   })
 }
 
@@ -130,7 +130,7 @@ test "the reserve takes many urgent messages of 1,000 bytes or 20 symbols" {
       run("mia", "urgent{" p12".repeat(20)}")
     }
 
-    expect hello("mia/again").count(line => line.starts_with("urgent")) == 50
+    expect only("urgent", hello("mia/again")).size == 50
   })
 }
 
@@ -163,9 +163,7 @@ test "an urgent message at README.md's limit for a full disk gets through, with 
 
     power_loss()
     start([])
-    for device in ["mia/again", "ben"] {
-      expect hello(device).count(line => line.starts_with("urgent")) == 125
-    }
+    for device in ["mia/again", "ben"] { expect only("urgent", hello(device)).size == 125 }
   })
 }
 
@@ -184,8 +182,7 @@ test "the sender of an urgent message that's too long for the reserve is told, a
 
     power_loss()
     start([])
-    expect hello("gran").filter(sent => sent.starts_with("urgent"))
-      == ["urgent 3 3 mum - text Come here"]
+    expect only("urgent", hello("gran")) == ["urgent 3 3 mum - text Come here"]
   })
 }
 

@@ -1,6 +1,6 @@
 // Holding chatter during a turn, and releasing it.
 import server/scenarios { power_loss, set_disk_fault, start, wait }
-import ./devices { hello, join, receive, run, send, with_broker }
+import ./devices { chat, hello, join, receive, run, send, with_broker }
 
 with scenarios
 
@@ -54,7 +54,7 @@ test "new chatter doesn't overtake what's held, even after a restart" {
 
     power_loss()
     start([])
-    expect not hello("mia/again").any(line => line.starts_with("message"))
+    expect chat(hello("mia/again")) == []
     expect send("mia/again", "next").has("message 1 1 mum - text One")
     expect send("mia/again", "next").has("message 2 2 mum - text Two")
   })

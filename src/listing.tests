@@ -1,6 +1,6 @@
 // Asking for a child's words.
 import server/scenarios { wait, write_bytes }
-import ./devices { join, receive, run, send, with_broker, with_words }
+import ./devices { join, only, receive, run, send, with_broker, with_words }
 
 with scenarios
 
@@ -76,7 +76,7 @@ test "a stalled list holds up nobody, and has each word that didn't change exact
     expect receive("mia") == ["urgent 1 1 dad - text Taxi"]
 
     lines = receive("mum")
-    expect lines.filter(line => line.starts_with("word"))
+    expect only("word", lines)
       == List.filled_by(last, number => "word mia {long_entry(number)}") + ["word mia z last"]
     expect lines.filter(line => not line.starts_with("word"))
       == ["urgent 1 1 dad - text Taxi", "ok"]

@@ -2,7 +2,7 @@
 import server/scenarios {
   close, move_clock, send_sigterm, set_disk_fault, start, wait, write_bytes,
 }
-import ./devices { hello, join, receive, run, send, with_broker }
+import ./devices { chat, chat_after, hello, join, only, receive, run, send, with_broker }
 
 with scenarios
 
@@ -17,22 +17,17 @@ fn with_three_held(scene: fn()) {
   })
 }
 
-fn messages_after(device: Str, time: Duration) -> List<Text> {
-  wait(time)
-  receive(device).filter(line => line.starts_with("message") or line.starts_with("urgent"))
-}
-
 test "each message comes a full pace after the child saw the one before" {
   with_three_held(() => {
-    expect messages_after("mia", 10m) == []
+    expect chat_after("mia", 10m) == []
     run("mia", "send hi")
-    expect messages_after("mia", 10m) == []
+    expect chat_after("mia", 10m) == []
 
     for index, text in ["One", "Two", "Three"] {
       run("mia", "seen {index + 1}")
-      expect messages_after("mia", 29s) == []
-      expect messages_after("mia", 1s) == ["message {index + 2} {index + 1} mum - text {text}"]
-      expect messages_after("mia", 10m) == []
+      expect chat_after("mia", 29s) == []
+      expect chat_after("mia", 1s) == ["message {index + 2} {index + 1} mum - text {text}"]
+      expect chat_after("mia", 10m) == []
     }
   })
 }
@@ -42,7 +37,7 @@ test "a new turn, an urgent message or a return to tapping stops the timer" {
     for line in ["send hi", "seen 1"] { run("mia", line) }
     wait(20s)
     run("mia", each("claim", "urgent help", "pace tap"))
-    expect messages_after("mia", 10m) == []
+    expect chat_after("mia", 10m) == []
   })
 }
 
@@ -53,10 +48,10 @@ test "nothing is released while the child is away, and the timer starts again wh
     wait(1h)
 
     expect hello("mia/again", 1).has("held mia 3")
-    expect messages_after("mia/again", 10m) == []
+    expect chat_after("mia/again", 10m) == []
     run("mia/again", "seen 1")
-    expect messages_after("mia/again", 29s) == []
-    expect messages_after("mia/again", 1s) == ["message 2 1 mum - text One"]
+    expect chat_after("mia/again", 29s) == []
+    expect chat_after("mia/again", 1s) == ["message 2 1 mum - text One"]
   })
 }
 
@@ -66,7 +61,7 @@ test "two devices don't double the pace" {
     join(["mia/tablet"])
     set_disk_fault(:slow(2s))  // So both timers run out before either release is saved.
     for device in ["mia", "mia/tablet"] { run(device, "seen 1") }
-    expect messages_after("mia/tablet", 10m) == ["message 2 1 mum - text One"]
+    expect chat_after("mia/tablet", 10m) == ["message 2 1 mum - text One"]
   })
 }
 
@@ -74,9 +69,9 @@ test "a release that can't be saved is tried again" {
   with_three_held(() => {
     for line in ["send hi", "seen 1"] { run("mia", line) }
     set_disk_fault(:full)
-    expect messages_after("mia", 45s) == []
+    expect chat_after("mia", 45s) == []
     set_disk_fault(:ok)
-    expect messages_after("mia", 30s) == ["message 2 1 mum - text One"]
+    expect chat_after("mia", 30s) == ["message 2 1 mum - text One"]
   })
 }
 
@@ -93,8 +88,8 @@ test "repeating `seen` gives the child another full pace" {
     for line in ["send hi", "seen 1"] { run("mia", line) }
     wait(20s)
     run("mia", "seen 1")
-    expect messages_after("mia", 29s) == []
-    expect messages_after("mia", 1s) == ["message 2 1 mum - text One"]
+    expect chat_after("mia", 29s) == []
+    expect chat_after("mia", 1s) == ["message 2 1 mum - text One"]
   })
 }
 
@@ -104,7 +99,7 @@ test "a message that has only been sent to a device doesn't count as seen" {
     close("mia")
     expect hello("mia/again", 0).has("message 1 4 mia - words [hi]")
     if each(true, false) { run("mia/again", "seen 0") }
-    expect messages_after("mia/again", 10m) == []
+    expect chat_after("mia/again", 10m) == []
   })
 }
 
@@ -115,8 +110,8 @@ test "other commands, new chatter and a change of the date neither hurry nor del
     move_clock(each(1h, -1h))
     for line in ["ping", "draft me"] { run("mia", line) }
     for line in ["say Four", "seen 1"] { run("mum", line) }
-    expect messages_after("mia", 18s) == []
-    expect messages_after("mia", 2s) == ["message 2 1 mum - text One"]
+    expect chat_after("mia", 18s) == []
+    expect chat_after("mia", 2s) == ["message 2 1 mum - text One"]
   })
 }
 
@@ -126,8 +121,8 @@ test "`seen` on one device gives the child a full pace, though another saw the m
     join(["mia/tablet"])
     wait(25s)
     run("mia/tablet", "seen 1")
-    expect messages_after("mia/tablet", 29s) == []
-    expect messages_after("mia/tablet", 1s) == ["message 2 1 mum - text One"]
+    expect chat_after("mia/tablet", 29s) == []
+    expect chat_after("mia/tablet", 1s) == ["message 2 1 mum - text One"]
   })
 }
 
@@ -135,8 +130,8 @@ test "a line that has only partly arrived doesn't hold up the timer" {
   with_three_held(() => {
     for line in ["send hi", "seen 1"] { run("mia", line) }
     _ = write_bytes("mia", "draft me", 200ms)
-    expect messages_after("mia", 29s) == []
-    expect messages_after("mia", 1s) == ["message 2 1 mum - text One"]
+    expect chat_after("mia", 29s) == []
+    expect chat_after("mia", 1s) == ["message 2 1 mum - text One"]
     expect send("mia", " want") == ["ok", "draft me want"]
   })
 }
@@ -144,9 +139,9 @@ test "a line that has only partly arrived doesn't hold up the timer" {
 test "time spent in a turn counts toward the pace" {
   with_three_held(() => {
     for line in ["send hi", "seen 1", "claim"] { run("mia", line) }
-    expect messages_after("mia", 1m) == []
+    expect chat_after("mia", 1m) == []
     expect send("mia", "pass").has("message 2 1 mum - text One")
-    expect messages_after("mia", 10m) == []
+    expect chat_after("mia", 10m) == []
   })
 }
 
@@ -160,16 +155,16 @@ test "a tablet in a bag releases nothing, however often it reconnects" {
     _ = receive("mum")
 
     for _ in 0..3 {
-      expect not hello("mia", 1).any(line => line.starts_with("message"))
-      expect messages_after("mia", 3s) == []
+      expect chat(hello("mia", 1)) == []
+      expect chat_after("mia", 3s) == []
       close("mia")
     }
 
     expect receive("mum") == []
     expect hello("mia", 1).has("held mia 3")
     run("mia", "seen 1")
-    expect messages_after("mia", 1.5s) == []
-    expect messages_after("mia", 500ms) == ["message 2 1 mum - text c1"]
+    expect chat_after("mia", 1.5s) == []
+    expect chat_after("mia", 500ms) == ["message 2 1 mum - text c1"]
     expect receive("mum") == ["held mia 2"]
   })
 }
@@ -180,17 +175,17 @@ test "the pace goes on after the last held message" {
     for line in ["pace 2", "claim"] { run("mia", line) }
     run("mum", "say c1")
     for line in ["send yes", "seen 1"] { run("mia", line) }
-    expect messages_after("mia", 2s) == ["message 2 1 mum - text c1"]
+    expect chat_after("mia", 2s) == ["message 2 1 mum - text c1"]
 
     run("mia", "seen 2")
     expect send("mum", "say a\nsay b\nsay c").last() == "held mia 3"
-    expect messages_after("mia", 1.4s) == []
-    expect messages_after("mia", 500ms) == ["message 3 3 mum - text a"]
-    expect messages_after("mia", 10m) == []
+    expect chat_after("mia", 1.4s) == []
+    expect chat_after("mia", 500ms) == ["message 3 3 mum - text a"]
+    expect chat_after("mia", 10m) == []
 
     run("mia", "seen 3")
-    expect messages_after("mia", 1.5s) == []
-    expect messages_after("mia", 500ms) == ["message 4 4 mum - text b"]
+    expect chat_after("mia", 1.5s) == []
+    expect chat_after("mia", 500ms) == ["message 4 4 mum - text b"]
   })
 }
 
@@ -205,8 +200,8 @@ test "a child who has had their pace gets one new message without delay, and no 
       send("mum", "say a\nsay b")
     }
 
-    expect messages_after("mia", 0s) == ["message 1 1 mum - text a"]
-    expect mums.last_where(line => line.starts_with("held")) == "held mia 1"
+    expect chat_after("mia", 0s) == ["message 1 1 mum - text a"]
+    expect only("held", mums).last() == "held mia 1"
     expect receive("mum") == []
     expect send("mia", "next") == ["ok", "message 2 2 mum - text b", "held mia 0"]
   })
@@ -223,9 +218,9 @@ test "a child with a pace comes back to just the urgent messages, even after a r
     start([])
 
     lines = hello("mia")
-    expect lines.filter(line => line.contains("mum")) == ["urgent 1 41 mum - text Taxi"]
+    expect chat(lines) == ["urgent 1 41 mum - text Taxi"]
     expect lines.has("held mia 40")
-    expect messages_after("mia", 10m) == []
+    expect chat_after("mia", 10m) == []
   })
 }
 
@@ -239,7 +234,7 @@ test "changing the pace neither loses what's held nor releases it" {
     for line in ["say c", "say d"] { run("mum", line) }
     expect receive("mia") == ["held mia 1", "held mia 2"]
     expect send("mia", "pace tap") == ["ok", "pace tap"]
-    expect messages_after("mia", 10m) == []
+    expect chat_after("mia", 10m) == []
 
     expect send("mia", "next") == ["ok", "message 3 3 mum - text c", "held mia 1"]
     expect send("mia", "next") == ["ok", "message 4 4 mum - text d", "held mia 0"]

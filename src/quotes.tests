@@ -1,16 +1,11 @@
 // The quote that comes before an answer. The first five tests are the ticket's cases.
 import server/scenarios { power_loss, start, wait }
 import ./devices {
-  child, hello, join, receive, relative, restart_with, run, send, with_broker, with_family,
+  chat, child, hello, join, receive, relative, restart_with, run, send, with_broker, with_family,
   with_words,
 }
 
 with scenarios
-
-// Leaves out replies and status lines.
-fn chat(lines: [Text]) -> List<Text> {
-  lines.filter(line => line.cut(' ').0 is "quote" | "message" | "urgent" | "unfinished")
-}
 
 test "a late answer comes with its question, and other messages have no quote" {
   with_words(() => {

@@ -1,6 +1,6 @@
 // A child's messages, as symbols and as words.
 import server/scenarios
-import ./devices { hello, join, receive, run, send, with_broker }
+import ./devices { chat, hello, join, receive, run, send, with_broker }
 
 with scenarios
 
@@ -34,7 +34,7 @@ test "changing the vocabulary doesn't change what was said" {
       run("mia", "send p1")
     }
 
-    expect hello("gran").filter(line => line.starts_with("message")) == [
+    expect chat(hello("gran")) == [
       "message 1 1 mia - words nana",
       "message 2 2 mia - words gran",
       "message 3 3 mia - words [p1]",

@@ -1,7 +1,7 @@
 // Draws what the family's devices do while a child's timer runs, and checks when each message
 // arrives. Something happens every 10 seconds and the pace is 25, so there are no ties.
 import server/scenarios { checkpoint, close, wait, write_bytes }
-import ./devices { hello, join, receive, run, send, with_broker }
+import ./devices { chat, hello, join, receive, run, send, with_broker }
 
 with scenarios
 
@@ -88,9 +88,7 @@ fn Reading.expect_message_if_due(edit self, now: Int) {
     expected.push("message {@newest} {id} mum - text {id}")
   }
 
-  for device in MiasDevice.all {
-    expect receive(device.connection).filter(line => line.starts_with("message")) == expected
-  }
+  for device in MiasDevice.all { expect chat(receive(device.connection)) == expected }
 }
 
 test "chatter comes as soon as the child has had their pace, and no sooner" (
