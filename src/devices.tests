@@ -62,6 +62,12 @@ pub fn restart_with(family: [Entry]) {
 
 // ## Talking to it
 
+// The status that a relative is sent while no child has a turn or anything held.
+pub const nobody_waiting: List<Text> = [
+  "turn leo none", "held leo 0", "waiting leo none", "turn mia none", "held mia 0",
+  "waiting mia none", "ready",
+]
+
 // A device is named after its owner, as in "mia" or "mia/phone". Returns what it's sent.
 pub fn hello(device: Str, position: Int = 0, view: Str = "words") -> List<Text> {
   (owner, _) = device.cut('/')

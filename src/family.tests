@@ -1,8 +1,11 @@
-// Which family files the broker starts with.
+// Which family files the broker starts with, and what happens when the family changes.
 import codec
 import sha256
 import server/scenarios { checkpoint, start }
-import ./devices { send, with_family_file }
+import ./devices {
+  child, family_file, hello, join, nobody_waiting, relative, restart_with, run, send, with_family,
+  with_family_file,
+}
 
 with scenarios
 
@@ -91,4 +94,64 @@ test "a token isn't shown when it's in the wrong place, or its line is cut short
     "mia 1 abcdefgh",
   )
   with_family_file("\u{feff}# Our family\n\n{line}", () => expect_refusal(3, ["abcdefgh"]))
+}
+
+test "the broker doesn't start if a member's role is unclear" {
+  file = each(
+    "mia 2 token-0123456789abcdef\n",
+    "mia 0 token-0123456789abcdef\nmia 1 another-0123456789\n",
+  )
+  with_family_file(file, () => {
+    since = checkpoint()
+    start([])
+    expect since.exit_codes() == [2]
+    expect since.was_logged("needs one role")
+  })
+}
+
+test "the broker doesn't start if two members have the same token" {
+  with_family_file(family_file([child("mia"), relative("mum", token_of: "mia")]), () => {
+    since = checkpoint()
+    start([])
+    expect since.exit_codes() == [2]
+  })
+}
+
+test "each of a member's tokens signs them in under their own name and role" {
+  with_family([child("mia"), child("mia", token_of: "tablet")], () => {
+    for device in ["mia", "tablet"] { expect hello(device)[0] == "ok mia child" }
+  })
+}
+
+test "a change to the family takes effect at the next start" {
+  with_family([child("mia"), relative("mum")], () => {
+    join(["mia", "mum"])
+    run("mia", "claim")
+    run("mum", "say One")
+
+    restart_with([relative("mia"), child("leo")])
+    expect hello("mum/again") == ["error bad_token"]
+    expect hello("mia/grown") == [
+      "ok mia relative",
+      "message 1 1 mum - text One",
+      "turn leo none",
+      "held leo 0",
+      "waiting leo none",
+      "ready",
+    ]
+    run("mia/grown", "say Two")
+    expect hello("leo")[..2] == ["ok leo child", "message 1 2 mia - text Two"]
+  })
+}
+
+test "a child whose token is replaced misses nothing, unlike one who's left out for a while" {
+  with_family([relative("mum"), child("mia", token_of: "lost")], () => {
+    join(["mum"])
+    run("mum", "say One")
+
+    restart_with([relative("mum"), child("mia"), child("leo")])
+    expect hello("lost") == ["error bad_token"]
+    expect hello("mia").has("message 1 1 mum - text One")
+    expect hello("leo") == ["ok leo child"] + nobody_waiting[..6] + ["pace tap", "draft", "ready"]
+  })
 }

@@ -1,4 +1,4 @@
-// The quote that comes before an answer. The first five tests are the ticket's cases.
+// The quote that comes before an answer.
 import server/scenarios { power_loss, start, wait }
 import ./devices {
   chat, child, hello, join, receive, relative, restart_with, run, send, with_broker, with_family,
