@@ -18,6 +18,9 @@ PROGRAM = os.environ["PROGRAM"]
 PORT = int(os.environ["PORT"])
 BACKLOG = int(os.environ.get("BACKLOG", 1000))
 LONGEST_TEXT = "t" * 4000
+LONGEST_WORDS = {f"{number:s>64}": f"{number:w>100}" for number in range(200)}
+LONGEST_SENTENCE = " ".join(LONGEST_WORDS.keys())
+LONGEST_IN_WORDS = " ".join(LONGEST_WORDS.values())
 COUSINS = [f"cousin{number}" for number in range(20)]
 
 
@@ -124,42 +127,49 @@ def a_child_with_a_pace_is_not_flooded_on_return():
             assert mia.messages[position:] == [("message", position, LONGEST_TEXT)]
 
 
+def mia_with_the_longest_words():
+    mia = Device("mia", "symbols")
+    mia.run(*[f"word {symbol} {word}" for symbol, word in LONGEST_WORDS.items()])
+    return mia
+
+
 def the_longest_sentences_reach_many_devices():
-    symbols = [f"{number:s>64}" for number in range(200)]
-    words = [f"{number:w>100}" for number in range(200)]
     with broker("--data", "sentences"):
-        mia = Device("mia", "symbols")
-        mia.run(*[f"word {symbol} {word}" for symbol, word in zip(symbols, words)])
-        sentence = " ".join(symbols)
+        mia = mia_with_the_longest_words()
         listeners = [Device(name) for name in COUSINS for _ in range(5)]
-        mia.run(f"draft {sentence}", f"urgent {sentence}")
+        mia.run(f"draft {LONGEST_SENTENCE}", f"urgent {LONGEST_SENTENCE}")
         for device in listeners:
             device.read_until("urgent")
-            assert device.messages == [("urgent", 1, " ".join(words))]
+            assert device.messages == [("urgent", 1, LONGEST_IN_WORDS)]
             device.socket.shutdown(socket.SHUT_RDWR)
 
-        mia.run(*[f"share {sentence}", f"send {sentence}"] * 60)
-        assert [content for _, _, content in mia.messages] == [sentence] * 121
-        assert [content for _, _, content in Device("mum").messages] == [" ".join(words)] * 121
+        mia.run(*[f"share {LONGEST_SENTENCE}", f"send {LONGEST_SENTENCE}"] * 60)
+        assert [content for _, _, content in mia.messages] == [LONGEST_SENTENCE] * 121
+        assert [content for _, _, content in Device("mum").messages] == [LONGEST_IN_WORDS] * 121
 
         mum = Device("mum", position=121)
-        mum.run(f"show mia 1 {sentence}", f"alert mia 1 {sentence}", f"reply 1 {LONGEST_TEXT}")
-        assert [content for _, _, content in mum.messages] == [" ".join(words)] * 2 + [LONGEST_TEXT]
+        pictures = f"mia 1 {LONGEST_SENTENCE}"
+        mum.run(f"show {pictures}", f"alert {pictures}", f"reply 1 {LONGEST_TEXT}")
+        contents = [content for _, _, content in mum.messages]
+        assert contents == [LONGEST_IN_WORDS] * 2 + [LONGEST_TEXT]
         mia.read_until("urgent")
-        assert mia.messages[121:] == [("message", 122, sentence), ("urgent", 123, sentence)]
+        assert mia.messages[121:] == [
+            ("message", 122, LONGEST_SENTENCE),
+            ("urgent", 123, LONGEST_SENTENCE),
+        ]
 
 
 def the_longest_quotes_are_never_shortened():
-    symbols = [f"{number:s>64}" for number in range(200)]
-    words = [f"{number:w>100}" for number in range(200)]
     with broker("--data", "quotes"):
-        mia = Device("mia", "symbols")
-        mia.run(*[f"word {symbol} {word}" for symbol, word in zip(symbols, words)])
-        mia.run(f"send {' '.join(symbols)}")
-        Device("mum").run(*[f"show mia 1 {' '.join(symbols)}"] * 120)
+        mia = mia_with_the_longest_words()
+        mia.run(f"send {LONGEST_SENTENCE}")
+        Device("mum").run(*[f"show mia 1 {LONGEST_SENTENCE}"] * 120)
 
-        for name, view, items in [("dad", "words", words), ("mia", "symbols", symbols)]:
-            device, content = Device(name, view), " ".join(items)
+        for name, view, content in [
+            ("dad", "words", LONGEST_IN_WORDS),
+            ("mia", "symbols", LONGEST_SENTENCE),
+        ]:
+            device = Device(name, view)
             assert device.messages == [("message", id, content) for id in range(1, 122)]
             quote = f"quote message 1 mia {view} {content}"
             assert device.quotes == {id: quote for id in range(2, 122)}
@@ -260,7 +270,7 @@ def one_member_cannot_take_every_slot():
             device.run()
 
 
-def nor_can_devices_that_have_stopped_reading():
+def devices_that_have_stopped_reading_cannot_take_every_slot():
     # The short backlog fits in a socket's buffers, and the long one leaves the broker's write stuck.
     for count in (100, 2000):
         with broker("--data", f"stuck-{count}", max_files=256), contextlib.ExitStack() as sockets:
@@ -273,7 +283,7 @@ def nor_can_devices_that_have_stopped_reading():
             Device("mia", position=count).run("urgent help")
 
 
-def nor_can_devices_that_go_on_sending():
+def devices_that_go_on_sending_cannot_take_every_slot():
     with broker("--data", "chatty", max_files=256):
         dads = []
         for _ in range(200):
@@ -351,8 +361,8 @@ a_child_can_claim_anything_on_a_long_screen()
 a_damaged_message_keeps_no_other_from_anyone()
 a_copy_of_the_data_can_be_restored()
 one_member_cannot_take_every_slot()
-nor_can_devices_that_have_stopped_reading()
-nor_can_devices_that_go_on_sending()
+devices_that_have_stopped_reading_cannot_take_every_slot()
+devices_that_go_on_sending_cannot_take_every_slot()
 a_half_closed_connection_sends_only_its_whole_lines()
 a_half_closed_connection_still_catches_up()
 with_a_certificate_devices_need_tls()
