@@ -1,6 +1,6 @@
 // A child's unfinished message.
 import server/scenarios { checkpoint, close, power_loss, set_disk_fault, start, wait, write_bytes }
-import ./devices { hello, join, receive, run, send, with_broker }
+import ./devices { chat, hello, join, receive, run, send, with_broker }
 
 with scenarios
 
@@ -117,5 +117,19 @@ test "an erased draft is gone from the data folder a day later" {
     run("mia", "draft")
     wait(24h)
     expect scenarios.count_files_containing("secret-plan") == 0
+  })
+}
+
+test "a `send` from another of the child's devices answers her turn, and erases her draft" {
+  with_broker(() => {
+    join(["mia/tablet", "mia/phone", "mum"])
+    run("mum", "say Pizza or pasta?")
+    for line in ["claim 1", "draft p1 p2"] { run("mia/tablet", line) }
+    run("mia/phone", "send hi")
+
+    lines = receive("mia/tablet")
+    expect chat(lines)
+      == ["quote message 1 mum text Pizza or pasta?", "message 2 2 mia 1 words [hi]"]
+    expect lines.has("turn mia none") and lines.has("draft")
   })
 }

@@ -155,3 +155,22 @@ test "a child whose token is replaced misses nothing, unlike one who's left out 
     expect hello("leo") == ["ok leo child"] + nobody_waiting[..6] + ["pace tap", "draft", "ready"]
   })
 }
+
+test "a child who's a relative for one run gets her place back, without what was sent meanwhile" {
+  family = [child("mia"), relative("mum")]
+  with_family(family, () => {
+    join(["mia", "mum"])
+    for line in ["pace 600", "claim", "draft p1"] { run("mia", line) }
+    run("mum", "say One")
+
+    restart_with([relative("mia"), relative("mum")])
+    join(["mum/again"])
+    run("mum/again", "say Two")
+
+    restart_with(family)
+    expect hello("mia/again") == ["ok mia child", "turn mia new", "pace 600", "draft p1", "ready"]
+    expect send("mia/again", "next") == ["ok", "message 1 1 mum - text One"]
+    expect send("mia/again", "next") == ["error nothing_held"]
+    expect send("mia/again", "claim 2") == ["error unknown_message"]
+  })
+}

@@ -65,3 +65,16 @@ test "a device that has finished a slow line may be silent again for hours" {
     expect send("mum", "ng") == ["ok"]
   })
 }
+
+test "a tab or an extra space may separate symbols, but not other arguments" {
+  with_broker(() => {
+    join(["mia", "mum"])
+    for line in ["say a\tb", "alert  mia - p1", "alert mia  - p1"] {
+      expect send("mum", line) == ["error bad_argument"]
+    }
+
+    expect send("mia", "word p1 a\tb") == ["error bad_argument"]
+    run("mum", "alert mia -  p1\tp2")
+    expect receive("mia") == ["urgent 1 1 mum - words:mia [p1] [p2]"]
+  })
+}

@@ -242,3 +242,16 @@ test "changing the pace neither loses what's held nor releases it" {
     expect receive("mia") == ["message 5 5 mum - text e"]
   })
 }
+
+test "a relative's `seen` is checked like a child's, and starts no timer" {
+  with_broker(() => {
+    join(["mia", "mum"])
+    run("mia", "pace 1")
+    run("mum", "say One")
+    expect send("mum", "seen 1") == ["ok"]
+    expect send("mum", "seen 2") == ["error unknown_position"]
+    for line in ["seen x", "pace x"] { expect send("mum", line) == ["error bad_argument"] }
+    expect send("mum", "pace 5") == ["error wrong_role"]
+    expect chat_after("mia", 2s) == []
+  })
+}

@@ -1,7 +1,9 @@
 // How many connections a member may have, and which one gives way.
 import tasks
 import server/scenarios { close, wait, write_bytes }
-import ./devices { child, hello, join, receive, relative, run, send, with_broker, with_family }
+import ./devices {
+  chat, chat_after, child, hello, join, receive, relative, run, send, with_broker, with_family,
+}
 
 with scenarios
 
@@ -104,5 +106,25 @@ test "a connection that's replaced partway through a line is told, and that line
     join(numbered("dad", 8))
     expect was_replaced("dad")
     expect hello("mum", 1) == ["error unknown_position"]
+  })
+}
+
+test "a replaced connection's timer stops, and a newer one's releases a message to all 8" {
+  with_broker(() => {
+    join(["mia", "mum"])
+    run("mia", "pace 2")
+    run("mum", "say One")
+    run("mia", "seen 0")
+    newer = numbered("mia", 8)
+    join(newer)
+    expect was_replaced("mia")
+    expect chat_after(newer[7], 4s) == []
+
+    run(newer[7], "seen 0")
+    expect chat_after(newer[7], 1.5s) == []
+    wait(500ms)
+    for device in newer {
+      expect chat(receive(device)) == ["message 1 1 mum - text One"]
+    }
   })
 }

@@ -257,6 +257,19 @@ def a_copy_of_the_data_can_be_restored():
         assert Device("dad", position=2).messages == []  # README.md warns of this.
 
 
+def a_full_broker_turns_a_device_away_until_another_hangs_up():
+    with broker("--data", "full", max_files=256):  # That leaves 96 slots.
+        devices = [Device(name) for name in COUSINS[:12] for _ in range(8)]
+        with connect() as extra:
+            assert extra.makefile().read() == "error full\n"
+        for device in devices:
+            device.run()
+
+        devices[0].socket.shutdown(socket.SHUT_WR)
+        assert devices[0].reader.read() == ""
+        assert ask_and_half_close(f"hello {token('mia')} words 0\n")[0] == "ok mia child"
+
+
 def one_member_cannot_take_every_slot():
     with broker("--data", "slots", max_files=256):  # That leaves 96 slots.
         mum = Device("mum")
@@ -360,6 +373,7 @@ a_long_list_and_a_long_backlog_hold_up_nobody()
 a_child_can_claim_anything_on_a_long_screen()
 a_damaged_message_keeps_no_other_from_anyone()
 a_copy_of_the_data_can_be_restored()
+a_full_broker_turns_a_device_away_until_another_hangs_up()
 one_member_cannot_take_every_slot()
 devices_that_have_stopped_reading_cannot_take_every_slot()
 devices_that_go_on_sending_cannot_take_every_slot()
