@@ -4,7 +4,7 @@ import ./family { Member }
 import ./lookup { Lookup }
 import ./messages { Body, Kind, Message, Sign }
 import ./protocol { ChildCommand, Command, Pictures, RelativeCommand }
-import ./refusal { Refusal }
+import ./error_code { ErrorCode }
 import ./screens { Turn }
 import ./state { State }
 import ./terms { MessageId, Name, Sentence, Symbol }
@@ -208,7 +208,7 @@ pub fn run(edit state: State, context: Context, command: Command) {
   match (context.sender.is_child, command) {
     (true, :child(action)) => run_for_child(edit state, context, action)
     (false, :relative(action)) => run_for_relative(edit state, context, action)
-    (true, :relative(_)) | (false, :child(_)) => fail Refusal.wrong_role
+    (true, :relative(_)) | (false, :child(_)) => fail ErrorCode.wrong_role
   }
 }
 
@@ -261,7 +261,7 @@ fn run_for_relative(edit state: State, context: Context, command: RelativeComman
     :say(text) => post(edit state, context, :message, none, :text(text))
     :urgent(text) => post(edit state, context, :urgent, none, :text(text))
     :reply(id, text) => {
-      if not can_answer(state, context, id) { fail Refusal.unknown_message }
+      if not can_answer(state, context, id) { fail ErrorCode.unknown_message }
       post(edit state, context, :message, id, :text(text))
     }
     :show(pictures) => post_pictures(edit state, context, :message, pictures)
@@ -275,11 +275,14 @@ fn run_for_child(edit state: State, context: Context, command: ChildCommand) {
     :define(symbol, word) => state.vocabulary.define(child, symbol, word)
     :forget(symbol) => state.vocabulary.forget(child, symbol)
     :claim_turn(answers) => {
-      if answers is some(id) and not can_claim(state, context, id) { fail Refusal.unknown_message }
+      if answers is some(id) and not can_claim(state, context, id) {
+        fail ErrorCode.unknown_message
+      }
+
       state.screens.claim_turn(child, Turn { answers })
     }
     :pass => state.screens.end_turn(child)
-    :next => if state.screens.release(child) is none { fail Refusal.nothing_held }
+    :next => if state.screens.release(child) is none { fail ErrorCode.nothing_held }
     :set_pace(pace) => state.screens.set_pace(child, pace)
     :save_draft(sentence) => state.drafts.save(child, sentence)
     :erase_draft => state.drafts.erase(child)
@@ -311,13 +314,13 @@ fn post_sentence(edit state: State, context: Context, kind: Kind, sentence: Sent
 
 fn post_pictures(edit state: State, context: Context, kind: Kind, pictures: Pictures) {
   Pictures { child, answers, sentence } = pictures
-  if not context.children.has(child) { fail Refusal.unknown_child }
-  if answers is some(id) and not can_answer(state, context, id) { fail Refusal.unknown_message }
+  if not context.children.has(child) { fail ErrorCode.unknown_child }
+  if answers is some(id) and not can_answer(state, context, id) { fail ErrorCode.unknown_message }
 
   // An emergency can't wait for a word.
   signs = state.vocabulary.signs(child, sentence)
   if kind is not :urgent and signs.first_where(sign => sign.word is none) is some(unknown) {
-    fail Refusal.unknown_symbol(unknown.symbol)
+    fail ErrorCode.unknown_symbol(unknown.symbol)
   }
 
   post(edit state, context, kind, answers, :borrowed(child, signs))

@@ -1,7 +1,7 @@
 // Lists a child's words for a device that asked for them. They go out a batch at a time, each read
 // afresh, so a long list or a slow reader holds neither memory nor anyone else.
 import ./family { Member }
-import ./refusal { Refusal }
+import ./error_code { ErrorCode }
 import ./terms { Name, Symbol }
 import ./vocabulary { Vocabulary }
 
@@ -17,8 +17,8 @@ pub fn start(asker: Member, children: Set<Name>, child: Name) -> Listing {
   claim succeeds == (children.has(child) and (not asker.is_child or asker.name == child))
   claim if succeeds { result.child == child and result.last_sent is none }
 
-  if asker.is_child and asker.name != child { fail Refusal.wrong_role }
-  if not children.has(child) { fail Refusal.unknown_child }
+  if asker.is_child and asker.name != child { fail ErrorCode.wrong_role }
+  if not children.has(child) { fail ErrorCode.unknown_child }
   Listing { child }
 }
 

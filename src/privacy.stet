@@ -4,7 +4,7 @@ import ./commands { Context }
 import ./drafts { Drafts }
 import ./feed { Damage, Feed }
 import ./protocol { Command }
-import ./refusal { Refusal }
+import ./error_code { ErrorCode }
 import ./state { State }
 import ./terms { MessageId, Name, Symbol }
 
@@ -82,7 +82,7 @@ spec fn has_same_place(state: State, other: State, child: Name) -> Bool {
     }
 }
 
-inline fn refusal_of(edit state: State, context: Context, command: Command) -> Refusal? {
+inline fn refusal_of(edit state: State, context: Context, command: Command) -> ErrorCode? {
   commands.run(edit state, context, command) catch refusal { return refusal }
   none
 }

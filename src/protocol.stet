@@ -1,6 +1,6 @@
 // Parses the lines that a device sends. README.md lists the commands.
 import ./messages { View }
-import ./refusal { Refusal }
+import ./error_code { ErrorCode }
 import ./terms { MessageId, Name, Pace, Prose, Sentence, Symbol, Word }
 
 // A connection's first line. `position` is how many messages the device already has.
@@ -40,15 +40,15 @@ pub fn Command.is_essential(self) -> Bool {
 }
 
 pub fn parse_hello(line: [u8]) -> Hello {
-  text = line.utf8() else fail Refusal.unknown_command
+  text = line.utf8() else fail ErrorCode.unknown_command
   match text.words().list()[..] {
     ["hello", token, view, position] => Hello {
       token,
-      view: View.from_name(view) else fail Refusal.bad_argument,
+      view: View.from_name(view) else fail ErrorCode.bad_argument,
       position: parse_number(position),
     }
-    ["hello", ..] => fail Refusal.bad_argument
-    else => fail Refusal.unknown_command
+    ["hello", ..] => fail ErrorCode.bad_argument
+    else => fail ErrorCode.unknown_command
   }
 }
 
@@ -63,7 +63,7 @@ pub fn parse(line: [u8], is_child: Bool) -> Request {
     }
   }
 
-  text = line.utf8() else fail Refusal.unknown_command
+  text = line.utf8() else fail ErrorCode.unknown_command
   (verb, rest) = text.cut(' ')
   match verb {
     "ping" => :ping
@@ -91,7 +91,7 @@ fn parse_command(verb: Str, rest: Str, is_child: Bool) -> Command {
     "forget" => :child(:forget(parse_symbol(rest)))
     "claim" if rest == "" => :child(:claim_turn(none))
     "claim" => :child(:claim_turn(MessageId(parse_number(rest))))
-    "pass" | "next" if rest != "" => fail Refusal.bad_argument
+    "pass" | "next" if rest != "" => fail ErrorCode.bad_argument
     "pass" => :child(:pass)
     "next" => :child(:next)
     "pace" if rest == "tap" => :child(:set_pace(none))
@@ -100,23 +100,23 @@ fn parse_command(verb: Str, rest: Str, is_child: Bool) -> Command {
     "draft" => :child(:save_draft(parse_sentence(rest)))
     "share" => :child(:share(parse_sentence(rest)))
     "send" => :child(:send(parse_sentence(rest)))
-    else => fail Refusal.unknown_command
+    else => fail ErrorCode.unknown_command
   }
 }
 
 fn parse_number(text: Str) -> Size {
-  Size.of(text.parse_digits(10) else fail Refusal.bad_argument) else fail Refusal.bad_argument
+  Size.of(text.parse_digits(10) else fail ErrorCode.bad_argument) else fail ErrorCode.bad_argument
 }
 
-fn parse_pace(text: Str) -> Pace { Pace.of(parse_number(text)) else fail Refusal.bad_argument }
+fn parse_pace(text: Str) -> Pace { Pace.of(parse_number(text)) else fail ErrorCode.bad_argument }
 
-fn parse_name(text: Str) -> Name { Name.of(text) else fail Refusal.bad_argument }
+fn parse_name(text: Str) -> Name { Name.of(text) else fail ErrorCode.bad_argument }
 
-fn parse_prose(text: Str) -> Prose { Prose.of(text) else fail Refusal.bad_argument }
+fn parse_prose(text: Str) -> Prose { Prose.of(text) else fail ErrorCode.bad_argument }
 
-fn parse_word(text: Str) -> Word { Word.of(text) else fail Refusal.bad_argument }
+fn parse_word(text: Str) -> Word { Word.of(text) else fail ErrorCode.bad_argument }
 
-fn parse_symbol(text: Str) -> Symbol { Symbol.of(text) else fail Refusal.bad_argument }
+fn parse_symbol(text: Str) -> Symbol { Symbol.of(text) else fail ErrorCode.bad_argument }
 
 fn parse_sentence(text: Str) -> Sentence {
   claim if succeeds { lists(text, result) }
@@ -126,7 +126,7 @@ fn parse_sentence(text: Str) -> Sentence {
 
   var symbols = List<Symbol>()
   for word in text.words() { symbols.push(parse_symbol(word)) }
-  Sentence.of(symbols) else fail Refusal.bad_argument
+  Sentence.of(symbols) else fail ErrorCode.bad_argument
 }
 
 fn parse_pictures(text: Str) -> Pictures {

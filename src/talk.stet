@@ -14,7 +14,7 @@ import ./feed { Damage, Feed, Update }
 import ./listing { Listing }
 import ./lookup { look_up }
 import ./protocol { Command }
-import ./refusal { Refusal }
+import ./error_code { ErrorCode }
 import ./roster
 import ./screens { Screens }
 import ./state { database }
@@ -43,10 +43,10 @@ pub fn handle_connection(edit connection: listener.Connection, family: Family, d
   serve_device(edit connection, family, data) catch e {
     match e {
       listener.EndReason(reason) => fail reason
-      Refusal(reason) => connection.send("{reason.line()}\n")
+      ErrorCode(code) => connection.send("{code.line()}\n")
       error.Error(failure) => {
         Log.line("can't read the chat: {failure}")
-        connection.send("error down\n")
+        connection.send("{ErrorCode.down.line()}\n")
       }
     }
   }
@@ -139,10 +139,10 @@ spec fn has_said_seen(position: Int) -> Bool {
 fn read_hello(edit connection: listener.Connection, family: Family) -> Feed {
   connection.mark_idle()
   hello = protocol.parse_hello(connection.read_line(max_line_size))
-  member = family.identify(connection.socket, hello.token) else fail Refusal.bad_token
+  member = family.identify(connection.socket, hello.token) else fail ErrorCode.bad_token
   feed = Feed { member, view: hello.view, position: hello.position }
   last = store.read_state(database.state(), state => feed.last_position(state))
-  if feed.position > last { fail Refusal.unknown_position }
+  if feed.position > last { fail ErrorCode.unknown_position }
   feed
 }
 
@@ -152,7 +152,7 @@ fn Device.send(self, edit connection: listener.Connection, lines: Str) {
 
 fn Device.dismiss(self, edit connection: listener.Connection) {
   @entry.limit_write(() => {
-    connection.send("error replaced\n")
+    connection.send("{ErrorCode.replaced.line()}\n")
     connection.flush()
   })
 
@@ -252,7 +252,7 @@ fn Device.release_next(edit self) {
 }
 
 fn Device.mark_seen(edit self, position: Size) {
-  if position > @feed.position { fail Refusal.unknown_position }
+  if position > @feed.position { fail ErrorCode.unknown_position }
   @seen = position
   Attention.record(@feed.member.name, Clock.monotonic())
 }
@@ -288,11 +288,12 @@ fn Device.respond(edit self, line: [u8], family: Family) -> Text? {
     "ok"
   } catch e {
     match e {
-      Refusal(:unknown_command) => fail Refusal.unknown_command
-      Refusal(reason) => reason.line()
+      ErrorCode(:unknown_command) => fail ErrorCode.unknown_command
+      ErrorCode(code) => code.line()
       error.Error(failure) => {
         Log.line("can't save a change: {failure}")
-        if failure.had_no_effect() { "error not_saved" } else { "error maybe_saved" }
+        code: ErrorCode = if failure.had_no_effect() { :not_saved } else { :maybe_saved }
+        code.line()
       }
     }
   }
@@ -314,9 +315,11 @@ fn save(data: Path, family: Family, member: Member, command: Command) {
 }
 
 pub fn send_goodbye(socket: net.Conn, reason: listener.EndReason) {
-  match reason {
-    :full => _ = Net.write(socket, "error full\n")
-    :too_long => _ = Net.write(socket, "error too_long\n")
-    :draining | :idle | :stopped(_) | :closed | :aborted => {}
+  code: ErrorCode = match reason {
+    :full => :full
+    :too_long => :too_long
+    :draining | :idle | :stopped(_) | :closed | :aborted => return
   }
+
+  _ = Net.write(socket, "{code.line()}\n")
 }
