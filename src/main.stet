@@ -21,6 +21,7 @@ import ./roster { Connections, Roster }
 import ./screens { Screens }
 import ./state { database }
 import ./talk
+import ./timer { Timer }
 import ./vocabulary { Vocabulary }
 
 // The chat is only read or changed for a device, so the claims on `serve_device` cover every use.
@@ -29,12 +30,12 @@ claim never uses saved_state.Database.change except [talk.serve_device]
 
 // It's only changed by a command or the timer. Nothing goes round them to post a message, move or
 // end a turn, or release what's held.
-claim never uses saved_state.Database.change except [talk.save, talk.Device.release_next]
+claim never uses saved_state.Database.change except [talk.save, Timer.release_next]
 claim never uses state.State.post except [commands.run]
 claim never uses Screens.claim_turn except [commands.run]
 claim never uses Screens.end_turn except [commands.run]
 claim never uses Screens.release except [commands.run, Screens.release_if_due]
-claim never uses Screens.release_if_due except [talk.Device.release_next]
+claim never uses Screens.release_if_due except [Timer.release_next]
 
 // Nor to put a message on a screen, or to change a child's pace, words or draft.
 claim never uses Screens.deliver except [commands.run]

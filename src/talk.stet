@@ -4,9 +4,7 @@ import error
 import net
 import server/listener
 import server/rules
-import server/saved_state
 import server/store
-import ./attention { Attention }
 import ./commands
 import ./damage
 import ./family { Family, Member }
@@ -18,6 +16,7 @@ import ./error_code { ErrorCode }
 import ./roster
 import ./screens { Screens }
 import ./state { database }
+import ./timer { Timer }
 
 const max_line_size = 16 << 10
 
@@ -28,14 +27,12 @@ pub const options: listener.Options = listener.Options {
   memory_per_connection: 1 << 20,  // A batch of the longest messages takes about this much.
 }
 
-// A device that has signed in. `seen` is the position in its latest `seen`, and until it has sent
-// one it has no timer, since a tablet in a bag can connect too.
+// A device that has signed in.
 type Device {
   feed: Feed,
   entry: roster.Entry,
-  data: Path,  // The folder that holds the chat.
-  seen: Size? = none,
-  release_failed_at: MonotonicTime? = none,
+  data: Path,                // The folder that holds the chat.
+  timer: Timer? = none,      // A child's device has one from its first `seen` on.
   listing: Listing? = none,  // The rest of the reply to its `vocabulary`.
 }
 
@@ -82,13 +79,13 @@ fn serve_device(edit connection: listener.Connection, family: Family, data: Path
   // A child may take any time. TCP keepalive drops a dead device.
   connection.idle_timeout = forever
   loop {
-    invariant if device.seen is some(position) { has_said_seen(position) }
+    invariant if device.timer is some(timer) { is_own_timer(timer, feed.member) }
 
     if device.entry.is_replaced() { return device.dismiss(edit connection) }
     device.push_news(edit connection, family)
-    time_left = device.time_until_release()
-    if time_left <= 0s {
-      device.release_next()
+    time_left = device.timer?.time_left() else forever
+    if time_left <= 0s and edit device.timer is some(timer) {
+      timer.release_next()
       continue
     }
 
@@ -134,6 +131,10 @@ spec fn is_signed_in_as(member: Member) -> Bool {
 
 spec fn has_said_seen(position: Int) -> Bool {
   any protocol.parse(_, _) returned :seen(named) { named == position }
+}
+
+spec fn is_own_timer(timer: Timer, member: Member) -> Bool {
+  timer.child == member.name and has_said_seen(timer.seen)
 }
 
 fn read_hello(edit connection: listener.Connection, family: Family) -> Feed {
@@ -214,47 +215,9 @@ fn Device.send_words(self, edit connection: listener.Connection, unsent: Listing
   batch.rest
 }
 
-fn Device.time_until_release(self) -> Duration {
-  if not @feed.member.is_child { return forever }
-  seen = @seen else return forever
-  delay = store.read_state(
-    database.state(),
-    state => state.screens.release_delay(@feed.member.name, seen),
-  ) else return forever
-  delay - @time_waited()
-}
-
-fn Device.time_waited(self) -> Duration {
-  seen_at = Attention.last_seen_at(@feed.member.name) else panic("a timer follows a `seen`")
-  Clock.monotonic() - max(seen_at, @release_failed_at else seen_at)
-}
-
-fn Device.release_next(edit self) {
-  claim before Screens.release_if_due(_, child, position, _) {
-    child == old @feed.member.name
-      and old @seen == some(position)
-      and saved_state.Tx.allow_when_full called
-  }
-
-  claim @feed == old @feed and @seen == old @seen
-
-  seen = @seen else panic("a timer follows a `seen`")
-  waited = @time_waited()
-  database.change(rules.no_caller(), (state, tx) => {
-    tx.allow_when_full()
-    state.screens.release_if_due(@feed.member.name, seen, waited)
-  }) catch failure {
-    Log.line("can't save a release: {failure}")
-
-    // The message is still held, so try again after another pace.
-    @release_failed_at = Clock.monotonic()
-  }
-}
-
 fn Device.mark_seen(edit self, position: Size) {
   if position > @feed.position { fail ErrorCode.unknown_position }
-  @seen = position
-  Attention.record(@feed.member.name, Clock.monotonic())
+  if @feed.member.is_child { @timer = Timer.start(@feed.member.name, position) }
 }
 
 // Returns the reply, or none if that's a list of words, which is yet to be sent.
@@ -272,7 +235,8 @@ fn Device.respond(edit self, line: [u8], family: Family) -> Text? {
   }
 
   claim @feed == old @feed
-  claim @seen == old @seen or (@seen is some(position) and has_said_seen(position))
+  claim identical(@timer, old @timer)
+    or (@timer is some(timer) and is_own_timer(timer, @feed.member))
 
   {
     match protocol.parse(line, @feed.member.is_child) {
