@@ -1,14 +1,12 @@
 // Finds out which saved rows are damaged. Code that reads such a row is stopped where it is, so it
 // has to be told beforehand which ones to leave alone.
 import error
-import io
 import server/marks
 import server/store
 import ./feed { Damage, Feed }
 import ./state { State }
+import ./table_files { TableFiles }
 import ./terms { MessageId }
-
-const chunk_size = 64 << 10
 
 // Reads the chat, or returns none if the store says that what it needs is damaged. The store also
 // says so of a read that the disk has merely failed, so only believe it by way of `confirm`.
@@ -44,26 +42,13 @@ pub fn find_ahead_of(chat: Frozen<State>, feed: Feed) -> Damage {
 
 // Runs a search that has met damage until it gives the same answer twice, and reads the store's
 // files through in between. So this fails while the disk does, and isn't misled once it's back.
-pub fn confirm<T: Equal + Owned>(data: Path, search: fn() -> T fails error.Error) -> T {
+pub fn confirm<T: Equal + Owned>(search: fn() -> T fails error.Error) -> T {
   var found = search()
   loop {
-    read_table_files(data) catch e {
-      Log.line("can't check for damage: {e}")
-      fail error.unavailable("the disk is failing")
-    }
+    if TableFiles.read_through() is not :readable { fail error.unavailable("the disk is failing") }
 
     again = search()
     if again == found { return found }
     found = again
-  }
-}
-
-fn read_table_files(data: Path) {
-  folder = io.Folder.open_to_read("{data}/store")
-  var chunk = List.filled(chunk_size, u8(0))
-  for name in folder.list_names().filter(it => it.ends_with(".table")) {
-    // The store may just have merged it into another.
-    file = folder.open(name) catch io.Error { reason: :missing, .. } { continue }
-    for at in 0..file.size() by chunk_size { _ = file.read_at(at, edit chunk) }
   }
 }

@@ -14,11 +14,11 @@ pub data Lookup {
   position: Int? = none,  // where it is on the screen of the child who claims it, if it's there
 }
 
-pub fn look_up(data: Path, sender: Name, command: Command) -> Lookup {
+pub fn look_up(sender: Name, command: Command) -> Lookup {
   chat = database.state()
   found = search(chat, sender, command)
   if found.damaged is none { return found }
-  damage.confirm(data, () => search(chat, sender, command))
+  damage.confirm(() => search(chat, sender, command))
 }
 
 fn search(chat: Frozen<State>, sender: Name, command: Command) -> Lookup {

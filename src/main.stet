@@ -20,6 +20,7 @@ import ./privacy
 import ./roster { Connections, Roster }
 import ./screens { Screens }
 import ./state { database }
+import ./table_files { DataFolder, TableFiles }
 import ./talk
 import ./timer { Timer }
 import ./vocabulary { Vocabulary }
@@ -64,7 +65,7 @@ fn load_identity(options: Options) -> tls.Identity? {
   }
 }
 
-fn run_listener(address: net.Address, members: Family, identity: tls.Identity?, data: Path) {
+fn run_listener(address: net.Address, members: Family, identity: tls.Identity?) {
   has_listened = listener.serve(
     address.host,
     address.port,
@@ -75,7 +76,7 @@ fn run_listener(address: net.Address, members: Family, identity: tls.Identity?, 
         connection.start_tls(socket => Tls.accept(socket, ours, [], none) is :secured)
       }
 
-      talk.handle_connection(edit connection, members, data)
+      talk.handle_connection(edit connection, members)
     },
     talk.send_goodbye,
   )
@@ -91,8 +92,9 @@ fn main() {
   identity = load_identity(options)
   data: Path = options.data?.path() else "data"
   with saved_state.Store = saved_state_disk.open_in(database, data),
+      TableFiles = DataFolder { path: data },
       Attention = LastSeen(),
       Roster = Connections() {
-    database.upkeep().run(() => run_listener(options.listen, members, identity, data))
+    database.upkeep().run(() => run_listener(options.listen, members, identity))
   }
 }

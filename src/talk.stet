@@ -31,13 +31,12 @@ pub const options: listener.Options = listener.Options {
 type Device {
   feed: Feed,
   entry: roster.Entry,
-  data: Path,                // The folder that holds the chat.
   timer: Timer? = none,      // A child's device has one from its first `seen` on.
   listing: Listing? = none,  // The rest of the reply to its `vocabulary`.
 }
 
-pub fn handle_connection(edit connection: listener.Connection, family: Family, data: Path) {
-  serve_device(edit connection, family, data) catch e {
+pub fn handle_connection(edit connection: listener.Connection, family: Family) {
+  serve_device(edit connection, family) catch e {
     match e {
       listener.EndReason(reason) => fail reason
       ErrorCode(code) => connection.send("{code.line()}\n")
@@ -49,7 +48,7 @@ pub fn handle_connection(edit connection: listener.Connection, family: Family, d
   }
 }
 
-fn serve_device(edit connection: listener.Connection, family: Family, data: Path) {
+fn serve_device(edit connection: listener.Connection, family: Family) {
   // A connection only ever speaks as the member whose token it gave, and to all of the children.
   claim before commands.run(_, context, _) {
     is_signed_in_as(context.sender) and context.children == family.children
@@ -73,7 +72,7 @@ fn serve_device(edit connection: listener.Connection, family: Family, data: Path
 
   feed = read_hello(edit connection, family)
   Member { name, is_child } = feed.member
-  var device = Device { feed, entry: roster.enter(name), data }
+  var device = Device { feed, entry: roster.enter(name) }
   device.send(edit connection, "ok {name} {if is_child { "child" } else { "relative" }}")
 
   // A child may take any time. TCP keepalive drops a dead device.
@@ -176,7 +175,7 @@ fn Device.push_news(edit self, edit connection: listener.Connection, family: Fam
   update = damage.read_unless_damaged(chat, state => {
     @feed.next_update(state, family.children, Damage {})
   }) else {
-    found = damage.confirm(@data, () => damage.find_ahead_of(chat, @feed))
+    found = damage.confirm(() => damage.find_ahead_of(chat, @feed))
     store.read_state(chat, state => @feed.next_update(state, family.children, found))
   }
 
@@ -246,7 +245,7 @@ fn Device.respond(edit self, line: [u8], family: Family) -> Text? {
         @listing = listing.start(@feed.member, family.children, child)
         return none
       }
-      :command(command) => save(@data, family, @feed.member, command)
+      :command(command) => save(family, @feed.member, command)
     }
 
     "ok"
@@ -263,8 +262,8 @@ fn Device.respond(edit self, line: [u8], family: Family) -> Text? {
   }
 }
 
-fn save(data: Path, family: Family, member: Member, command: Command) {
-  found = look_up(data, member.name, command)
+fn save(family: Family, member: Member, command: Command) {
+  found = look_up(member.name, command)
   database.change(rules.no_caller(), (state, tx) => {
     if command.is_essential() { tx.allow_when_full() }
     context = commands.Context {
