@@ -1,7 +1,7 @@
 // Carries out a member's commands. Each one edits a copy of the State, which is discarded if the
 // command is refused.
 import ./family { Member }
-import ./lookup { Lookup }
+import ./damage { Damage }
 import ./messages { Body, Kind, Message, Sign }
 import ./protocol { ChildCommand, Command, Pictures, RelativeCommand }
 import ./error_code { ErrorCode }
@@ -10,9 +10,13 @@ import ./state { State }
 import ./terms { MessageId, Name, Sentence, Symbol }
 import ./vocabulary { Vocabulary }
 
-// Who sent a command and when, the children that any message has to reach, and what's known of the
-// message that it names.
-pub data Context { sender: Member, now: Moment, children: Set<Name>, lookup: Lookup }
+pub data Context {
+  sender: Member,
+  now: Moment,
+  children: Set<Name>,     // Any message has to reach all of these.
+  damage: Damage,          // This has the message that's being answered, if that's damaged.
+  claimed_position: Int?,  // Where the message in a `claim ID` was found on the sender's screen.
+}
 
 pub fn run(edit state: State, context: Context, command: Command) {
   // Saving or erasing a draft changes nothing but the drafts.
@@ -149,7 +153,7 @@ pub fn run(edit state: State, context: Context, command: Command) {
   claim if context.sender.is_child and command is :child(:claim_turn(answers)) {
     succeeds
       == (answers is not some(id)
-        or (context.lookup.position is some(position)
+        or (context.claimed_position is some(position)
           and (old state).screens.shown.row((context.sender.name, position)) == some(id)))
   }
 
@@ -249,7 +253,7 @@ spec fn can_address(state: State, context: Context, pictures: Pictures) -> Bool 
 }
 
 spec fn is_readable(state: State, context: Context, id: MessageId) -> Bool {
-  state.messages.row(id) is not none and context.lookup.damaged != id
+  state.messages.row(id) is not none and not context.damage.messages.has(id)
 }
 
 spec fn has_words(vocabulary: Vocabulary, pictures: Pictures) -> Bool {
@@ -297,11 +301,11 @@ fn run_for_child(edit state: State, context: Context, command: ChildCommand) {
 }
 
 fn can_answer(state: State, context: Context, id: MessageId) -> Bool {
-  context.lookup.damaged != id and state.messages.has(id)
+  not context.damage.messages.has(id) and state.messages.has(id)
 }
 
 fn can_claim(state: State, context: Context, id: MessageId) -> Bool {
-  position = context.lookup.position else return false
+  position = context.claimed_position else return false
   state.screens.shown.get((context.sender.name, position)) == some(id)
 }
 
@@ -328,5 +332,5 @@ fn post_pictures(edit state: State, context: Context, kind: Kind, pictures: Pict
 
 fn post(edit state: State, context: Context, kind: Kind, answers: MessageId?, body: Body) {
   message = Message { kind, author: context.sender.name, sent_at: context.now, answers, body }
-  state.post(context.children, message, context.lookup.damaged)
+  state.post(context.children, message, context.damage)
 }

@@ -1,5 +1,6 @@
 // Works out what to push to a device, by comparing the saved State with what it has been sent. So
 // there's no outbox to overflow, and a device that was away catches up the way a live one keeps up.
+import ./damage { Damage }
 import ./family { Member }
 import ./messages { Message, View }
 import ./screens { Screens, Turn, Waiting }
@@ -14,9 +15,6 @@ pub data Feed { member: Member, view: View, position: Size, status: List<Text> =
 
 // A message's line, and the quote that goes straight before it. They're never sent apart.
 pub data Delivery { quote: Text?, line: Text }
-
-// What can't be read: the messages at these positions, and the ones that these ids would quote.
-pub data Damage { positions: Set<Int> = Set(), quotes: Set<MessageId> = Set() }
 
 // The messages and then the status lines to push, and the Feed's position and status after that.
 pub data Update {
@@ -104,7 +102,7 @@ spec fn Feed.id_at(self, screens: Screens, position: Int) -> MessageId? {
 // member.
 spec fn Feed.quoted_id(self, screens: Screens, damage: Damage, message: Message) -> MessageId? {
   id = try message.answers
-  if damage.quotes.has(id) { return none }
+  if damage.messages.has(id) { return none }
   if @member.is_child and screens.is_held(@member.name, id) { none } else { id }
 }
 
@@ -209,7 +207,7 @@ fn Feed.quote_for(
   answer: Message,
 ) -> Text? {
   id = try answer.answers
-  if damage.quotes.has(id) { return none }
+  if damage.messages.has(id) { return none }
 
   // An alert can overtake the message that it answers, and mustn't bring held chatter with it.
   if @member.is_child and screens.held.has((@member.name, id)) { return none }

@@ -11,8 +11,8 @@ test "quotes count toward the size of a batch" {
   }
 
   var state = State()
-  state.post(Set(), message)
-  for _ in 0..60 { state.post(Set(), Message { ..message, answers }) }
+  state.post(Set(), message, Damage {})
+  for _ in 0..60 { state.post(Set(), Message { ..message, answers }, Damage {}) }
 
   feed = Feed { member: Member { name: "dad", is_child: false }, view: :words, position: 1 }
   expect feed.next_update(state, Set(), Damage {}).deliveries.size == expected

@@ -1,7 +1,8 @@
 // Looks up the message that a command refers to, before the command's change begins. Inside it, a
 // long search would hold up every other change, and a damaged row would end the connection.
+import error
 import server/store
-import ./damage { is_damaged, read_unless_damaged }
+import ./damage { Damage }
 import ./protocol { Command }
 import ./state { State, database }
 import ./terms { MessageId, Name }
@@ -9,63 +10,107 @@ import ./terms { MessageId, Name }
 // Other connections are served between one batch of a search and the next.
 const max_batch_size = 500
 
-pub data Lookup {
-  damaged: MessageId? = none,  // its id, if it or its place on the screen can't be read
-  position: Int? = none,  // where it is on the screen of the child who claims it, if it's there
-}
-
-pub fn look_up(sender: Name, command: Command) -> Lookup {
+// The damage that a command has to go around, which can only be to the message that it answers.
+pub fn damage_to_answered(sender: Name, command: Command) -> Damage {
   chat = database.state()
-  found = search(chat, sender, command)
-  if found.damaged is none { return found }
-  damage.confirm(() => search(chat, sender, command))
+  id = answered_id(chat, sender, command) else return Damage {}
+  is_damaged = unless_damaged(id, () => has_message(chat, id)) is none
+  if is_damaged { Damage.of_message(id) } else { Damage {} }
 }
 
-fn search(chat: Frozen<State>, sender: Name, command: Command) -> Lookup {
-  id = referred_to(chat, sender, command) else return Lookup {}
-  if is_damaged(chat, id) { return Lookup { damaged: id } }
-  if command is not :child(:claim_turn(_)) { return Lookup {} }
-  (exists, last) =
-    store.read_state(chat, state => (state.messages.has(id), state.screens.last_position(sender)))
-  if not exists or chat.screens.held.has((sender, id)) { return Lookup {} }
-  find_on_screen(chat, sender, id, last)
+// For a `claim ID`, where that message is on the child's screen, if it's there and can be read.
+pub fn claimed_position(child: Name, command: Command) -> Int? {
+  :child(:claim_turn(some(id))) = command else return none
+  chat = database.state()
+  screen = Span {
+    first: 1,
+    last: store.read_state(chat, state => state.screens.last_position(child)),
+  }
+
+  try unless_damaged(id, () => {
+    if not has_message(chat, id) or chat.screens.held.has((child, id)) { return none }
+    find_on_screen(chat, child, id, screen)
+  })
 }
 
-fn referred_to(state: State, sender: Name, command: Command) -> MessageId? {
+fn answered_id(state: State, sender: Name, command: Command) -> MessageId? {
   match command {
     :relative(:reply(id, _)) => id
     :relative(:show(pictures) | :alert(pictures)) => pictures.answers
-    :child(:claim_turn(answers)) => answers
     :child(:send(_) | :share(_)) => state.screens.turns.get(sender)?.answers
     else => none
   }
 }
 
-// Halves a range that's too long or has damage in it. A screen is only roughly in order of id, so
-// that just says which half to try first. An index would add to each urgent message's change, which
-// has to fit in the reserve of a full disk.
-fn find_on_screen(chat: Frozen<State>, child: Name, id: MessageId, screen_size: Int) -> Lookup {
-  var ranges: List<(Int, Int)> = [(1, screen_size)], found = Lookup {}
-  while ranges.pop() is some((first, last)) {
-    if last - first < max_batch_size {
-      match read_unless_damaged(chat, state => state.screens.find(child, id, first, last)) {
-        some(some(position)) => return Lookup { position }
-        some(none) => continue
-        none if first >= last => {
-          found.damaged = id
-          continue
-        }
-        none => {}
-      }
-    }
+// This reads the whole message, so that it fails if that's damaged.
+fn has_message(chat: Frozen<State>, id: MessageId) -> Bool {
+  store.read_state(chat, state => state.messages.get(id) is not none)
+}
 
-    middle = (first + last) / 2
-    older = (first, middle)
-    newer = (middle + 1, last)
-    at_middle = read_unless_damaged(chat, state => state.screens.shown.get((child, middle)))
-    is_likely_older = at_middle is some(some(other)) and Int(id) <= Int(other)
-    ranges.extend(if is_likely_older { [newer, older] } else { [older, newer] })
+// Runs a lookup of this message, or returns none if it's stopped by damage that's confirmed.
+fn unless_damaged<T: Owned>(id: MessageId, look_up: concurrent fn() -> T fails error.Error) -> T? {
+  damage.read_around(
+    known => if known.messages.has(id) { none } else { some(look_up()) },
+    () => {
+      _ = look_up() catch error.Error { cause: :damaged, .. } { return Damage.of_message(id) }
+      Damage {}
+    },
+  )
+}
+
+// ## Searching a screen
+
+// The positions from `first` through `last`.
+data Span { first: Int, last: Int }
+
+type Outcome =
+  | found(position: Int)
+  | absent
+  | needs_halving            // The span is longer than a batch, or some part of it is damaged.
+  | unreadable(error.Error)  // It's a single position, and that's damaged.
+
+// Only fails for damage if the message is at none of the positions that can be read. An index would
+// save the search, but add to each urgent message's change, which has to fit in a full disk's
+// reserve.
+fn find_on_screen(chat: Frozen<State>, child: Name, id: MessageId, screen: Span) -> Int? {
+  var unsearched: List<Span> = [screen], last_failure: error.Error? = none
+  while unsearched.pop() is some(span) {
+    match search_batch(chat, child, id, span) {
+      :found(position) => return position
+      :absent => continue
+      :needs_halving => {
+        (likelier, other) = halves(chat, child, id, span)
+        unsearched.extend([other, likelier])
+      }
+      :unreadable(failure) => last_failure = failure
+    }
   }
 
-  found
+  if last_failure is some(failure) { fail failure }
+  none
+}
+
+fn search_batch(chat: Frozen<State>, child: Name, id: MessageId, span: Span) -> Outcome {
+  size = span.last - span.first + 1
+  if size > max_batch_size { return :needs_halving }
+  found = store.read_state(chat, state => {
+    state.screens.find(child, id, span.first, span.last)
+  }) catch failure {
+    if failure.cause is not :damaged { fail failure }
+    return if size > 1 { :needs_halving } else { :unreadable(failure) }
+  }
+
+  if found is some(position) { :found(position) } else { :absent }
+}
+
+// The half that's likelier to have the message, and then the other. A screen is only roughly in
+// order of id, so it may be in either.
+fn halves(chat: Frozen<State>, child: Name, id: MessageId, span: Span) -> (Span, Span) {
+  middle = (span.first + span.last) / 2
+  (older, newer) = (Span { ..span, last: middle }, Span { ..span, first: middle + 1 })
+  is_likely_older = damage.try_read(chat, state => {
+    state.screens.shown.get((child, middle)) is some(other) and Int(id) <= Int(other)
+  }) else false
+
+  if is_likely_older { (older, newer) } else { (newer, older) }
 }

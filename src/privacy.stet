@@ -1,8 +1,9 @@
 // Proves that nobody learns anything about another's draft, not even whether there is one. Each
 // function does the same thing with two sets of drafts, and compares. Nothing calls them.
 import ./commands { Context }
+import ./damage { Damage }
 import ./drafts { Drafts }
-import ./feed { Damage, Feed }
+import ./feed { Feed }
 import ./protocol { Command }
 import ./error_code { ErrorCode }
 import ./state { State }

@@ -1,6 +1,7 @@
 // The saved data, and the rules that every change to it has to follow.
 import server/saved_state
 import server/store
+import ./damage { Damage }
 import ./drafts { Drafts }
 import ./messages { Message }
 import ./screens { Screens }
@@ -107,22 +108,16 @@ pub spec fn State.has_posted_one(self, was: State) -> Bool {
     and @messages.differs_only_at(was.messages, @newest_id())
 }
 
-spec fn State.is_for(self, child: Name, message: Message, damaged: MessageId?) -> Bool {
+spec fn State.is_for(self, child: Name, message: Message, damage: Damage) -> Bool {
   (message.body is :borrowed(owner, _) and owner == child)
     or (message.answers is some(id)
-      and damaged != id
+      and not damage.messages.has(id)
       and @messages.row(id) is some(answered)
       and answered.author == child)
 }
 
 // Adds a message to the conversation, and puts it on each child's screen or holds it for them.
-// `damaged` is a message that mustn't be read, so an answer to it isn't known to be for its author.
-pub fn State.post(
-  edit self,
-  children: Set<Name>,
-  take message: Message,
-  damaged: MessageId? = none,
-) {
+pub fn State.post(edit self, children: Set<Name>, take message: Message, damage: Damage) {
   claim if (old self).is_valid() { @is_valid() }
   claim @has_posted_one(old self) and @messages.row(@newest_id()) == some(message)
   claim identical(@screens.turns, old @screens.turns)
@@ -149,12 +144,12 @@ pub fn State.post(
   // Where it's held, it counts as waiting just if it's for that child.
   claim every child: Name {
     if (old self).is_valid() and @screens.is_held(child, @newest_id()) {
-      @screens.is_waiting(child, @newest_id()) == (old self).is_for(child, message, damaged)
+      @screens.is_waiting(child, @newest_id()) == (old self).is_for(child, message, damage)
     }
   }
 
   id = MessageId(@messages.size() + 1)
-  answered = if message.answers == damaged { none } else { @author_answered_by(message) }
+  answered = @author_answered_by(message, damage)
   for child in children {
     // The children that are done have the message, and the others' screens are as they were.
     invariant every other: Name {
@@ -167,7 +162,7 @@ pub fn State.post(
 
     invariant every other: Name {
       if @screens.is_held(other, id) and not (old @screens).is_held(other, id) {
-        @screens.is_waiting(other, id) == (old self).is_for(other, message, damaged)
+        @screens.is_waiting(other, id) == (old self).is_for(other, message, damage)
       }
     }
 
@@ -177,6 +172,9 @@ pub fn State.post(
   @messages.insert(id, message)
 }
 
-fn State.author_answered_by(self, message: Message) -> Name? {
-  @messages.get(try message.answers)?.author
+// A damaged message's author can't be known, so an answer to it isn't for them.
+fn State.author_answered_by(self, message: Message, damage: Damage) -> Name? {
+  id = try message.answers
+  if damage.messages.has(id) { return none }
+  @messages.get(id)?.author
 }

@@ -10,7 +10,7 @@ test "a message that has been sent can't be corrected" {
   }
 
   var before = State {}
-  before.post(Set(), message)
+  before.post(Set(), message, Damage {})
 
   var after = copy before, tx = saved_state.fake_tx("", Moment.epoch())
   after.messages.put(MessageId(1), Message { ..message, body: :text("Goodbye") })

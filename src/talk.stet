@@ -6,16 +6,16 @@ import server/listener
 import server/rules
 import server/store
 import ./commands
-import ./damage
+import ./damage { Damage }
 import ./family { Family, Member }
-import ./feed { Damage, Feed, Update }
+import ./feed { Feed, Update }
 import ./listing { Listing }
-import ./lookup { look_up }
+import ./lookup
 import ./protocol { Command }
 import ./error_code { ErrorCode }
 import ./roster
 import ./screens { Screens }
-import ./state { database }
+import ./state { State, database }
 import ./timer { Timer }
 
 const max_line_size = 16 << 10
@@ -172,16 +172,35 @@ fn Device.push_news(edit self, edit connection: listener.Connection, family: Fam
   claim @feed.member == old @feed.member
 
   chat = database.state()
-  update = damage.read_unless_damaged(chat, state => {
-    @feed.next_update(state, family.children, Damage {})
-  }) else {
-    found = damage.confirm(() => damage.find_ahead_of(chat, @feed))
-    store.read_state(chat, state => @feed.next_update(state, family.children, found))
-  }
+  update = damage.read_around(
+    known => store.read_state(chat, state => @feed.next_update(state, family.children, known)),
+    () => damage_ahead(chat, @feed),
+  )
 
   @entry.limit_write(() => send_update(edit connection, update))
   @feed.position = update.position
   @feed.status = update.status
+}
+
+// What can't be read, of all that the feed's next batch may need.
+fn damage_ahead(chat: Frozen<State>, feed: Feed) -> Damage {
+  var found = Damage {}
+  for position in feed.position + 1..=store.read_state(chat, state => feed.batch_limit(state)) {
+    answers = damage.try_read(chat, state => {
+      state.messages.get(feed.message_at(state.screens, position))?.answers
+    }) else {
+      found.positions.add(position)
+      continue
+    }
+
+    if answers is some(id)
+        and not found.messages.has(id)
+        and damage.try_read(chat, state => state.messages.get(id) is not none) is none {
+      found.messages.add(id)
+    }
+  }
+
+  found
 }
 
 fn send_update(edit connection: listener.Connection, update: Update) {
@@ -263,14 +282,16 @@ fn Device.respond(edit self, line: [u8], family: Family) -> Text? {
 }
 
 fn save(family: Family, member: Member, command: Command) {
-  found = look_up(member.name, command)
+  known = lookup.damage_to_answered(member.name, command)
+  claimed_position = lookup.claimed_position(member.name, command)
   database.change(rules.no_caller(), (state, tx) => {
     if command.is_essential() { tx.allow_when_full() }
     context = commands.Context {
       sender: member,
       now: tx.now,
       children: family.children,
-      lookup: found,
+      damage: known,
+      claimed_position,
     }
 
     commands.run(edit state, context, command)
