@@ -1,10 +1,10 @@
 // Carries out a member's commands. Each one edits a copy of the State, which is discarded if the
 // command is refused.
-import ./family { Member }
 import ./damage { Damage }
+import ./error_code { ErrorCode }
+import ./family { Member }
 import ./messages { Body, Kind, Message, Sign }
 import ./protocol { ChildCommand, Command, Pictures, RelativeCommand }
-import ./error_code { ErrorCode }
 import ./screens { Turn }
 import ./state { State }
 import ./terms { MessageId, Name, Sentence, Symbol }

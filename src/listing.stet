@@ -1,7 +1,7 @@
 // Lists a child's words for a device that asked for them. They go out a batch at a time, each read
 // afresh, so a long list or a slow reader holds neither memory nor anyone else.
-import ./family { Member }
 import ./error_code { ErrorCode }
+import ./family { Member }
 import ./terms { Name, Symbol }
 import ./vocabulary { Vocabulary }
 

@@ -12,12 +12,14 @@ import server/listener
 import server/saved_state
 import server/saved_state_disk
 import ./attention { Attention, LastSeen }
+import ./closing
 import ./commands
 import ./drafts { Drafts }
 import ./family { Family }
 import ./feed { Feed }
 import ./privacy
 import ./roster { Connections, Roster }
+import ./saving
 import ./screens { Screens }
 import ./state { database }
 import ./table_files { DataFolder, TableFiles }
@@ -31,7 +33,7 @@ claim never uses saved_state.Database.change except [talk.serve_device]
 
 // It's only changed by a command or the timer. Nothing goes round them to post a message, move or
 // end a turn, or release what's held.
-claim never uses saved_state.Database.change except [talk.save, Timer.release_next]
+claim never uses saved_state.Database.change except [saving.save, Timer.release_next]
 claim never uses state.State.post except [commands.run]
 claim never uses Screens.claim_turn except [commands.run]
 claim never uses Screens.end_turn except [commands.run]
@@ -78,7 +80,7 @@ fn run_listener(address: net.Address, members: Family, identity: tls.Identity?) 
 
       talk.handle_connection(edit connection, members)
     },
-    talk.send_goodbye,
+    closing.send_goodbye,
   )
   if not has_listened { tasks.quit(1) }
 }

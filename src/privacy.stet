@@ -3,9 +3,9 @@
 import ./commands { Context }
 import ./damage { Damage }
 import ./drafts { Drafts }
+import ./error_code { ErrorCode }
 import ./feed { Feed }
 import ./protocol { Command }
-import ./error_code { ErrorCode }
 import ./state { State }
 import ./terms { MessageId, Name, Symbol }
 

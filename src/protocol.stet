@@ -1,7 +1,9 @@
 // Parses the lines that a device sends. README.md lists the commands.
-import ./messages { View }
 import ./error_code { ErrorCode }
+import ./messages { View }
 import ./terms { MessageId, Name, Pace, Prose, Sentence, Symbol, Word }
+
+pub const max_line_size = 16 << 10
 
 // A connection's first line. `position` is how many messages the device already has.
 pub data Hello { token: Text, view: View, position: Size }
