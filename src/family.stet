@@ -22,7 +22,9 @@ pub fn load(file: Path) -> Family {
   var children = Set<Name>()
   for text in tokens.names() {
     name = Name.of(text) else fail settings.invalid("--family", "{text} can't be a name")
-    if relative_names.has(name) == child_names.has(name) {
+
+    // `check_lines` has refused any unknown role, so this only catches a name that has both.
+    if relative_names.has(name) and child_names.has(name) {
       fail settings.invalid("--family", "{name} needs one role, 0 for a relative or 1 for a child")
     }
 
