@@ -19,63 +19,28 @@ pub data Context {
 }
 
 pub fn run(edit state: State, context: Context, command: Command) {
-  // Saving or erasing a draft changes nothing but the drafts.
-  claim if command is :child(:save_draft(_) | :erase_draft) {
-    identical(state.messages, old state.messages)
-      and identical(state.screens, old state.screens)
-      and identical(state.vocabulary, old state.vocabulary)
-  }
+  // ## Refusals
 
-  // A draft stays as its child saved it, until they erase it or send a message.
-  claim every child: Name {
-    spec is_own = succeeds and child == context.sender.name
-    state.drafts.of(child) == match command {
-      :child(:save_draft(sentence)) if is_own => some(sentence)
-      :child(:erase_draft | :send(_)) if is_own => none
-      else => (old state).drafts.of(child)
-    }
-  }
+  claim succeeds == is_allowed(old state, context, command)
 
-  // A child's message comes only from a command that sends one, and has that command's symbols.
-  claim if succeeds and context.sender.is_child {
-    if command is :child(:send(sentence) | :share(sentence) | :urgent(sentence)) {
-      state.has_posted_one(old state)
-        and state.messages.row(state.newest_id()) is some(message)
-        and message.sent_at == context.now
-        and is_sentence(message, context.sender.name, sentence, (old state).vocabulary)
-    } else {
-      identical(state.messages, old state.messages)
-    }
-  }
+  // ## Messages
 
-  // A relative's message has their name and exactly their text, and is urgent only if they said so.
-  claim if succeeds and command is :relative(:say(text) | :urgent(text) | :reply(_, text)) {
-    state.has_posted_one(old state)
-      and state.messages.row(state.newest_id()) == some(Message {
-        kind: if command is :relative(:urgent(_)) { :urgent } else { :message },
-        author: context.sender.name,
-        sent_at: context.now,
-        answers: if command is :relative(:reply(id, _)) { id } else { none },
-        body: :text(text),
-      })
-  }
-
-  // One in a child's symbols has the relative's name, says whose symbols they are, and has just
-  // those that the command has, each with that child's word.
-  claim if succeeds and command is :relative(:show(pictures) | :alert(pictures)) {
+  // Only a command that sends a message adds one. It's from the sender, and says what they said.
+  claim if succeeds and sends_message(command) {
     state.has_posted_one(old state)
       and state.messages.row(state.newest_id()) is some(message)
       and message.author == context.sender.name
       and message.sent_at == context.now
-      and message.answers == pictures.answers
-      and message.body is :borrowed(child, signs)
-      and child == pictures.child
-      and are_signs_of(signs, child, pictures.sentence, (old state).vocabulary)
-      and message.kind == if command is :relative(:alert(_)) { :urgent } else { :message }
+      and message.kind == kind_of(command)
+      and message.answers == answered_by(old state, context.sender.name, command)
+      and is_body_of(message.body, context.sender.name, command, (old state).vocabulary)
+  } else {
+    identical(state.messages, old state.messages)
   }
 
   // Whatever a relative sends, it never has the form of a child's own message, and only in an
-  // emergency does it have a symbol that the child has no word for.
+  // emergency does it have a symbol that the child has no word for. The claims above cover this. It
+  // stays as an independent check of `is_allowed` and `is_body_of`.
   claim if succeeds and not context.sender.is_child {
     state.has_posted_one(old state)
       and state.messages.row(state.newest_id()) is some(message)
@@ -88,89 +53,7 @@ pub fn run(edit state: State, context: Context, command: Command) {
       }
   }
 
-  claim if fails { identical(state.messages, old state.messages) }
-
-  // A word changes only when its own child sets or removes it.
-  claim every child: Name {
-    every symbol: Symbol {
-      spec is_own = succeeds and child == context.sender.name
-      state.vocabulary.words.row((child, symbol)) == match command {
-        :child(:define(named, word)) if is_own and named == symbol => some(word)
-        :child(:forget(named)) if is_own and named == symbol => none
-        else => (old state).vocabulary.words.row((child, symbol))
-      }
-    }
-  }
-
-  // A command is refused if it's for the other role, and only those named here for anything else.
-  // So a child's sentence never is, whatever is in the vocabulary, and nor is an urgent text.
-  claim match command {
-    :child(:claim_turn(_) | :next) => fails or context.sender.is_child
-    :child(_) => succeeds == context.sender.is_child
-    :relative(:reply(id, _)) => {
-      succeeds == (not context.sender.is_child and is_readable(old state, context, id))
-    }
-    :relative(:show(pictures)) => {
-      succeeds
-        == (can_address(old state, context, pictures)
-          and has_words((old state).vocabulary, pictures))
-    }
-    :relative(:alert(pictures)) => succeeds == can_address(old state, context, pictures)
-    :relative(_) => succeeds == not context.sender.is_child
-  }
-
-  // An urgent message goes straight to every child's screen.
-  claim if succeeds and is_urgent(command) {
-    every child in context.children {
-      state.screens.has_added(old state.screens, child, state.newest_id())
-    }
-  }
-
-  // Nobody else can end or move a child's turn, or add anything but an urgent message to their
-  // screen during it.
-  claim every child: Name {
-    if child != context.sender.name and (old state).screens.has_turn(child) {
-      state.screens.turns.row(child) == (old state).screens.turns.row(child)
-        and (is_urgent(command) or state.screens.has_stayed_still(old state.screens, child))
-    }
-  }
-
-  // A child's `claim` records the message that they asked for, and their `send` or `pass` ends the
-  // turn. Every other command leaves it as it was, and so does one that's refused.
-  claim every child: Name {
-    spec is_own = succeeds and child == context.sender.name
-    match command {
-      :child(:claim_turn(answers)) if is_own => {
-        state.screens.turns.row(child) is some(turn) and turn.answers == answers
-      }
-      :child(:send(_) | :pass) if is_own => not state.screens.has_turn(child)
-      else => state.screens.turns.row(child) == (old state).screens.turns.row(child)
-    }
-  }
-
-  // A child can always claim a turn, for a new topic or for a message that was found on their
-  // screen.
-  claim if context.sender.is_child and command is :child(:claim_turn(answers)) {
-    succeeds
-      == (answers is not some(id)
-        or (context.claimed_position is some(position)
-          and (old state).screens.shown.row((context.sender.name, position)) == some(id)))
-  }
-
-  // A child's urgent message is marked as one, and isn't taken for the answer that their turn is
-  // for.
-  claim if succeeds and command is :child(:urgent(_)) {
-    state.messages.row(state.newest_id()) is some(message)
-      and message.kind is :urgent
-      and message.answers is none
-  }
-
-  // A reply is tied to the message that the turn was claimed for, and says if it's unfinished.
-  claim if succeeds and command is :child(:send(_) | :share(_)) {
-    state.messages.row(state.newest_id()) is some(message)
-      and message.answers == (old state).screens.turns.row(context.sender.name)?.answers
-      and message.kind == if command is :child(:share(_)) { :unfinished } else { :message }
-  }
+  // ## Screens
 
   // Only a child's own `next` releases anything, and then just their oldest held message. Otherwise
   // all that can happen to a screen is that the command's one new message is shown or held.
@@ -185,6 +68,21 @@ pub fn run(edit state: State, context: Context, command: Command) {
     }
   }
 
+  // That covers the next three, which stay as independent checks of `has_delivered`. First, an
+  // urgent message goes straight to every child's screen.
+  claim if succeeds and is_urgent(command) {
+    every child in context.children {
+      state.screens.has_added(old state.screens, child, state.newest_id())
+    }
+  }
+
+  // During a child's turn, nobody else can add anything but an urgent message to their screen.
+  claim every child: Name {
+    if child != context.sender.name and (old state).screens.has_turn(child) {
+      is_urgent(command) or state.screens.has_stayed_still(old state.screens, child)
+    }
+  }
+
   // A child who has set a pace is never flooded. Unless they ask by `next`, the most that a command
   // adds to their screen is one message that's urgent or their own.
   claim every child: Name {
@@ -196,9 +94,19 @@ pub fn run(edit state: State, context: Context, command: Command) {
     }
   }
 
-  // A child can always take a held message, even during their turn.
-  claim if context.sender.is_child and command is :child(:next) {
-    succeeds == ((old state).screens.held_size(context.sender.name) > 0)
+  // ## Turns and paces
+
+  // A child's `claim` records the message that they asked for, and their `send` or `pass` ends the
+  // turn. Every other command leaves it as it was, and so does one that's refused.
+  claim every child: Name {
+    spec is_own = succeeds and child == context.sender.name
+    match command {
+      :child(:claim_turn(answers)) if is_own => {
+        state.screens.turns.row(child) is some(turn) and turn.answers == answers
+      }
+      :child(:send(_) | :pass) if is_own => not state.screens.has_turn(child)
+      else => state.screens.turns.row(child) == (old state).screens.turns.row(child)
+    }
   }
 
   // Only the child sets their pace.
@@ -209,55 +117,44 @@ pub fn run(edit state: State, context: Context, command: Command) {
     }
   }
 
+  // ## Drafts
+
+  // A draft stays as its child saved it, until they erase it or send a message.
+  claim every child: Name {
+    spec is_own = succeeds and child == context.sender.name
+    state.drafts.of(child) == match command {
+      :child(:save_draft(sentence)) if is_own => some(sentence)
+      :child(:erase_draft | :send(_)) if is_own => none
+      else => (old state).drafts.of(child)
+    }
+  }
+
+  // Saving or erasing one changes nothing else.
+  claim if command is :child(:save_draft(_) | :erase_draft) {
+    identical(state.messages, old state.messages)
+      and identical(state.screens, old state.screens)
+      and identical(state.vocabulary, old state.vocabulary)
+  }
+
+  // ## Words
+
+  // A word changes only when its own child sets or removes it.
+  claim every child: Name {
+    every symbol: Symbol {
+      spec is_own = succeeds and child == context.sender.name
+      state.vocabulary.words.row((child, symbol)) == match command {
+        :child(:define(named, word)) if is_own and named == symbol => some(word)
+        :child(:forget(named)) if is_own and named == symbol => none
+        else => (old state).vocabulary.words.row((child, symbol))
+      }
+    }
+  }
+
   match (context.sender.is_child, command) {
     (true, :child(action)) => run_for_child(edit state, context, action)
     (false, :relative(action)) => run_for_relative(edit state, context, action)
     (true, :relative(_)) | (false, :child(_)) => fail ErrorCode.wrong_role
   }
-}
-
-spec fn sends_message(command: Command) -> Bool {
-  command is :relative(_) | :child(:send(_) | :share(_) | :urgent(_))
-}
-
-spec fn is_urgent(command: Command) -> Bool {
-  command is :relative(:urgent(_) | :alert(_)) | :child(:urgent(_))
-}
-
-spec fn is_sentence(
-  message: Message,
-  child: Name,
-  sentence: Sentence,
-  vocabulary: Vocabulary,
-) -> Bool {
-  message.author == child
-    and message.body is :signs(signs)
-    and are_signs_of(signs, child, sentence, vocabulary)
-}
-
-spec fn are_signs_of(
-  signs: [Sign],
-  child: Name,
-  sentence: Sentence,
-  vocabulary: Vocabulary,
-) -> Bool {
-  signs.size == sentence.size and every i, symbol in sentence {
-    signs[i].symbol == symbol and signs[i].word == vocabulary.words.row((child, symbol))
-  }
-}
-
-spec fn can_address(state: State, context: Context, pictures: Pictures) -> Bool {
-  not context.sender.is_child
-    and context.children.has(pictures.child)
-    and (pictures.answers is not some(id) or is_readable(state, context, id))
-}
-
-spec fn is_readable(state: State, context: Context, id: MessageId) -> Bool {
-  state.messages.row(id) is not none and not context.damage.messages.has(id)
-}
-
-spec fn has_words(vocabulary: Vocabulary, pictures: Pictures) -> Bool {
-  every symbol in pictures.sentence { vocabulary.words.row((pictures.child, symbol)) is not none }
 }
 
 fn run_for_relative(edit state: State, context: Context, command: RelativeCommand) {
@@ -333,4 +230,87 @@ fn post_pictures(edit state: State, context: Context, kind: Kind, pictures: Pict
 fn post(edit state: State, context: Context, kind: Kind, answers: MessageId?, body: Body) {
   message = Message { kind, author: context.sender.name, sent_at: context.now, answers, body }
   state.post(context.children, message, context.damage)
+}
+
+// ## Terms for claims
+
+// A command is refused if it's for the other role, and only those named here for anything else. So
+// a child's sentence never is, whatever is in the vocabulary, and nor is an urgent text.
+spec fn is_allowed(state: State, context: Context, command: Command) -> Bool {
+  (command is :child(_)) == context.sender.is_child and match command {
+    :child(:claim_turn(some(id))) => {
+      context.claimed_position is some(position)
+        and state.screens.shown.row((context.sender.name, position)) == some(id)
+    }
+    :child(:next) => state.screens.held_size(context.sender.name) > 0
+    :relative(:reply(id, _)) => is_readable(state, context, id)
+    :relative(:show(pictures)) => {
+      can_address(state, context, pictures) and has_words(state.vocabulary, pictures)
+    }
+    :relative(:alert(pictures)) => can_address(state, context, pictures)
+    else => true
+  }
+}
+
+spec fn can_address(state: State, context: Context, pictures: Pictures) -> Bool {
+  context.children.has(pictures.child)
+    and (pictures.answers is not some(id) or is_readable(state, context, id))
+}
+
+spec fn is_readable(state: State, context: Context, id: MessageId) -> Bool {
+  state.messages.row(id) is not none and not context.damage.messages.has(id)
+}
+
+spec fn has_words(vocabulary: Vocabulary, pictures: Pictures) -> Bool {
+  every symbol in pictures.sentence { vocabulary.words.row((pictures.child, symbol)) is not none }
+}
+
+spec fn sends_message(command: Command) -> Bool {
+  command is :relative(_) | :child(:send(_) | :share(_) | :urgent(_))
+}
+
+spec fn is_urgent(command: Command) -> Bool {
+  command is :relative(:urgent(_) | :alert(_)) | :child(:urgent(_))
+}
+
+spec fn kind_of(command: Command) -> Kind {
+  if is_urgent(command) { return :urgent }
+  if command is :child(:share(_)) { :unfinished } else { :message }
+}
+
+// A child's answer is tied to the message that their turn is for, but their urgent message isn't.
+spec fn answered_by(state: State, sender: Name, command: Command) -> MessageId? {
+  match command {
+    :child(:send(_) | :share(_)) => state.screens.turns.row(sender)?.answers
+    :relative(:reply(id, _)) => id
+    :relative(:show(pictures) | :alert(pictures)) => pictures.answers
+    else => none
+  }
+}
+
+// It's exactly the command's text or symbols, and a relative's symbols say whose they are.
+spec fn is_body_of(body: Body, sender: Name, command: Command, vocabulary: Vocabulary) -> Bool {
+  match command {
+    :child(:send(sentence) | :share(sentence) | :urgent(sentence)) => {
+      body is :signs(signs) and are_signs_of(signs, sender, sentence, vocabulary)
+    }
+    :relative(:say(text) | :urgent(text) | :reply(_, text)) => body == :text(text)
+    :relative(:show(pictures) | :alert(pictures)) => {
+      body is :borrowed(child, signs)
+        and child == pictures.child
+        and are_signs_of(signs, child, pictures.sentence, vocabulary)
+    }
+    else => false
+  }
+}
+
+spec fn are_signs_of(
+  signs: [Sign],
+  child: Name,
+  sentence: Sentence,
+  vocabulary: Vocabulary,
+) -> Bool {
+  signs.size == sentence.size and every i, symbol in sentence {
+    signs[i].symbol == symbol and signs[i].word == vocabulary.words.row((child, symbol))
+  }
 }
