@@ -56,6 +56,7 @@ pub fn commands_ignore_drafts(
   other.drafts = other_drafts
   refusal = refusal_of(edit state, context, command)
   other_refusal = refusal_of(edit other, context, command)
+  prove refusal == other_refusal
   prove has_same_messages(state, other)
   prove every child: Name { has_same_place(state, other, child) }
   proof_only(

@@ -246,18 +246,9 @@ pub fn Screens.deliver(
   is_for_child: Bool,
 ) {
   claim @has_delivered(old self, child, id, message)
-  claim if message.kind is :urgent { @has_added(old self, child, id) }
-  claim if is_chatter(message, child) and (old self).has_turn(child) {
-    identical(@shown, old @shown)
-  }
 
-  // Chatter never overtakes a message that's held, and no message is dropped.
-  claim every earlier: MessageId {
-    if is_chatter(message, child) and (old self).is_held(child, earlier) {
-      identical(@shown, old @shown)
-    }
-  }
-
+  // No message is dropped. The claim above covers this, which stays as an independent check of
+  // `has_delivered`. `commands.run` has the other checks of it.
   claim @is_held(child, id) or @has_added(old self, child, id)
 
   // Nobody's turn or pace changes, and nor does anyone else's screen.
@@ -285,21 +276,23 @@ pub fn Screens.deliver(
 
 // Moves the oldest held message to the screen and returns its id, or none if nothing is held.
 pub fn Screens.release(edit self, child: Name) -> MessageId? {
-  claim if result is some(id) {
-    (old self).is_held(child, id) and not @is_held(child, id) and @has_added(old self, child, id)
+  claim (result is none) == ((old self).held_size(child) == 0)
+  claim if result is none {
+    identical(self, old self)
+  } else {
+    @has_released_one(old self, child) and result == @last_shown(child)
   }
 
-  claim (result is none) == ((old self).held_size(child) == 0)
-  claim if result is none { identical(self, old self) } else { @has_released_one(old self, child) }
-  claim identical(@turns, old @turns) and identical(@paces, old @paces)
-  claim every other: Name { other == child or @has_left_alone(old self, other) }
-
-  // Whatever else was held is newer, and is still held.
+  // Whatever else was held is newer, and is still held. The claims above cover this, which stays as
+  // an independent check of `has_released_one`.
   claim every other: MessageId {
     if (old self).is_held(child, other) {
       result is some(id) and (id == other or (Int(id) < Int(other) and @is_held(child, other)))
     }
   }
+
+  claim identical(@turns, old @turns) and identical(@paces, old @paces)
+  claim every other: Name { other == child or @has_left_alone(old self, other) }
 
   (_, id) = try @held.all().under(child).limit(1).keys().first()
   @held.remove((child, id))

@@ -130,17 +130,6 @@ pub fn State.post(edit self, children: Set<Name>, take message: Message, damage:
     }
   }
 
-  claim every child in children {
-    @screens.has_added(old @screens, child, @newest_id())
-      or (message.kind is not :urgent and @screens.is_held(child, @newest_id()))
-  }
-
-  claim every child: Name {
-    if message.kind is not :urgent and message.author != child and (old @screens).has_turn(child) {
-      @screens.has_stayed_still(old @screens, child)
-    }
-  }
-
   // Where it's held, it counts as waiting just if it's for that child.
   claim every child: Name {
     if (old self).is_valid() and @screens.is_held(child, @newest_id()) {
