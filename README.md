@@ -1,22 +1,217 @@
 # Family Chat That Waits
-A family chat broker that holds a place in the conversation for a child who composes messages slowly
-with picture symbols. The child claims a turn, and the others see that a reply is coming. New chatter
-is held from the child's screen, and released afterward at the child's pace. Relatives read the
-child's messages as symbols, or as words from the child's own vocabulary.
+This is a chat server, called the broker, for a family with a child who composes messages slowly with
+picture symbols. By the time such a child has built a sentence, an ordinary chat has often moved on.
 
-Relatives can also read all of a child's words, even those that the child has never sent, and answer
-in that child's symbols. The child is told when a held message is for them. Since answers come late,
-each is sent with a quote of the message that it's for.
+Here the child claims a turn, and the others see that a reply is coming. New chatter is held back from
+the child's screen, and released afterward at the child's pace. An urgent message is never held. Since
+answers come late, each is sent with a quote of the message that it's for.
 
-One broker serves one family, which may have several such children. Everything is saved on disk.
+Relatives read the child's messages as symbols, or as words from the child's own vocabulary. They can
+also read all of a child's words, even those that the child has never sent, and answer in that child's
+symbols. The child is told when a held message is for them.
 
-## Running it
-Build it with `stet release`. Then write a family file, with a line for each member: a name, a role
-(1 for a child who uses symbols, 0 for anyone else) and a secret token.
+One broker serves one family, which may have several such children, and it saves everything on disk.
+This project has no app for a tablet or a phone. A device talks to the broker in lines of UTF-8 over
+TCP, so you can try it from a terminal.
+
+Start with [a first chat](#a-first-chat), or go to [what's proved](#whats-proved-and-whats-only-tested).
+
+## A first chat
+You need `stet`, `bash` and `openssl`. Run all of these commands in one bash terminal, from this folder.
+
+First, build the broker, which takes a minute or two.
+
+```sh
+stet build
+```
+
+Give Mia, Mum and Dad a secret token each, list them in a family file, and start the broker. The 1 marks
+Mia as a child. This chat is kept in a temporary folder, so it can't touch a real one.
+
+```sh
+trial=$(mktemp -d)
+MIA=$(openssl rand -hex 16) MUM=$(openssl rand -hex 16) DAD=$(openssl rand -hex 16)
+printf '%s\n' "mia 1 $MIA" "mum 0 $MUM" "dad 0 $DAD" > "$trial/family.txt"
+tmp/main --listen 127.0.0.1:7000 --family "$trial/family.txt" --data "$trial/data" &
+broker=$!
+sleep 2
+```
+
+The broker warns that it has no data or backup yet, and prints `listening on 127.0.0.1:7000`. Next,
+define a command for each person's device. It sends a line, if you give it one, and then prints all that
+the device has been sent since you last looked.
+
+```sh
+device() {
+  if [ -n "$2" ]; then echo "$2" >&"$1"; fi
+  while read -r -t 1 -u "$1" line; do echo "$line"; done
+}
+mia() { device 3 "$1"; }
+mum() { device 4 "$1"; }
+dad() { device 5 "$1"; }
+```
+
+From here on, type what follows each `$`. You'll see the lines below it, though with your own times.
+Mia and Mum connect and sign in. Mia reads symbols, and Mum reads words.
+
+```console
+$ exec 3<>/dev/tcp/127.0.0.1/7000; mia "hello $MIA symbols 0"
+ok mia child
+turn mia none
+held mia 0
+waiting mia none
+pace tap
+draft
+ready
+$ exec 4<>/dev/tcp/127.0.0.1/7000; mum "hello $MUM words 0"
+ok mum relative
+turn mia none
+held mia 0
+waiting mia none
+ready
+```
+
+Mia gives two of her symbols a word. Mum asks a question, and Mia claims a turn to answer it. The two
+numbers in a message are its position on this person's screen, and its id.
+
+```console
+$ mia "word p7 me want"
+ok
+$ mia "word p12 pizza"
+ok
+$ mum "say Pizza or pasta?"
+ok
+message 1 1 2027-01-08T17:00:00.000Z mum - text Pizza or pasta?
+$ mia "claim 1"
+message 1 1 2027-01-08T17:00:00.000Z mum - text Pizza or pasta?
+ok
+turn mia 1
+$ mia "draft p7"
+ok
+draft p7
+```
+
+Mum is told that Mia is answering, but doesn't see the draft. Her next message is held, and only her
+urgent one reaches Mia.
+
+```console
+$ mum "say Who fed the cat?"
+turn mia 1
+ok
+message 2 2 2027-01-08T17:01:00.000Z mum - text Who fed the cat?
+held mia 1
+$ mum "urgent Taxi is here in 5 minutes"
+ok
+urgent 3 3 2027-01-08T17:02:00.000Z mum - text Taxi is here in 5 minutes
+$ mia
+urgent 2 3 2027-01-08T17:02:00.000Z mum - text Taxi is here in 5 minutes
+```
+
+Mia sends her answer, and Mum gets it in Mia's own words, with the question.
+
+```console
+$ mia "send p7 p12"
+ok
+quote message 1 mum text Pizza or pasta?
+message 3 4 2027-01-08T17:04:00.000Z mia 1 symbols p7 p12
+turn mia none
+held mia 1
+waiting mia none
+draft
+$ mum
+quote message 1 mum text Pizza or pasta?
+message 4 4 2027-01-08T17:04:00.000Z mia 1 words me want pizza
+turn mia none
+```
+
+When Mia is ready, she releases the message that was held.
+
+```console
+$ mia "next"
+ok
+message 4 2 2027-01-08T17:01:00.000Z mum - text Who fed the cat?
+held mia 0
+```
+
+### Answering in pictures
+The same chat goes on. Mia sets a pace, so all chatter now waits for her. Dad signs in at position 4,
+which skips the four messages so far.
+
+```console
+$ mia "word p5 yes"
+ok
+$ mia "pace 20"
+ok
+pace 20
+$ exec 5<>/dev/tcp/127.0.0.1/7000; dad "hello $DAD words 4"
+ok dad relative
+turn mia none
+held mia 0
+waiting mia none
+ready
+$ dad "say I fed the cat"
+ok
+message 5 5 2027-01-08T17:05:00.000Z dad - text I fed the cat
+held mia 1
+```
+
+Mum looks up Mia's words, and answers her message in them.
+
+```console
+$ mum "vocabulary mia"
+held mia 0
+message 5 5 2027-01-08T17:05:00.000Z dad - text I fed the cat
+held mia 1
+word mia p12 pizza
+word mia p5 yes
+word mia p7 me want
+ok
+$ mum "show mia 4 p5 p12"
+ok
+quote message 4 mia words me want pizza
+message 6 6 2027-01-08T17:06:00.000Z mum 4 words:mia yes pizza
+held mia 2
+waiting mia 1 2
+```
+
+That answer waits behind Dad's message, but Mia is told that one message is for her, in second place.
+
+```console
+$ mia
+held mia 1
+held mia 2
+waiting mia 1 2
+$ mia "next"
+ok
+message 5 5 2027-01-08T17:05:00.000Z dad - text I fed the cat
+held mia 1
+waiting mia 1 1
+$ mia "next"
+ok
+quote message 4 mia symbols p7 p12
+message 6 6 2027-01-08T17:06:00.000Z mum 4 symbols:mia p5 p12
+held mia 0
+waiting mia none
+```
+
+When you've finished, stop the broker and remove the trial chat.
+
+```sh
+kill "$broker"; wait "$broker"; rm -r "$trial"
+```
+
+## Running it for your family
+For real use, build it with `stet release`, which runs the proofs and tests first. Then write a family
+file, with a line for each member: a name, a role (1 for a child who uses symbols, 0 for anyone else) and
+a secret token.
 
     echo "mia 1 $(openssl rand -hex 16)" > family.txt
     echo "mum 0 $(openssl rand -hex 16)" >> family.txt
     out/main --listen 127.0.0.1:7000 --family family.txt --data data
+
+Only this computer can reach 127.0.0.1, so for other devices, give its address on your network instead.
+A member may have several lines with the same role, to give each of their devices its own token. A change
+to the file takes effect at the next start.
 
 A token needs at least 16 bytes. If any line has a shorter one, or another role, the broker names that
 line and exits with status 2. In place of a token, a line may have `sha256:` and the token's digest
@@ -25,100 +220,8 @@ in hex. That can't be measured, so it's up to you to make the token long enough.
 If a child's tablet is lost, replace its token, keep the child's line and restart the broker. A child
 who's left out of the file never gets what's sent meanwhile.
 
-An older broker's data opens as it is. But one from before `show` and `waiting` may refuse data that
-this one has written, so copy the data folder before you upgrade, with the broker stopped.
-
 Tokens and messages cross the network as they are, so anywhere but on a network that you trust, add
 `--certificate chain.pem --key key.pem`, which makes every device connect with TLS.
-
-### Keeping copies of the data
-Copy the whole data folder regularly, such as every night, to another disk. Stop the broker first, and
-start it again afterward. Keep older copies too, since damage only shows once it's read, and by then
-the newest copy may have it. A copy holds every message and draft, so keep it as private as the data.
-
-    cp -a data "/backups/chat-$(date +%F)"
-
-To restore one, stop the broker, put the copy in the folder's place, and start it again. Everything
-that was saved since that copy is gone.
-
-    mv data data-damaged
-    cp -a /backups/chat-2027-01-08 data
-
-**After a restore, every device has to start again from position 0. So do a member's devices after
-their role changes.** Each should drop the messages that it has. The broker can't tell that a position
-is out of date. A device that keeps its old one gets `error unknown_position` if that's past the end.
-Otherwise it gets `ready` with no warning, and never gets the messages that are now at or before that
-position, even urgent ones.
-
-### If the data is damaged
-The broker goes past a damaged message, and devices get `lost` in its place. One bad bit spoils a block
-of a file, which holds one long message or some dozens of short ones. A block may instead record about
-a hundred positions of a child's screen. Those are then `lost` to that child, who can't claim them.
-
-Some damage is too bad to get past:
-- If it's in the journal, a file's index or another block that's read at startup, the broker exits with
-  status 4. In a short chat, that's much of the data.
-- If it's in the block where a child's screen begins or ends, that child gets `error down`. Nobody can
-  send then, and a connection that tries is reset.
-- While the disk gives an error for any part of a `.table` file, the broker can't tell what's really
-  lost. A device that reaches an unreadable message gets `error down`, however long that lasts.
-- A damaged file can't be merged with newer ones, so **saving may stop later,** even of urgent messages.
-  A restart doesn't help.
-
-So don't leave it. The log names the damaged file. If a copy has a good `store/*.table` file of the
-same name, stop the broker and put back just that file. Nothing is lost then and positions stay as they
-are, but a device has to sign in at an earlier one to get what it was told was `lost`. Otherwise,
-restore a whole copy.
-
-## A conversation
-Devices send and receive lines of UTF-8, so any line-based TCP client will do. Here `>` is what a
-device sends, and `<` picks out some of what it gets.
-
-    mia > hello MIA_TOKEN symbols 0
-    mum > hello MUM_TOKEN words 0
-    mia > word p7 me want
-    mia > word p12 pizza
-    mum > say Pizza or pasta?
-    mia < message 1 1 2027-01-07T17:00:00.000Z mum - text Pizza or pasta?
-    mia > claim 1
-    mum < turn mia 1
-    mia > draft p7
-    mum > say Who fed the cat?
-    mum < held mia 1
-    mum > urgent Taxi is here in 5 minutes
-    mia < urgent 2 3 2027-01-07T17:02:00.000Z mum - text Taxi is here in 5 minutes
-    mia > send p7 p12
-    mum < quote message 1 mum text Pizza or pasta?
-    mum < message 4 4 2027-01-07T17:04:00.000Z mia 1 words me want pizza
-    mum < turn mia none
-    mia > next
-    mia < message 4 2 2027-01-07T17:01:00.000Z mum - text Who fed the cat?
-
-## A conversation in pictures
-Mum looks up Mia's words and answers in them. Her answer waits behind Dad's message, but Mia is told
-that it's there.
-
-    mia > word p3 pizza
-    mia > word p5 yes
-    mia > pace 20
-    mia > send p3
-    mum < message 1 1 2027-01-08T17:00:00.000Z mia - words pizza
-    dad > say Who fed the cat?
-    mum > vocabulary mia
-    mum < word mia p3 pizza
-    mum < word mia p5 yes
-    mum < ok
-    mum > show mia 1 p5 p3
-    dad < quote message 1 mia words pizza
-    dad < message 3 3 2027-01-08T17:02:00.000Z mum 1 words:mia yes pizza
-    mia < waiting mia 1 2
-    mia > next
-    mia < message 2 2 2027-01-08T17:01:00.000Z dad - text Who fed the cat?
-    mia < waiting mia 1 1
-    mia > next
-    mia < quote message 1 mia symbols p3
-    mia < message 3 3 2027-01-08T17:02:00.000Z mum 1 symbols:mia p5 p3
-    mia < waiting mia none
 
 ## The protocol
 A device begins with `hello TOKEN VIEW POSITION`. VIEW is `symbols` or `words`. POSITION is that of
@@ -163,8 +266,8 @@ the replies, and between the lines of a list, the broker pushes messages:
 - POSITION counts the messages that this member has been given. ID is the same for everyone.
 - ANSWERS is the id of the message that it answers, or `-`.
 - FORM is `text`, `symbols` or `words`. In words, a symbol that has none appears as `[SYMBOL]`.
-- For `show` and `alert`, AUTHOR is the relative, and FORM is `symbols:CHILD` or `words:CHILD`. The
-  words are those that the child had when it was sent.
+- For `show` and `alert`, AUTHOR is the relative, and FORM is `symbols:CHILD` or `words:CHILD`.
+- Any message keeps the words that its symbols had when it was sent.
 
 Straight before a message that has an id in ANSWERS, it pushes the message that's answered:
 
@@ -200,7 +303,7 @@ already damaged isn't for that message's author, who can't be known.
 
 | Error | Meaning |
 |-|-|
-| `bad_argument` | An argument is missing, malformed, too long or has a control character |
+| `bad_argument` | An argument is missing, malformed or too long, or a text, word, name or symbol has a control character or a line break in it. A tab between symbols is allowed |
 | `wrong_role` | That command is only for a child, or only for a relative, or a child asked for another's words |
 | `unknown_child` | That name isn't a child in the family file |
 | `unknown_message` | There's no such message, it's damaged, or it isn't on the screen of the child who claims it |
@@ -217,7 +320,9 @@ already, since everyone is sent their own.
 
 The limits are 4,000 bytes for a text, 200 symbols for a message, 64 bytes for a symbol or a name,
 100 bytes for a word, a day for a pace and 16 KB for a line that a device sends. A line that it's
-pushed can be up to 21 KB. A symbol is any id without a space.
+pushed can be up to 21 KB. A symbol is any id without a space or a control character, and any run of
+ASCII white space, tabs included, separates one from the next. The broker never turns text into symbols.
+Anyone may mark a message urgent, however often.
 
 On a full disk, keep an urgent message to 1,000 bytes of text, or 10 symbols whose ids and words have
 up to 16 bytes each, or 4 symbols of any length. `alert` has the same limit on its symbols. Those get
@@ -240,7 +345,66 @@ message is released by `next`, or as soon as all of these are so:
 
 Changing the pace leaves what's held in place.
 
-## What's proved
+## Looking after the data
+### Upgrading
+An older broker's data opens as it is. But one from before `show` and `waiting` may refuse data that
+this one has written, so copy the data folder before you upgrade, with the broker stopped.
+A turn that an older broker saved stays open, even if its message isn't on the child's screen.
+
+### Keeping copies of the data
+Copy the whole data folder regularly, such as every night, to another disk. Stop the broker first, and
+start it again afterward. Keep older copies too, since damage only shows once it's read, and by then
+the newest copy may have it. A copy holds every message and draft, so keep it as private as the data.
+
+    cp -a data "/backups/chat-$(date +%F)"
+
+To restore one, stop the broker, put the copy in the folder's place, and start it again. Everything
+that was saved since that copy is gone.
+
+    mv data data-damaged
+    cp -a /backups/chat-2027-01-08 data
+
+**After a restore, every device has to start again from position 0. So do a member's devices after
+their role changes.** Each should drop the messages that it has. The broker can't tell that a position
+is out of date. A device that keeps its old one gets `error unknown_position` if that's past the end.
+Otherwise it gets `ready` with no warning, and never gets the messages that are now at or before that
+position, even urgent ones.
+
+### If the data is damaged
+The broker goes past a damaged message, and devices get `lost` in its place. One bad bit spoils a block
+of a file, which holds one long message or some dozens of short ones. A block may instead record about
+a hundred positions of a child's screen. Those are then `lost` to that child, who can't claim them.
+
+Some damage is too bad to get past:
+- If it's in the journal, a file's index or another block that's read at startup, the broker exits with
+  status 4. In a short chat, that's much of the data.
+- If it's in the block where a child's screen begins or ends, that child gets `error down`. Nobody can
+  send then, and a connection that tries is reset.
+- While the disk gives an error for any part of a `.table` file, the broker can't tell what's really
+  lost. A device that reaches an unreadable message gets `error down`, however long that lasts.
+- A damaged file can't be merged with newer ones, so **saving may stop later,** even of urgent messages.
+  A restart doesn't help.
+
+So don't leave it. The log names the damaged file. If a copy has a good `store/*.table` file of the
+same name, stop the broker and put back just that file. Nothing is lost then and positions stay as they
+are, but a device has to sign in at an earlier one to get what it was told was `lost`. Otherwise,
+restore a whole copy.
+
+## What's proved, and what's only tested
+A test tries some conversations, and checks what happens. A proof is checked by the computer, and covers
+every conversation that there could be. These things are proved of what the broker decides to save and
+to send:
+- Nobody else is sent your child's unfinished message, unless your child shares it.
+- Your child's symbols keep their order, and no word is added or corrected.
+- While your child has the turn, other people's chatter waits unless your child asks for it.
+- No held message is dropped, and they're released in the order that they were sent.
+- An urgent message is never held.
+
+Getting those messages to a device is only tested. So are signing in, timing the pace, and recovering
+from a crash or a bad disk. A full or failing disk can stop any message, even an urgent one, so this
+shouldn't be a child's only way to call for help.
+
+### In detail
 The numbers are those of the rules in NOTES.md. The proofs cover what a command does once it's run,
 and which lines are chosen for a device. They take the store library at its word, and are about calls
 that finish. All of the rules share these gaps:
@@ -324,13 +488,20 @@ reserve; and surviving crashes, races and a bad disk.
 ## The code
 | In src/ | |
 |-|-|
-| main, family, talk | Start up, sign devices in and serve each connection |
-| roster | Limit each member's connections |
-| attention | Share the time of a child's last `seen` among their devices |
-| protocol, terms, refusal | Parse a line into a checked command |
-| lookup, damage | Look up the message that it refers to; find out which rows are damaged |
+| main, family | Start up, and read the family file |
+| talk | Serve each connection, by deciding what it needs next |
+| sign_in, roster, closing | Sign a device in; limit each member's connections; tell one why it's ending |
+| timer, attention | Release held messages at a child's pace; share their last `seen` among their devices |
+| protocol, terms, error_code | Parse a line into a checked command; word each `error` line |
+| saving, lookup | Save a command, after looking up the message that it refers to |
 | commands, state | Carry it out as one change to the store |
 | screens, drafts, vocabulary | Turns, holding and pace; private drafts; each child's words |
-| listing | Send a child's words to a device that asked for them |
-| feed, messages | Work out what to push to each device |
+| feed, messages, listing | Work out a device's next messages and status lines, or its list of words |
+| push | Write those to the device |
+| damage, table_files | Get past damaged rows; tell them from a failing disk |
 | privacy, places | Prove that drafts stay private, and that a held message comes at its place |
+
+`stet prove --thorough` checks the proofs, and `stet test --thorough --scripts` runs the tests. Most of
+those run the broker on a simulated network and disk, with the helpers in src/devices.tests. test/run.py
+tries the built broker at full size. After a change to the first chat above, run slow/first_chat.py,
+which checks that it still runs as shown.
