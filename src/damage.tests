@@ -217,9 +217,8 @@ test "whichever messages are damaged, everyone gets the rest and is told where t
   })
 }
 
-test "damage to the record of a child's screen only costs her those positions" {
-  set_time_limit(120s)
-  sim.allow_panics(1_000)
+// Mum has said 600 things, and a block of the record of Mia's screen is now damaged.
+fn with_damaged_screen(scene: fn()) {
   with_broker(() => {
     restart_with(family_without("leo"))
     join(["mum"])
@@ -229,7 +228,14 @@ test "damage to the record of a child's screen only costs her those positions" {
     bytes[bytes.size * 2 / 3] ^= 1
     write_file(table_file(), bytes)
     start([])
+    scene()
+  })
+}
 
+test "damage to the record of a child's screen only costs her those positions" {
+  set_time_limit(120s)
+  sim.allow_panics(1_000)
+  with_damaged_screen(() => {
     messages = chat(hello("dad") + receive_after("dad", slow_reads))
     screen = chat(hello("mia") + receive_after("mia", slow_reads))
     expect messages == List.filled_by(600, i => "message {i + 1} {i + 1} mum - text Hi")
@@ -238,6 +244,18 @@ test "damage to the record of a child's screen only costs her those positions" {
     for id in [1, 600] {
       expect send("mia", "claim {id}") + receive_after("mia", slow_reads) == ["ok", "turn mia {id}"]
     }
+  })
+}
+
+test "a child can't claim a message whose place on her screen is damaged" {
+  set_time_limit(120s)
+  sim.allow_panics(1_000)
+  with_damaged_screen(() => {
+    // The search takes nearly all of the 1,000 panics that a test can allow, so nobody catches up.
+    for device in ["mia", "dad"] { expect hello(device, 600).has("ready") }
+    expect send("mia", "claim 100\nping") + receive_after("mia", slow_reads)
+      == ["error unknown_message", "ok"]
+    run("dad", "reply 100 Yes")  // The message itself is intact.
   })
 }
 
